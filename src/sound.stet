@@ -1,0 +1,76 @@
+// A recording that a station plays on a loop.
+import ./units { sample_rate }
+
+// Mono samples, at 48 kHz. Copies share their samples, so many programs can use one recording.
+pub type Sound { pub readonly samples: Frozen<List<i16>> } where samples.size > 0
+
+pub data EmptySound {}
+
+EmptySound is Shown {
+  fn text(self) -> Text { "a sound needs at least one sample" }
+}
+
+pub fn Sound.new(take samples: List<i16>) -> Sound fails EmptySound {
+  claim fails == (old samples).is_empty()
+  claim if succeeds { result.samples.value == old samples }
+
+  if samples.is_empty() { fail EmptySound {} }
+  Sound { samples: Frozen.of(samples) }
+}
+
+// Makes a playlist, by copying the sounds end to end.
+pub fn Sound.join(sounds: [Sound]) -> Sound fails EmptySound {
+  var samples = List<i16>()
+  samples.reserve(sounds.sum(sound => sound.samples.size))
+  for sound in sounds { samples.extend(sound.samples.value) }
+  Sound.new(samples)
+}
+
+// How long it takes to play once, rounded down to a microsecond.
+pub fn Sound.duration(self) -> Duration { 1us * (@samples.size * 1_000_000 / sample_rate) }
+
+// Where a player is after it has played `played` samples one by one, rewinding at each end.
+pub spec fn playhead(size: Int, played: Int) -> Int {
+  if played <= 0 { return 0 }
+  next = playhead(size, played - 1) + 1
+  if next == size { 0 } else { next }
+}
+
+proof fn playhead_is_remainder(size: Int, played: Int) {
+  require size > 0, played >= 0
+  claim playhead(size, played) == played % size
+
+  if played > 0 { playhead_is_remainder(size, played - 1) }
+}
+
+// Whether `heard` is what such a player plays next.
+pub spec fn Sound.continues_with(self, played: Int, heard: [i16]) -> Bool {
+  every i in 0..heard.size {
+    @samples.get(playhead(@samples.size, played + i)) == heard[i]
+  }
+}
+
+// Fills `out` with what follows the first `played` samples of the endless loop.
+pub fn Sound.play(self, played: Int, edit out: [i16]) {
+  require played >= 0
+  claim @continues_with(played, out)
+
+  var at = played % @samples.size
+  proof playhead_is_remainder(@samples.size, played)
+  if out.size <= @samples.size - at {
+    prove every i in 0..out.size { playhead(@samples.size, played + i) == at + i } by {
+      playhead_is_remainder(@samples.size, played + i)
+    }
+
+    out.copy_from(@samples[at..at + out.size])
+    return
+  }
+
+  for i in 0..out.size {
+    invariant 0 <= at < @samples.size and at == playhead(@samples.size, played + i)
+    invariant @continues_with(played, out[..i])
+
+    out[i] = @samples[at]
+    at = if at + 1 == @samples.size { 0 } else { at + 1 }
+  }
+}
