@@ -2,6 +2,7 @@
 
 pub module
 
+import ./src/schedule
 import ./src/sound
 import ./src/units
 
@@ -9,3 +10,6 @@ pub const sample_rate = units.sample_rate
 
 pub type Sound = sound.Sound
 pub type EmptySound = sound.EmptySound
+pub type Program = schedule.Program
+pub type Schedule = schedule.Schedule
+pub type BadSchedule = schedule.BadSchedule

@@ -30,7 +30,7 @@ pub fn Sound.join(sounds: [Sound]) -> Sound fails EmptySound {
 pub fn Sound.duration(self) -> Duration { 1us * (@samples.size * 1_000_000 / sample_rate) }
 
 // Where a player is after it has played `played` samples one by one, rewinding at each end.
-pub spec fn playhead(size: Int, played: Int) -> Int {
+internal spec fn playhead(size: Int, played: Int) -> Int {
   if played <= 0 { return 0 }
   next = playhead(size, played - 1) + 1
   if next == size { 0 } else { next }
@@ -44,14 +44,14 @@ proof fn playhead_is_remainder(size: Int, played: Int) {
 }
 
 // Whether `heard` is what such a player plays next.
-pub spec fn Sound.continues_with(self, played: Int, heard: [i16]) -> Bool {
+internal spec fn Sound.continues_with(self, played: Int, heard: [i16]) -> Bool {
   every i in 0..heard.size {
     @samples.get(playhead(@samples.size, played + i)) == heard[i]
   }
 }
 
 // Fills `out` with what follows the first `played` samples of the endless loop.
-pub fn Sound.play(self, played: Int, edit out: [i16]) {
+internal fn Sound.play(self, played: Int, edit out: [i16]) {
   require played >= 0
   claim @continues_with(played, out)
 

@@ -1,0 +1,121 @@
+// What a station broadcasts, and when. A schedule has no moving parts: its place is worked out from
+// the clock, so a station that nobody listens to needs no work.
+import ./sound { Sound }
+import ./units { Millis, last_millisecond }
+
+// The sound begins at `starts`, counted from the start of the schedule's period, and loops for as
+// long as the program lasts. A program may run on past the end of the period, as from 23:00 to
+// 1:00.
+pub data Program { starts: Duration, lasts: Duration, sound: Sound }
+
+// A program whose start and end have been rounded down to whole milliseconds.
+internal type Slot {
+  internal readonly start: Millis,
+  internal readonly length: Millis,
+  internal readonly sound: Sound,
+}
+
+pub type Schedule { internal readonly period: Millis, internal readonly slots: List<Slot> }
+  where period > 0
+  claim are_in_order(@slots)
+  claim every slot in @slots { slot.start < @period }
+  claim every slot in @slots { slot.start + slot.length <= @slots[0].start + @period }
+
+spec fn are_in_order(slots: [Slot]) -> Bool {
+  every j in 0..slots.size {
+    every i in 0..j { slots[i].start + slots[i].length <= slots[j].start }
+  }
+}
+
+// Each Duration is the `starts` of the program at fault.
+pub type BadSchedule =
+  | period_too_short
+  | starts_outside_period(Duration)
+  | too_short(Duration)
+  | overlaps_next(Duration)
+
+BadSchedule is Shown {
+  fn text(self) -> Text {
+    match self {
+      :period_too_short => "a schedule's period has to be at least a millisecond"
+      :starts_outside_period(at) => "the program at {at} starts outside the schedule's period"
+      :too_short(at) => "the program at {at} lasts less than a millisecond"
+      :overlaps_next(at) => "the program at {at} is still on when the next one starts"
+    }
+  }
+}
+
+// A station that's always on the air. Its sound began when the clock was at zero.
+pub fn Schedule.nonstop(sound: Sound) -> Schedule {
+  Schedule { period: last_millisecond, slots: [Slot { start: 0, length: last_millisecond, sound }] }
+}
+
+pub fn Schedule.daily(programs: [Program]) -> Schedule fails BadSchedule {
+  Schedule.repeating(24h, programs)
+}
+
+// The programs can be in any order. Between them, the station is off the air.
+pub fn Schedule.repeating(period: Duration, programs: [Program]) -> Schedule fails BadSchedule {
+  if period < 1ms { fail :period_too_short }
+
+  var slots = List<Slot>()
+  by_start = programs.sorted_by(program => program.starts)
+  for at, program in by_start {
+    invariant slots.size == at and are_in_order(slots)
+    invariant every slot in slots { slot.start < period.ms() }
+
+    slot = program.slot(period)
+    if slots.last() is some(before) and before.start + before.length > slot.start {
+      fail :overlaps_next(by_start[at - 1].starts)
+    }
+
+    slots.push(slot)
+  }
+
+  if slots.last() is some(last) and last.start + last.length > slots[0].start + period.ms() {
+    fail :overlaps_next(by_start[slots.size - 1].starts)
+  }
+
+  Schedule { period: period.ms(), slots }
+}
+
+fn Program.slot(self, period: Duration) -> Slot fails BadSchedule {
+  if @starts < 0s or @starts.ms() >= period.ms() { fail :starts_outside_period(@starts) }
+  if @lasts < 1ms { fail :too_short(@starts) }
+  if @lasts > period { fail :overlaps_next(@starts) }
+
+  start = @starts.ms()
+  Slot { start, length: (@starts + @lasts).ms() - start, sound: @sound }
+}
+
+// Says that slot number `slot` is on the air, and has been for `elapsed` milliseconds.
+internal data Cue { slot: Size, elapsed: Millis }
+
+// How long it is since the slot last started.
+internal spec fn Schedule.since_start(self, slot: Slot, now: Int) -> Int {
+  (now - slot.start).floor_mod(@period)
+}
+
+internal spec fn Schedule.is_on_air(self, now: Int) -> Bool {
+  any slot in @slots { @since_start(slot, now) < slot.length }
+}
+
+// What's on during the millisecond `now`, or none if the station is off the air.
+internal fn Schedule.cue(self, now: Int) -> Cue? {
+  claim (result is not none) == @is_on_air(now)
+  claim if result is some(cue) {
+    cue.slot < @slots.size
+      and cue.elapsed == @since_start(@slots[cue.slot], now)
+      and cue.elapsed < @slots[cue.slot].length
+  }
+
+  first = try @slots.first()
+
+  // Before the day's first program, only one from the day before can be on.
+  in_period = now.floor_mod(@period)
+  time = if in_period < first.start { in_period + @period } else { in_period }
+
+  slot = @slots.partition_point(each => each.start <= time) - 1
+  elapsed = time - @slots[slot].start
+  if elapsed < @slots[slot].length { Cue { slot, elapsed } } else { none }
+}
