@@ -2,6 +2,7 @@
 
 pub module
 
+import ./src/band
 import ./src/schedule
 import ./src/sound
 import ./src/units
@@ -13,3 +14,5 @@ pub type EmptySound = sound.EmptySound
 pub type Program = schedule.Program
 pub type Schedule = schedule.Schedule
 pub type BadSchedule = schedule.BadSchedule
+pub type Station = band.Station
+pub type Frequency = units.Frequency

@@ -8,3 +8,8 @@ pub const frame_size = sample_rate / 1000
 // Milliseconds on the broadcast clock, which has the range of a Duration: about 36,000 years.
 pub type Millis = Int where 0 <= it <= last_millisecond
 pub const last_millisecond = (1 << 60) / 1000
+
+// A place on the dial, in hertz. The range is that of the radio spectrum, which ends at 300 GHz.
+pub type Frequency = Int where 0 <= it <= 300_000_000_000
+
+pub type Percent = Int where 0 <= it <= 100

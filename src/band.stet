@@ -1,0 +1,95 @@
+// The stations, in their order along the dial.
+import ./schedule { Schedule }
+import ./units { Frequency, Millis, frame_size }
+
+// Stations may share a frequency, as a day service and a night service would.
+pub data Station { name: Text, frequency: Frequency, schedule: Schedule }
+
+// Fills `out` with what the station sends from the start of the millisecond `now`, and returns
+// whether it's on the air. Nothing that a listener does can change the answer.
+internal fn Station.broadcast(self, now: Millis, edit out: [i16]) -> Bool {
+  claim result == @schedule.is_on_air(now)
+  claim if result {
+    any slot in @schedule.slots {
+      @schedule.since_start(slot, now) < slot.length
+        and slot.sound.continues_with(@schedule.since_start(slot, now) * frame_size, out)
+    }
+  }
+
+  cue = @schedule.cue(now) else return false
+  @schedule.slots[cue.slot].sound.play(cue.elapsed * frame_size, edit out)
+  true
+}
+
+internal fn Station.distance(self, place: Frequency) -> Frequency {
+  claim result == max(@frequency - place, place - @frequency)
+
+  (@frequency - place).abs()
+}
+
+internal type Band { internal readonly stations: List<Station> }
+  claim every j in 0..@stations.size {
+    every i in 0..j { @stations[i].frequency <= @stations[j].frequency }
+  }
+
+internal fn Band.new(stations: [Station]) -> Band {
+  claim is_permutation(result.stations, stations)
+
+  Band { stations: stations.sorted_by(station => station.frequency) }
+}
+
+// The range of the stations that are less than `reach` from `place`. It's found by binary search,
+// so the others are never visited.
+internal fn Band.near(self, place: Frequency, reach: Frequency) -> (Size, Size) {
+  require reach > 0
+  claim result.0 <= result.1 <= @stations.size
+  claim every at, station in @stations {
+    (result.0 <= at < result.1) == (station.distance(place) < reach)
+  }
+
+  from = @stations.partition_point(station => station.frequency <= place - reach)
+  to = @stations.partition_point(station => station.frequency < place + reach)
+  (from, to)
+}
+
+// Whether the station at `at` is on the air, and no other on the whole band is both on and nearer.
+internal spec fn Band.is_nearest_on_air(self, at: Int, place: Frequency, now: Int) -> Bool {
+  0 <= at < @stations.size and @stations[at].schedule.is_on_air(now) and every other in @stations {
+    if other.schedule.is_on_air(now) { @stations[at].distance(place) <= other.distance(place) }
+  }
+}
+
+// The nearest station that's on the air and within reach. A tie goes to the lower frequency.
+internal fn Band.nearest_on_air(self, place: Frequency, reach: Frequency, now: Millis) -> Size? {
+  require reach > 0
+  claim if result is some(at) {
+    @is_nearest_on_air(at, place, now) and @stations[at].distance(place) < reach
+  } else {
+    every station in @stations {
+      if station.schedule.is_on_air(now) { station.distance(place) >= reach }
+    }
+  }
+
+  (from, to) = @near(place, reach)
+  var nearest: Size? = none, shortest = reach
+  for at in from..to {
+    invariant if nearest is some(best) {
+      best < at
+        and @stations[best].schedule.is_on_air(now)
+        and @stations[best].distance(place) == shortest < reach
+    } else {
+      shortest == reach
+    }
+
+    invariant every seen in from..at {
+      if @stations[seen].schedule.is_on_air(now) { shortest <= @stations[seen].distance(place) }
+    }
+
+    distance = @stations[at].distance(place)
+    if distance < shortest and @stations[at].schedule.cue(now) is not none {
+      (nearest, shortest) = (at, distance)
+    }
+  }
+
+  nearest
+}
