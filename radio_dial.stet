@@ -3,6 +3,7 @@
 pub module
 
 import ./src/band
+import ./src/radio
 import ./src/schedule
 import ./src/sound
 import ./src/units
@@ -16,3 +17,10 @@ pub type Schedule = schedule.Schedule
 pub type BadSchedule = schedule.BadSchedule
 pub type Station = band.Station
 pub type Frequency = units.Frequency
+
+pub type Radio = radio.Radio
+pub type Settings = radio.Settings
+pub type BadSetup = radio.BadSetup
+pub type ClockTime = radio.ClockTime
+pub type Percent = units.Percent
+pub type Reach = units.Reach

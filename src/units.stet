@@ -13,3 +13,7 @@ pub const last_millisecond = (1 << 60) / 1000
 pub type Frequency = Int where 0 <= it <= 300_000_000_000
 
 pub type Percent = Int where 0 <= it <= 100
+
+// How far along the dial a station can be heard, in hertz. Past ten megahertz, the oscillators'
+// 32-bit phases would be too coarse.
+pub type Reach = Int where 1 <= it <= 10_000_000

@@ -1,0 +1,143 @@
+// The radio that a program holds: its knobs, its clock, and the blocks of sound that it returns.
+import ./band { Band, Station }
+import ./receiver { Receiver }
+import ./units { Frequency, Millis, Percent, Reach, frame_size }
+
+pub data Settings {
+  // The loudest that any sample may be, as a share of full scale. Staff have to choose this.
+  volume_limit: Percent,
+  // The ends of the dial.
+  lowest: Frequency = 530_000,
+  highest: Frequency = 1_600_000,
+  // A real station is narrower than this default, and so harder to find.
+  reach: Reach = 40_000,
+}
+
+// `off_the_dial` has the station's name.
+pub type BadSetup = dial_is_backward | off_the_dial(Text)
+
+BadSetup is Shown {
+  fn text(self) -> Text {
+    match self {
+      :dial_is_backward => "the dial's lowest frequency is above its highest"
+      :off_the_dial(name) => "the station {name} is beyond the end of the dial"
+    }
+  }
+}
+
+pub type Radio {
+  band: Band,
+  receiver: Receiver,
+  pub readonly settings: Settings,
+  // Where the listener has turned the knob to.
+  pub readonly knob: Frequency,
+  // The listener's volume, as a share of the staff's limit.
+  pub readonly volume: Percent = 100,
+  // The volume follows its knob by one step in each frame, since a jump would click.
+  eased_volume: Percent = 0,
+  next_frame: Millis = 0,
+  // The latest frame, of which the last `unheard` samples haven't been returned yet. The limit is
+  // applied as they leave, so that a new one takes effect at once.
+  frame: [i16; frame_size] = [0; frame_size],
+  unheard: Size = 0,
+} where unheard <= frame_size and settings.lowest <= settings.highest
+
+// The clock starts at zero, and the knob at the bottom of the dial.
+pub fn Radio.new(stations: [Station], settings: Settings) -> Radio fails BadSetup {
+  if settings.lowest > settings.highest { fail :dial_is_backward }
+  for station in stations {
+    if not settings.lowest <= station.frequency <= settings.highest {
+      fail :off_the_dial(station.name)
+    }
+  }
+
+  Radio {
+    band: Band(stations),
+    receiver: Receiver(settings.reach),
+    settings,
+    knob: settings.lowest,
+  }
+}
+
+// The broadcast clock, as the number of the next sample that `render` will return.
+pub fn Radio.clock(self) -> Int { @next_frame * frame_size - @unheard }
+
+pub type ClockTime = Duration where it >= 0s
+
+// Sets the broadcast clock, to the millisecond. Daily schedules count from a midnight at zero.
+pub fn Radio.set_clock(edit self, time: ClockTime) {
+  claim @clock() == time.ms() * frame_size
+
+  (@next_frame, @unheard) = (time.ms(), 0)
+}
+
+// The knob stops at the ends of the dial.
+pub fn Radio.turn_to(edit self, hertz: Int) {
+  // Turning the knob changes nothing else, so it can't disturb a station or the clock.
+  claim identical(self, Radio { ..old self, knob: @knob })
+
+  @knob = hertz.clamp(@settings.lowest, @settings.highest)
+}
+
+pub fn Radio.turn_by(edit self, hertz: Int) {
+  claim identical(self, Radio { ..old self, knob: @knob })
+
+  @turn_to(hertz.saturating_add(@knob))
+}
+
+pub fn Radio.set_volume(edit self, volume: Percent) {
+  claim identical(self, Radio { ..old self, volume })
+
+  @volume = volume
+}
+
+pub fn Radio.set_volume_limit(edit self, limit: Percent) {
+  claim @settings.volume_limit == limit and @clock() == (old self).clock()
+
+  @settings.volume_limit = limit
+}
+
+// Fills a block of any size with the next mono samples, and moves the clock on by as many.
+pub fn Radio.render(edit self, edit block: [i16]) {
+  claim every sample in block { is_within_limit(sample, old @settings.volume_limit) }
+  claim @clock() == (old self).clock() + block.size
+  claim identical(@band, old @band) and @settings == old @settings
+  claim never allocates
+  claim never frees
+
+  var done: Size = 0
+  while done < block.size {
+    invariant done <= block.size and @clock() == (old self).clock() + done
+    invariant every i in 0..done { is_within_limit(block[i], @settings.volume_limit) }
+    decreases block.size - done
+
+    if @unheard == 0 { @make_frame() }
+    count = min(@unheard, block.size - done)
+    ready = @frame[frame_size - @unheard..][..count]
+    scale_to_limit(ready, @settings.volume_limit, edit block[done..done + count])
+    @unheard -= count
+    done += count
+  }
+}
+
+fn Radio.make_frame(edit self) {
+  @receiver.receive(@band, @knob, @next_frame, edit @frame)
+
+  @eased_volume += (@volume - @eased_volume).sign()
+  for edit sample in @frame { sample = i16(i32(sample) * i32(@eased_volume) / 100) }
+
+  @next_frame += 1
+  @unheard = frame_size
+}
+
+spec fn is_within_limit(sample: Int, limit: Int) -> Bool {
+  100 * max(sample, -sample) <= 32_768 * limit
+}
+
+// The limit scales the sound and doesn't clip it, so a low limit causes no distortion.
+simd fn scale_to_limit(samples: [i16], limit: Percent, edit out: [i16]) {
+  require out.size == samples.size
+  claim every sample in out { is_within_limit(sample, limit) }
+
+  for i in 0..samples.size { out[i] = i16(i32(samples[i]) * i32(limit) / 100) }
+}

@@ -1,0 +1,114 @@
+// The radio's circuits. Each station near the tuned frequency becomes an amplitude-modulated
+// carrier, which turns at its distance from that frequency. Their sum goes through the tuning
+// filter, and its envelope is the sound. So a station that's off tune is weak and distorted, and
+// two that are close whistle against each other, for the same reasons as in a real set.
+import ./band { Band }
+import ./dsp { Fraction, Frame, LowPass, cosine, magnitude, max_voltage, one, sine }
+import ./units { Frequency, Millis, Reach, frame_size, sample_rate }
+
+// The dial is scaled so that a station at the edge of the reach is this many hertz off tune, where
+// the tuning filter has all but removed it.
+const edge_offset = 18_000
+
+// The two parts of a complex signal, or the filters for them.
+data Pair<T> { real: T, imaginary: T }
+
+internal type Receiver {
+  reach: Reach,
+  // How far a phase turns in a sample, for each hertz on the dial.
+  step_per_hertz: u32,
+  // The phase of the local oscillator, which runs at the tuned frequency.
+  local_phase: u32 = 0,
+  tuning_filter: Pair<LowPass> = Pair { real: LowPass(), imaginary: LowPass() },
+  // The recent mean of the detector's output, times 64.
+  bias: i32 = 0,
+  loudspeaker: LowPass = LowPass(),
+}
+
+internal fn Receiver.new(reach: Reach) -> Receiver {
+  Receiver { reach, step_per_hertz: u32(edge_offset * (1 << 32) / sample_rate / reach) }
+}
+
+// Makes the sound of the millisecond `now`.
+internal simd fn Receiver.receive(
+  edit self,
+  band: Band,
+  tuned: Frequency,
+  now: Millis,
+  edit out: [i16; frame_size],
+) {
+  var signal = Pair<Frame> { real: [0; frame_size], imaginary: [0; frame_size] }
+  @add_stations(band, tuned, now, edit signal)
+  @tuning_filter.real.apply(edit signal.real)
+  @tuning_filter.imaginary.apply(edit signal.imaginary)
+
+  var audio: Frame = [0; frame_size]
+  for n in 0..frame_size {
+    audio[n] = magnitude(signal.real[n], signal.imaginary[n]) >> 4
+  }
+
+  @remove_bias(edit audio)
+  @loudspeaker.apply(edit audio)
+  for n in 0..frame_size { out[n] = i16(audio[n].clamp(-2047, 2047) * 16) }
+}
+
+inline fn Receiver.add_stations(
+  edit self,
+  band: Band,
+  tuned: Frequency,
+  now: Millis,
+  edit signal: Pair<Frame>,
+) {
+  var program = [i16(0); frame_size]
+  (from, to) = band.near(tuned, @reach)
+  for station in band.stations[from..to] {
+    if not station.broadcast(now, edit program) { continue }
+
+    // Like its program, a station's carrier is found from the clock.
+    step = @step(station.frequency)
+    phase = step *% u32.wrap(now * frame_size) -% @local_phase
+    carrier = Fraction(edge_taper(station.distance(tuned), @reach))
+    add_carrier(program, carrier, phase, step -% @step(tuned), edit signal)
+  }
+
+  @local_phase = @local_phase +% @step(tuned) *% frame_size
+}
+
+fn Receiver.step(self, frequency: Frequency) -> u32 { u32.wrap(frequency) *% @step_per_hertz }
+
+// Takes a station down to nothing over the last quarter of the reach, so that there's no click
+// where it stops being processed.
+fn edge_taper(distance: Frequency, reach: Reach) -> Int {
+  min(4 * (reach - distance) * one / reach, one)
+}
+
+inline fn add_carrier(
+  program: [i16; frame_size],
+  carrier: Fraction,
+  phase: u32,
+  step: u32,
+  edit signal: Pair<Frame>,
+) {
+  for n in 0..frame_size {
+    // A full-scale sample moves the carrier by seven eighths, so it never quite vanishes.
+    amplitude = ((one + ((i32(program[n]) * 7) >> 4)) * carrier) >> 14
+    angle = phase +% step *% u32(n)
+
+    // The aerial overloads if dozens of strong stations are piled on one spot.
+    real = signal.real[n] + ((amplitude * cosine(angle)) >> 14)
+    imaginary = signal.imaginary[n] + ((amplitude * sine(angle)) >> 14)
+    signal.real[n] = real.clamp(-max_voltage, max_voltage)
+    signal.imaginary[n] = imaginary.clamp(-max_voltage, max_voltage)
+  }
+}
+
+// A high-pass filter at 120 Hz, which takes out the carrier and leaves what it carries.
+inline fn Receiver.remove_bias(edit self, edit audio: Frame) {
+  var bias = @bias
+  for edit sample in audio {
+    sample -= bias >> 6
+    bias += sample
+  }
+
+  @bias = bias
+}

@@ -1,0 +1,44 @@
+// Helpers for tests that listen to the radio, as a user of the package would.
+import math { tau }
+import radio_dial { Radio, Schedule, Settings, Sound, Station }
+
+pub const plain = Settings { volume_limit: 100 }
+
+// A tone at half of full scale. It loops cleanly if `hertz` is a multiple of 100.
+pub fn tone(hertz: Int) -> Sound {
+  Sound(List.filled_by(480, n => {
+    i16((16_384.0 * (tau * F64(hertz * n) / 48_000.0).sin()).to_int() else panic("it's finite"))
+  }))
+}
+
+pub fn nonstop(frequency: Int, sound: Sound) -> Station {
+  Station { name: "{frequency}", frequency, schedule: Schedule.nonstop(sound) }
+}
+
+pub fn listen(edit radio: Radio, time: Duration) -> List<i16> {
+  var block = List.filled(time.ms() * 48, i16(0))
+  radio.render(edit block)
+  block
+}
+
+// Tunes a new radio, lets it settle, and returns the next tenth of a second.
+pub fn heard_at(hertz: Int, stations: [Station], settings: Settings = plain) -> List<i16> {
+  var radio = Radio(stations, settings)
+  radio.turn_to(hertz)
+  _ = listen(edit radio, 700ms)
+  listen(edit radio, 100ms)
+}
+
+pub fn peak(block: [i16]) -> Int { block.map(sample => Int(sample).abs()).max() else 0 }
+
+// The amplitude of one pitch in the block.
+pub fn amount_of(hertz: Int, block: [i16]) -> F64 {
+  var (real, imaginary) = (0.0, 0.0)
+  for n, sample in block {
+    angle = tau * F64(hertz * n) / 48_000.0
+    real += F64(sample) * angle.cos()
+    imaginary += F64(sample) * angle.sin()
+  }
+
+  2.0 * real.hypot(imaginary) / F64(block.size)
+}

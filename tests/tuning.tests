@@ -1,0 +1,38 @@
+import radio_dial { Radio, Settings, Sound }
+import ./listening { amount_of, heard_at, nonstop, peak, plain, tone }
+
+test "a station that's tuned in plays its sound cleanly" {
+  heard = heard_at(700_000, [nonstop(700_000, tone(1000)), nonstop(900_000, tone(600))])
+  expect amount_of(1000, heard) > 10_000.0
+  expect amount_of(each(600, 2000, 3000), heard) < 10.0
+}
+
+test "a station gets weaker as the knob moves away, until it's gone" {
+  side = each(-1, 1)
+  stations = [nonstop(700_000, tone(1000))]
+  levels = [0, 20_000, 27_000, 33_000].map(off => peak(heard_at(700_000 + side * off, stations)))
+  for i in 1..levels.size { expect 0 < levels[i] < levels[i - 1] }
+  expect peak(heard_at(700_000 + side * 40_000, stations)) == 0
+}
+
+test "two close stations whistle against each other" {
+  // They're a ninth of the reach apart, and the whole reach stands for 18 kHz.
+  stations = [nonstop(700_000, Sound([0])), nonstop(704_000, Sound([0]))]
+  heard = heard_at(700_000, stations, Settings { ..plain, reach: 36_000 })
+  expect amount_of(2000, heard) > 5000.0 and amount_of(1500, heard) < 50.0
+}
+
+test "the knob stops at the ends of the dial" {
+  var radio = Radio([], plain)
+  radio.turn_by(10_000)
+  expect radio.knob == 540_000
+  radio.turn_by(Int.max_value())
+  expect radio.knob == 1_600_000
+  radio.turn_by(Int.min_value())
+  expect radio.knob == 530_000
+}
+
+test "a station that nobody could tune to is refused" {
+  expect Radio([nonstop(529_999, tone(1000))], plain) fails :off_the_dial("529999")
+  expect Radio([], Settings { ..plain, lowest: 2, highest: 1 }) fails :dial_is_backward
+}

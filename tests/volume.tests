@@ -1,0 +1,34 @@
+import radio_dial { Radio, Settings, Sound }
+import ./listening { heard_at, listen, nonstop, peak, plain, tone }
+
+fn blaring() -> Sound {
+  Sound(List.filled_by(96, n => if n < 48 { i16(32_767) } else { -32_768 }))
+}
+
+test "a pile of blaring stations stays under the limit, and isn't silenced" {
+  limit = each(0, 1, 37, 100)
+  stations = List.filled_by(20, i => nonstop(700_000 + 500 * i, blaring()))
+  loudest = peak(heard_at(700_000, stations, Settings { ..plain, volume_limit: limit }))
+  expect 160 * limit <= loudest <= 32_768 * limit / 100
+}
+
+test "a new limit holds from the very next sample" {
+  var radio = Radio([nonstop(530_000, blaring())], plain), block = List.filled(9610, i16(0))
+  radio.render(edit block)
+  radio.set_volume_limit(5)
+  expect 0 < peak(listen(edit radio, 1ms)) <= 1638
+}
+
+test "the listener's volume is a share of the limit" {
+  var radio = Radio([nonstop(530_000, tone(1000))], Settings { ..plain, volume_limit: 50 })
+  _ = listen(edit radio, 1s)
+  full = peak(listen(edit radio, 10ms))
+
+  radio.set_volume(25)
+  _ = listen(edit radio, 100ms)
+  expect (peak(listen(edit radio, 10ms)) - full / 4).abs() <= 5
+
+  radio.set_volume(0)
+  _ = listen(edit radio, 100ms)
+  expect peak(listen(edit radio, 10ms)) == 0
+}
