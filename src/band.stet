@@ -1,9 +1,15 @@
 // The stations, in their order along the dial.
 import ./schedule { Schedule }
-import ./units { Frequency, Millis, frame_size }
+import ./units { Frequency, Millis, Percent, frame_size }
 
 // Stations may share a frequency, as a day service and a night service would.
-pub data Station { name: Text, frequency: Frequency, schedule: Schedule }
+pub data Station {
+  name: Text,
+  frequency: Frequency,
+  schedule: Schedule,
+  // A weak station has more static behind it. Under 10, it's quieter too.
+  strength: Percent = 100,
+}
 
 // Fills `out` with what the station sends from the start of the millisecond `now`, and returns
 // whether it's on the air. Nothing that a listener does can change the answer.

@@ -97,6 +97,9 @@ pub fn Radio.set_volume_limit(edit self, limit: Percent) {
   @settings.volume_limit = limit
 }
 
+// How brightly the signal indicator glows. It's 0 between stations, and 100 on the strongest.
+pub fn Radio.glow(self) -> Percent { @receiver.automatic_volume.glow() }
+
 // Fills a block of any size with the next mono samples, and moves the clock on by as many.
 pub fn Radio.render(edit self, edit block: [i16]) {
   claim every sample in block { is_within_limit(sample, old @settings.volume_limit) }

@@ -2,6 +2,7 @@
 // carrier, which turns at its distance from that frequency. Their sum goes through the tuning
 // filter, and its envelope is the sound. So a station that's off tune is weak and distorted, and
 // two that are close whistle against each other, for the same reasons as in a real set.
+import ./automatic_volume { AutomaticVolume }
 import ./band { Band }
 import ./dsp { Fraction, Frame, LowPass, cosine, magnitude, max_voltage, one, sine }
 import ./units { Frequency, Millis, Reach, frame_size, sample_rate }
@@ -23,6 +24,7 @@ internal type Receiver {
   // The recent mean of the detector's output, times 64.
   bias: i32 = 0,
   loudspeaker: LowPass = LowPass(),
+  internal readonly automatic_volume: AutomaticVolume = AutomaticVolume(),
 }
 
 internal fn Receiver.new(reach: Reach) -> Receiver {
@@ -44,12 +46,13 @@ internal simd fn Receiver.receive(
 
   var audio: Frame = [0; frame_size]
   for n in 0..frame_size {
-    audio[n] = magnitude(signal.real[n], signal.imaginary[n]) >> 4
+    audio[n] = min(magnitude(signal.real[n], signal.imaginary[n]), max_voltage)
   }
 
+  @automatic_volume.measure(audio)
   @remove_bias(edit audio)
   @loudspeaker.apply(edit audio)
-  for n in 0..frame_size { out[n] = i16(audio[n].clamp(-2047, 2047) * 16) }
+  @automatic_volume.amplify(audio, edit out)
 }
 
 inline fn Receiver.add_stations(
@@ -67,7 +70,7 @@ inline fn Receiver.add_stations(
     // Like its program, a station's carrier is found from the clock.
     step = @step(station.frequency)
     phase = step *% u32.wrap(now * frame_size) -% @local_phase
-    carrier = Fraction(edge_taper(station.distance(tuned), @reach))
+    carrier = Fraction(edge_taper(station.distance(tuned), @reach) * station.strength / 100)
     add_carrier(program, carrier, phase, step -% @step(tuned), edit signal)
   }
 

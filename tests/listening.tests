@@ -11,8 +11,8 @@ pub fn tone(hertz: Int) -> Sound {
   }))
 }
 
-pub fn nonstop(frequency: Int, sound: Sound) -> Station {
-  Station { name: "{frequency}", frequency, schedule: Schedule.nonstop(sound) }
+pub fn nonstop(frequency: Int, sound: Sound, strength: Int = 100) -> Station {
+  Station { name: "{frequency}", frequency, schedule: Schedule.nonstop(sound), strength }
 }
 
 pub fn listen(edit radio: Radio, time: Duration) -> List<i16> {

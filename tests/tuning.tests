@@ -9,7 +9,9 @@ test "a station that's tuned in plays its sound cleanly" {
 
 test "a station gets weaker as the knob moves away, until it's gone" {
   side = each(-1, 1)
-  stations = [nonstop(700_000, tone(1000))]
+
+  // It's too weak for the automatic volume to make up what the tuning filter takes away.
+  stations = [nonstop(700_000, tone(1000), strength: 10)]
   levels = [0, 20_000, 27_000, 33_000].map(off => peak(heard_at(700_000 + side * off, stations)))
   for i in 1..levels.size { expect 0 < levels[i] < levels[i - 1] }
   expect peak(heard_at(700_000 + side * 40_000, stations)) == 0

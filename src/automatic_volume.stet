@@ -1,0 +1,49 @@
+// Automatic volume control. It measures the carrier at the detector and divides the sound by it, so
+// weak and strong stations are equally loud. As in a valve set, it also lights the indicator.
+import ./dsp { Frame, max_voltage }
+import ./units { Percent, frame_size }
+
+// What the detector gives for the strongest carrier: `dsp.one` times the gain of `dsp.magnitude`.
+const full_level = 26_980
+
+// Below this level the gain stops rising, or the static between stations would roar.
+const threshold = full_level / 10
+
+// The levels are kept times this, so that a slow change isn't rounded away.
+const fine = 256
+
+internal type AutomaticVolume {
+  // The detector's mean over the last 32 ms or so, which is too slow to follow the program.
+  carrier: Int = 0,
+  // This rises with the carrier, but takes a quarter of a second to follow it down.
+  held: Int = 0,
+}
+
+internal fn AutomaticVolume.new() -> AutomaticVolume { AutomaticVolume {} }
+
+// Takes in a frame of the detector's output.
+internal inline fn AutomaticVolume.measure(edit self, envelope: Frame) {
+  var total: i32 = 0
+  for sample in envelope { total += sample }
+  mean = Int(total) * fine / frame_size
+
+  // A program can't double its carrier. So if the mean has doubled, a stronger station has arrived,
+  // and waiting would let it blare.
+  @carrier = max(@carrier + (mean - @carrier) / 32, mean / 2)
+  @held = max(@held - @held / 256, @carrier)
+}
+
+fn AutomaticVolume.level(self) -> i32 { i32(max(@held / fine, threshold)) }
+
+// Sound that's as large as its carrier comes out at full scale, and anything larger is clipped.
+internal inline fn AutomaticVolume.amplify(self, audio: Frame, edit out: [i16; frame_size]) {
+  level = @level()
+  gain = (32_767 << 15) / level
+  for n in 0..frame_size { out[n] = i16((audio[n].clamp(-level, level) * gain) >> 15) }
+}
+
+// The square root lets a weak station show, and still leaves a peak to tune for on a strong one.
+internal fn AutomaticVolume.glow(self) -> Percent {
+  (dark, bright) = (threshold.isqrt(), full_level.isqrt())
+  min((Int(@level()).isqrt() - dark) * 100 / (bright - dark), 100)
+}

@@ -1,0 +1,39 @@
+import radio_dial { Radio }
+import ./listening { amount_of, heard_at, listen, nonstop, peak, plain, tone }
+
+test "weak and strong stations are equally loud" {
+  strong = amount_of(1000, heard_at(700_000, [nonstop(700_000, tone(1000))]))
+  weak = amount_of(1000, heard_at(700_000, [nonstop(700_000, tone(1000), each(10, 25, 60))]))
+  expect 0.98 < weak / strong < 1.02
+}
+
+test "a bass note doesn't make the volume flutter" {
+  heard = heard_at(700_000, [nonstop(700_000, tone(100))])
+  expect amount_of(200, heard) < amount_of(100, heard) / 100.0
+}
+
+test "after a strong station, a weak one swells up within a second" {
+  var radio = Radio([nonstop(530_000, tone(1000)), nonstop(900_000, tone(1000), 15)], plain)
+  _ = listen(edit radio, 500ms)
+  usual = peak(listen(edit radio, 10ms))
+
+  radio.turn_to(900_000)
+  _ = listen(edit radio, 200ms)
+  expect peak(listen(edit radio, 10ms)) < usual / 2
+  _ = listen(edit radio, 700ms)
+  expect peak(listen(edit radio, 10ms)) > usual * 95 / 100
+}
+
+fn glow_at(hertz: Int, strength: Int) -> Int {
+  var radio = Radio([nonstop(700_000, tone(1000), strength)], plain)
+  radio.turn_to(hertz)
+  _ = listen(edit radio, 700ms)
+  radio.glow()
+}
+
+test "the indicator is brightest on a strong station, and dark between stations" {
+  expect glow_at(700_000, 100) >= 99
+  expect 100 > glow_at(705_000, 100) > glow_at(715_000, 100) > 0
+  expect 60 > glow_at(700_000, 40) > glow_at(700_000, 15) > 0
+  expect glow_at(800_000, 100) == 0
+}
