@@ -11,6 +11,8 @@ pub data Settings {
   highest: Frequency = 1_600_000,
   // A real station is narrower than this default, and so harder to find.
   reach: Reach = 40_000,
+  // The amount of hiss and crackle. At 0, it's silent between stations.
+  static: Percent = 25,
 }
 
 // `off_the_dial` has the station's name.
@@ -53,7 +55,7 @@ pub fn Radio.new(stations: [Station], settings: Settings) -> Radio fails BadSetu
 
   Radio {
     band: Band(stations),
-    receiver: Receiver(settings.reach),
+    receiver: Receiver(settings.reach, settings.static),
     settings,
     knob: settings.lowest,
   }

@@ -5,7 +5,8 @@
 import ./automatic_volume { AutomaticVolume }
 import ./band { Band }
 import ./dsp { Fraction, Frame, LowPass, cosine, magnitude, max_voltage, one, sine }
-import ./units { Frequency, Millis, Reach, frame_size, sample_rate }
+import ./units { Frequency, Millis, Percent, Reach, frame_size, sample_rate }
+import ./weather
 
 // The dial is scaled so that a station at the edge of the reach is this many hertz off tune, where
 // the tuning filter has all but removed it.
@@ -16,6 +17,7 @@ data Pair<T> { real: T, imaginary: T }
 
 internal type Receiver {
   reach: Reach,
+  static: Percent,
   // How far a phase turns in a sample, for each hertz on the dial.
   step_per_hertz: u32,
   // The phase of the local oscillator, which runs at the tuned frequency.
@@ -27,8 +29,8 @@ internal type Receiver {
   internal readonly automatic_volume: AutomaticVolume = AutomaticVolume(),
 }
 
-internal fn Receiver.new(reach: Reach) -> Receiver {
-  Receiver { reach, step_per_hertz: u32(edge_offset * (1 << 32) / sample_rate / reach) }
+internal fn Receiver.new(reach: Reach, static: Percent) -> Receiver {
+  Receiver { reach, static, step_per_hertz: u32(edge_offset * (1 << 32) / sample_rate / reach) }
 }
 
 // Makes the sound of the millisecond `now`.
@@ -40,6 +42,7 @@ internal simd fn Receiver.receive(
   edit out: [i16; frame_size],
 ) {
   var signal = Pair<Frame> { real: [0; frame_size], imaginary: [0; frame_size] }
+  weather.fill_with_static(@static, now, edit signal.real, edit signal.imaginary)
   @add_stations(band, tuned, now, edit signal)
   @tuning_filter.real.apply(edit signal.real)
   @tuning_filter.imaginary.apply(edit signal.imaginary)

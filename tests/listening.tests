@@ -2,7 +2,8 @@
 import math { tau }
 import radio_dial { Radio, Schedule, Settings, Sound, Station }
 
-pub const plain = Settings { volume_limit: 100 }
+// A radio with its effects turned off, so that a test can turn on just the one that it's about.
+pub const plain = Settings { volume_limit: 100, static: 0 }
 
 // A tone at half of full scale. It loops cleanly if `hertz` is a multiple of 100.
 pub fn tone(hertz: Int) -> Sound {
@@ -30,6 +31,10 @@ pub fn heard_at(hertz: Int, stations: [Station], settings: Settings = plain) -> 
 }
 
 pub fn peak(block: [i16]) -> Int { block.map(sample => Int(sample).abs()).max() else 0 }
+
+pub fn loudness(block: [i16]) -> F64 {
+  (F64(block.sum(sample => Int(sample) * Int(sample))) / F64(block.size)).sqrt()
+}
 
 // The amplitude of one pitch in the block.
 pub fn amount_of(hertz: Int, block: [i16]) -> F64 {
