@@ -9,6 +9,8 @@ pub data Station {
   schedule: Schedule,
   // A weak station has more static behind it. Under 10, it's quieter too.
   strength: Percent = 100,
+  // How much of its strength it loses in its deepest fades, as a distant station does at night.
+  fading: Percent = 0,
 }
 
 // Fills `out` with what the station sends from the start of the millisecond `now`, and returns

@@ -3,7 +3,7 @@
 // filter, and its envelope is the sound. So a station that's off tune is weak and distorted, and
 // two that are close whistle against each other, for the same reasons as in a real set.
 import ./automatic_volume { AutomaticVolume }
-import ./band { Band }
+import ./band { Band, Station }
 import ./dsp { Fraction, Frame, LowPass, cosine, magnitude, max_voltage, one, sine }
 import ./units { Frequency, Millis, Percent, Reach, frame_size, sample_rate }
 import ./weather
@@ -73,7 +73,8 @@ inline fn Receiver.add_stations(
     // Like its program, a station's carrier is found from the clock.
     step = @step(station.frequency)
     phase = step *% u32.wrap(now * frame_size) -% @local_phase
-    carrier = Fraction(edge_taper(station.distance(tuned), @reach) * station.strength / 100)
+    taper = edge_taper(station.distance(tuned), @reach)
+    carrier = (carrier_size(station, taper, now), carrier_size(station, taper, now + 1))
     add_carrier(program, carrier, phase, step -% @step(tuned), edit signal)
   }
 
@@ -88,16 +89,27 @@ fn edge_taper(distance: Frequency, reach: Reach) -> Int {
   min(4 * (reach - distance) * one / reach, one)
 }
 
+// The size of a station's carrier at the aerial, at the instant `now`.
+fn carrier_size(station: Station, taper: Int, now: Int) -> Fraction {
+  sent = Int(station.schedule.power(now)) * station.strength / 100
+  arrived = sent * weather.fading(station.fading, station.frequency, now) / one
+  Fraction(arrived * taper / one)
+}
+
+// `carrier` has its size at each end of the frame. It slides between them, since steps would buzz.
 inline fn add_carrier(
   program: [i16; frame_size],
-  carrier: Fraction,
+  carrier: (Fraction, Fraction),
   phase: u32,
   step: u32,
   edit signal: Pair<Frame>,
 ) {
+  slope = (carrier.1 - carrier.0) * 256 / frame_size
   for n in 0..frame_size {
+    size = carrier.0 + ((slope * i32(n)) >> 8)
+
     // A full-scale sample moves the carrier by seven eighths, so it never quite vanishes.
-    amplitude = ((one + ((i32(program[n]) * 7) >> 4)) * carrier) >> 14
+    amplitude = ((one + ((i32(program[n]) * 7) >> 4)) * size) >> 14
     angle = phase +% step *% u32(n)
 
     // The aerial overloads if dozens of strong stations are piled on one spot.

@@ -1,5 +1,6 @@
 // What a station broadcasts, and when. A schedule has no moving parts: its place is worked out from
 // the clock, so a station that nobody listens to needs no work.
+import ./dsp { Fraction, one }
 import ./sound { Sound }
 import ./units { Millis, last_millisecond }
 
@@ -118,4 +119,19 @@ internal fn Schedule.cue(self, now: Int) -> Cue? {
   slot = @slots.partition_point(each => each.start <= time) - 1
   elapsed = time - @slots[slot].start
   if elapsed < @slots[slot].length { Cue { slot, elapsed } } else { none }
+}
+
+// How long a transmitter takes to power up or down. A sudden carrier would make a loud thump.
+const warm_up = 250
+
+// How much of its power the transmitter has at the instant `now`. Programs that follow each other
+// without a gap don't interrupt it.
+internal fn Schedule.power(self, now: Int) -> Fraction {
+  cue = @cue(now) else return 0
+  remaining = @slots[cue.slot].length - cue.elapsed
+
+  var warmth = warm_up
+  if cue.elapsed < warmth and @cue(now - cue.elapsed - 1) is none { warmth = cue.elapsed }
+  if remaining < warmth and @cue(now + remaining) is none { warmth = remaining }
+  Fraction(warmth * one / warm_up)
 }

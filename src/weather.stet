@@ -1,7 +1,7 @@
 // What happens to a signal on its way to the aerial. It's all a function of the clock, so there's
 // no state to keep up for a station that nobody is listening to.
-import ./dsp { Frame }
-import ./units { Millis, Percent, frame_size }
+import ./dsp { Fraction, Frame, cosine, one }
+import ./units { Frequency, Millis, Percent, frame_size }
 
 // Wellons's "lowbias32" hash. Counting through it gives white noise, with no chain from one sample
 // to the next.
@@ -29,4 +29,19 @@ internal inline fn fill_with_static(
     real[n] = ((noise >> 16) * size) >> 15
     imaginary[n] = (i32(i16.wrap(noise)) * size) >> 15
   }
+}
+
+// How much of a station's signal gets through. Two slow waves, at rates that come from its
+// frequency, make dips that are several seconds apart and of uneven depth.
+internal fn fading(depth: Percent, frequency: Frequency, now: Int) -> Fraction {
+  seed = scramble(u32.wrap(frequency))
+  slow = swell(seed, 13_000 + Int(seed & 8191), now)
+  quick = swell(scramble(seed), 4000 + Int(seed >> 21), now)
+  Fraction(one - slow * quick / one * depth / 100)
+}
+
+// A wave between 0 and `one`, with a period in milliseconds.
+fn swell(start: u32, period: Int, now: Int) -> Int {
+  phase = start +% u32.wrap(now) *% (0xffff_ffff / u32(period))
+  ((one + Int(cosine(phase))) / 2).clamp(0, one)
 }

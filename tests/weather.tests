@@ -1,5 +1,5 @@
-import radio_dial { Radio, Settings, Sound }
-import ./listening { heard_at, listen, loudness, nonstop, peak, plain }
+import radio_dial { Program, Radio, Schedule, Settings, Sound, Station }
+import ./listening { heard_at, listen, loudness, nonstop, peak, plain, tone }
 
 const hissing = Settings { ..plain, static: 25 }
 
@@ -26,4 +26,35 @@ test "static crackles now and then, and never lights the indicator" {
   }
 
   expect 3 <= crackles <= 30
+}
+
+test "a distant station fades, which the indicator shows and the automatic volume hides" {
+  var radio = Radio([Station { ..nonstop(530_000, tone(1000)), fading: 80 }], plain)
+  var glows = List<Int>(), peaks = List<Int>()
+  _ = listen(edit radio, 500ms)
+  for _ in 0..150 {
+    peaks.push(peak(listen(edit radio, 100ms)))
+    glows.push(radio.glow())
+  }
+
+  expect glows.any(glow => glow > 95) and glows.any(glow => glow < 60)
+  expect peaks.all(each => 11_000 < each < 14_500)
+}
+
+fn silent_station(programs: [(Duration, Duration)]) -> Station {
+  silences = programs.map(((starts, lasts)) => Program { starts, lasts, sound: Sound([0]) })
+  Station { name: "silent", frequency: 530_000, schedule: Schedule.daily(silences) }
+}
+
+test "a station signs on and off without a thump" {
+  var radio = Radio([silent_station([(200ms, 1s)])], plain)
+  expect peak(listen(edit radio, 700ms)) < 2000 and radio.glow() >= 99
+  expect peak(listen(edit radio, 1500ms)) < 2000 and radio.glow() == 0
+}
+
+test "the carrier stays up from one program to the next, and over midnight" {
+  var radio = Radio([silent_station([(0s, 500ms), (500ms, 24h - 500ms)])], plain)
+  radio.set_clock(24h - 1s)
+  _ = listen(edit radio, 500ms)
+  expect peak(listen(edit radio, 1500ms)) == 0 and radio.glow() >= 99
 }
