@@ -1,6 +1,7 @@
 // The radio that a program holds: its knobs, its clock, and the blocks of sound that it returns.
 import ./band { Band, Station }
 import ./receiver { Receiver }
+import ./tuner { Tuner }
 import ./units { Frequency, Millis, Percent, Reach, frame_size }
 
 pub data Settings {
@@ -13,6 +14,8 @@ pub data Settings {
   reach: Reach = 40_000,
   // The amount of hiss and crackle. At 0, it's silent between stations.
   static: Percent = 25,
+  // The share of a station's reach in which the radio helps to settle on it. At 0, there's no help.
+  tuning_help: Percent = 75,
 }
 
 // `off_the_dial` has the station's name.
@@ -29,6 +32,7 @@ BadSetup is Shown {
 
 pub type Radio {
   band: Band,
+  tuner: Tuner,
   receiver: Receiver,
   pub readonly settings: Settings,
   // Where the listener has turned the knob to.
@@ -55,6 +59,7 @@ pub fn Radio.new(stations: [Station], settings: Settings) -> Radio fails BadSetu
 
   Radio {
     band: Band(stations),
+    tuner: Tuner(settings.lowest),
     receiver: Receiver(settings.reach, settings.static),
     settings,
     knob: settings.lowest,
@@ -99,6 +104,22 @@ pub fn Radio.set_volume_limit(edit self, limit: Percent) {
   @settings.volume_limit = limit
 }
 
+pub fn Radio.set_tuning_help(edit self, help: Percent) {
+  claim @settings == Settings { ..old @settings, tuning_help: help }
+  claim @clock() == (old self).clock()
+
+  @settings.tuning_help = help
+}
+
+// Where to draw the needle. It trails the knob by a moment, and tuning help doesn't move it.
+pub fn Radio.needle(self) -> Frequency { @tuner.needle }
+
+// The frequency that's being heard, which is the needle's plus the pull of tuning help.
+pub fn Radio.tuned(self) -> Frequency { @tuner.tuned }
+
+// The name of the station that's nearest to the needle, if one is on the air and within reach.
+pub fn Radio.station_name(self) -> Str? { @band.stations[try @tuner.nearest].name }
+
 // How brightly the signal indicator glows. It's 0 between stations, and 100 on the strongest.
 pub fn Radio.glow(self) -> Percent { @receiver.automatic_volume.glow() }
 
@@ -126,7 +147,8 @@ pub fn Radio.render(edit self, edit block: [i16]) {
 }
 
 fn Radio.make_frame(edit self) {
-  @receiver.receive(@band, @knob, @next_frame, edit @frame)
+  @tuner.advance(@knob, @band, @settings.reach, @settings.tuning_help, @next_frame)
+  @receiver.receive(@band, @tuner, @next_frame, edit @frame)
 
   @eased_volume += (@volume - @eased_volume).sign()
   for edit sample in @frame { sample = i16(i32(sample) * i32(@eased_volume) / 100) }

@@ -5,6 +5,7 @@
 import ./automatic_volume { AutomaticVolume }
 import ./band { Band, Station }
 import ./dsp { Fraction, Frame, LowPass, cosine, magnitude, max_voltage, one, sine }
+import ./tuner { Tuner }
 import ./units { Frequency, Millis, Percent, Reach, frame_size, sample_rate }
 import ./weather
 
@@ -37,13 +38,16 @@ internal fn Receiver.new(reach: Reach, static: Percent) -> Receiver {
 internal simd fn Receiver.receive(
   edit self,
   band: Band,
-  tuned: Frequency,
+  tuner: Tuner,
   now: Millis,
   edit out: [i16; frame_size],
 ) {
+  // All sound is made here, so the rule of tuning help holds for every frame that's heard.
+  proved require tuner.pulls_only_to_nearest(band, now)
+
   var signal = Pair<Frame> { real: [0; frame_size], imaginary: [0; frame_size] }
   weather.fill_with_static(@static, now, edit signal.real, edit signal.imaginary)
-  @add_stations(band, tuned, now, edit signal)
+  @add_stations(band, tuner.tuned, now, edit signal)
   @tuning_filter.real.apply(edit signal.real)
   @tuning_filter.imaginary.apply(edit signal.imaginary)
 

@@ -1,0 +1,79 @@
+// From the listener's hand to the frequency that's heard. The needle follows the knob, and tuning
+// help leans from the needle toward a station.
+import ./band { Band }
+import ./units { Frequency, Millis, Percent, Reach }
+
+// The help takes this many milliseconds to reach its full strength, and as many to relax. So it
+// settles a hand that lingers, and hardly touches one that's passing by.
+const settling_time = 1500
+
+type Grip = Int where 0 <= it <= settling_time
+
+internal type Tuner {
+  internal readonly needle: Frequency,
+  internal readonly tuned: Frequency,
+  // The place in the band of the station that's nearest to the needle, on the air and within reach.
+  internal readonly nearest: Size? = none,
+  grip: Grip = 0,
+}
+
+internal fn Tuner.new(start: Frequency) -> Tuner { Tuner { needle: start, tuned: start } }
+
+spec fn is_between(x: Int, a: Int, b: Int) -> Bool { min(a, b) <= x <= max(a, b) }
+
+// If there's a pull, it's toward the nearest station that's on the air, and doesn't go past it.
+internal spec fn Tuner.pulls_only_to_nearest(self, band: Band, now: Int) -> Bool {
+  @tuned == @needle
+    or (@nearest is some(at)
+      and band.is_nearest_on_air(at, @needle, now)
+      and is_between(@tuned, @needle, band.stations[at].frequency))
+}
+
+// Moves on to the millisecond `now`. The help acts over the share `help` of a station's reach.
+internal fn Tuner.advance(
+  edit self,
+  knob: Frequency,
+  band: Band,
+  reach: Reach,
+  help: Percent,
+  now: Millis,
+) {
+  claim @pulls_only_to_nearest(band, now)
+
+  // Nobody is trapped on a station: the needle only ever follows the hand, and what's heard stays
+  // close to the needle. With the help off, it's exactly there.
+  claim is_between(@needle, old @needle, knob) and (@needle != old @needle or @needle == knob)
+  claim 100 * (@tuned - @needle).abs() <= reach * help
+
+  @needle = glide(@needle, knob)
+  @tuned = @needle
+
+  // A grip on one station is never carried over to another.
+  nearest = band.nearest_on_air(@needle, reach, now)
+  if nearest != @nearest { (@nearest, @grip) = (nearest, 0) }
+  station = band.stations[nearest else return]
+
+  range = reach * help / 100
+  distance = station.distance(@needle)
+  @grip = if distance < range { min(@grip + 1, settling_time) } else { max(@grip - 1, 0) }
+
+  amount = pull(distance, range, @grip)
+  @tuned = if station.frequency < @needle { @needle - amount } else { @needle + amount }
+}
+
+// A host reports the knob in jumps. Closing a sixteenth of the gap in each millisecond turns those
+// into a sweep.
+fn glide(needle: Frequency, knob: Frequency) -> Frequency {
+  step = (knob - needle).abs().ceil_div(16)
+  if knob < needle { needle - step } else { needle + step }
+}
+
+// At full grip, the inner two thirds of the range is pulled right onto the station. The pull tapers
+// off over the rest, so leaving is a slide and not a jump.
+fn pull(distance: Frequency, range: Frequency, grip: Grip) -> Frequency {
+  claim result <= distance and result <= range
+  claim if grip == settling_time and 3 * distance <= 2 * range { result == distance }
+
+  if distance >= range { return 0 }
+  min(distance, 2 * (range - distance)) * grip / settling_time
+}

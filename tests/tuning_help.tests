@@ -1,0 +1,76 @@
+import radio_dial { Program, Radio, Schedule, Settings, Sound, Station }
+import ./listening { listen, nonstop, plain }
+
+// With the default reach, this help acts within 30 kHz of a station.
+const helped = Settings { ..plain, tuning_help: 75 }
+
+fn radio_at(hertz: Int, stations: [Station], settings: Settings = helped) -> Radio {
+  var radio = Radio(stations, settings)
+  radio.turn_to(hertz)
+  _ = listen(edit radio, 250ms)
+  radio
+}
+
+fn silent(frequency: Int) -> Station { nonstop(frequency, Sound([0])) }
+
+test "a steady hand near a station is eased onto it" {
+  start = each(680_000, 712_000)
+  var radio = radio_at(start, [silent(700_000)])
+  for _ in 0..150 {
+    before = radio.tuned()
+    _ = listen(edit radio, 10ms)
+    expect (radio.tuned() - before).abs() <= 140
+  }
+
+  expect radio.tuned() == 700_000 and radio.needle() == start
+}
+
+test "a shaking hand settles on a station with help, and doesn't without" {
+  has_help = each(true, false)
+  var radio = radio_at(710_000, [silent(700_000)], if has_help { helped } else { plain })
+  for shake in 0..24 {
+    radio.turn_to(if shake % 2 == 0 { 718_000 } else { 702_000 })
+    _ = listen(edit radio, 90ms)
+    if shake >= 16 {
+      expect radio.tuned() == if has_help { 700_000 } else { radio.needle() }
+    }
+  }
+}
+
+test "the listener can always turn away, and staff can turn the help off" {
+  var radio = radio_at(705_000, [silent(700_000)])
+  _ = listen(edit radio, 1500ms)
+  expect radio.tuned() == 700_000
+
+  if each(true, false) { radio.turn_to(730_000) } else { radio.set_tuning_help(0) }
+  _ = listen(edit radio, 200ms)
+  expect radio.tuned() == radio.knob
+}
+
+test "a hand that sweeps past is hardly pulled" {
+  var radio = radio_at(650_000, [silent(700_000)])
+  for _ in 0..30 {
+    radio.turn_by(4000)
+    _ = listen(edit radio, 10ms)
+    expect (radio.tuned() - radio.needle()).abs() < 2000
+  }
+}
+
+test "when a station signs off, the help lets go at once and turns to the next nearest" {
+  schedule = Schedule.daily([Program { starts: 0s, lasts: 2s, sound: Sound([0]) }])
+  var radio =
+    radio_at(703_000, [Station { name: "early", frequency: 700_000, schedule }, silent(715_000)])
+  _ = listen(edit radio, 1750ms)
+  expect radio.tuned() == 700_000 and radio.station_name() == "early"
+
+  _ = listen(edit radio, 1ms)
+  expect 703_000 <= radio.tuned() < 703_100 and radio.station_name() == "715000"
+  _ = listen(edit radio, 1500ms)
+  expect radio.tuned() == 715_000
+}
+
+test "there's no pull when nothing is on the air" {
+  closed = Station { name: "closed", frequency: 700_000, schedule: Schedule.daily([]) }
+  radio = radio_at(703_000, [closed])
+  expect radio.tuned() == 703_000 and radio.station_name() is none
+}
