@@ -14,6 +14,8 @@ pub data Settings {
   reach: Reach = 40_000,
   // The amount of hiss and crackle. At 0, it's silent between stations.
   static: Percent = 25,
+  // The loudness of the whistle that slides down as the knob nears a station.
+  whistles: Percent = 40,
   // The share of a station's reach in which the radio helps to settle on it. At 0, there's no help.
   tuning_help: Percent = 75,
 }
@@ -60,7 +62,7 @@ pub fn Radio.new(stations: [Station], settings: Settings) -> Radio fails BadSetu
   Radio {
     band: Band(stations),
     tuner: Tuner(settings.lowest),
-    receiver: Receiver(settings.reach, settings.static),
+    receiver: Receiver(settings.reach, settings.static, settings.whistles),
     settings,
     knob: settings.lowest,
   }

@@ -19,6 +19,7 @@ data Pair<T> { real: T, imaginary: T }
 internal type Receiver {
   reach: Reach,
   static: Percent,
+  whistles: Percent,
   // How far a phase turns in a sample, for each hertz on the dial.
   step_per_hertz: u32,
   // The phase of the local oscillator, which runs at the tuned frequency.
@@ -30,8 +31,13 @@ internal type Receiver {
   internal readonly automatic_volume: AutomaticVolume = AutomaticVolume(),
 }
 
-internal fn Receiver.new(reach: Reach, static: Percent) -> Receiver {
-  Receiver { reach, static, step_per_hertz: u32(edge_offset * (1 << 32) / sample_rate / reach) }
+internal fn Receiver.new(reach: Reach, static: Percent, whistles: Percent) -> Receiver {
+  Receiver {
+    reach,
+    static,
+    whistles,
+    step_per_hertz: u32(edge_offset * (1 << 32) / sample_rate / reach),
+  }
 }
 
 // Makes the sound of the millisecond `now`.
@@ -52,14 +58,31 @@ internal simd fn Receiver.receive(
   @tuning_filter.imaginary.apply(edit signal.imaginary)
 
   var audio: Frame = [0; frame_size]
+  feedback = @feedback(band, tuner)
   for n in 0..frame_size {
-    audio[n] = min(magnitude(signal.real[n], signal.imaginary[n]), max_voltage)
+    whistle = (signal.real[n] * feedback) >> 8
+    audio[n] = min(magnitude(signal.real[n], signal.imaginary[n]) + whistle, max_voltage)
   }
 
   @automatic_volume.measure(audio)
   @remove_bias(edit audio)
   @loudspeaker.apply(edit audio)
   @automatic_volume.amplify(audio, edit out)
+}
+
+// The detector of a regenerative set oscillates a little, and beats with any carrier. That's the
+// whistle whose pitch falls as the knob nears a station. Just before the pitch would become a
+// growl, the station captures the detector, and the whistle stops. The result is in 256ths.
+fn Receiver.feedback(self, band: Band, tuner: Tuner) -> u8 {
+  distance = if tuner.nearest is some(at) {
+    band.stations[at].distance(tuner.tuned)
+  } else {
+    @reach
+  }
+
+  // It grows from nothing at 2% of the reach to its full size at 10%.
+  growth = (distance * 1000 / @reach - 20).clamp(0, 80)
+  u8(growth * @whistles / 64)
 }
 
 inline fn Receiver.add_stations(

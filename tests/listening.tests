@@ -3,7 +3,7 @@ import math { tau }
 import radio_dial { Radio, Schedule, Settings, Sound, Station }
 
 // A radio with its effects turned off, so that a test can turn on just the one that it's about.
-pub const plain = Settings { volume_limit: 100, static: 0, tuning_help: 0 }
+pub const plain = Settings { volume_limit: 100, static: 0, whistles: 0, tuning_help: 0 }
 
 // A tone at half of full scale. It loops cleanly if `hertz` is a multiple of 100.
 pub fn tone(hertz: Int) -> Sound {

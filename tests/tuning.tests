@@ -17,6 +17,22 @@ test "a station gets weaker as the knob moves away, until it's gone" {
   expect peak(heard_at(700_000 + side * 40_000, stations)) == 0
 }
 
+// With this reach, a whistle's pitch is half of the distance to its station.
+const whistling = Settings { ..plain, reach: 36_000, whistles: 40 }
+
+test "the whistle falls in pitch as the knob nears a station, from either side" {
+  distance = each(-8000, -4000, 2000, 6000)
+  heard = heard_at(700_000 + distance, [nonstop(700_000, Sound([0]))], whistling)
+  whistle = amount_of(distance.abs() / 2, heard)
+  expect whistle > 1000.0 and F64(peak(heard)) < 1.1 * whistle
+}
+
+test "there's no whistle on a station, or if staff turn it off" {
+  stations = [nonstop(700_000, Sound([0]))]
+  expect peak(heard_at(700_000 + each(0, 500), stations, whistling)) < 30
+  expect peak(heard_at(704_000, stations, Settings { ..whistling, whistles: 0 })) < 30
+}
+
 test "two close stations whistle against each other" {
   // They're a ninth of the reach apart, and the whole reach stands for 18 kHz.
   stations = [nonstop(700_000, Sound([0])), nonstop(704_000, Sound([0]))]
