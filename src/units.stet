@@ -5,9 +5,10 @@ pub const sample_rate = 48_000
 // The radio works a millisecond at a time, and that much sound is called a frame.
 pub const frame_size = sample_rate / 1000
 
-// Milliseconds on the broadcast clock, which has the range of a Duration: about 36,000 years.
+// Milliseconds on the broadcast clock. It has twice the range of a Duration, so that it can run for
+// 36,000 years from any time that it's set to.
 pub type Millis = Int where 0 <= it <= last_millisecond
-pub const last_millisecond = (1 << 60) / 1000
+pub const last_millisecond = (1 << 61) / 1000
 
 // A place on the dial, in hertz. The range is that of the radio spectrum, which ends at 300 GHz.
 pub type Frequency = Int where 0 <= it <= 300_000_000_000

@@ -1,0 +1,177 @@
+import radio_dial { Percent, Program, Radio, Schedule, Settings, Sound, Station }
+import random
+import ./listening { listen, nonstop, peak, plain, tone }
+import ./plain_radio { PlainRadio, PlainStation }
+
+// Noise sounds quite different if it's out by even one sample.
+fn noise(size: Int) -> List<i16> {
+  var rng = random.new(size)
+  List.filled_by(size, _ => i16(rng.between(-30_000, 30_000)))
+}
+
+fn part_time(frequency: Int, sound: Sound) -> Station {
+  schedule = Schedule.repeating(700ms, [Program { starts: 0s, lasts: 560ms, sound }])
+  Station { name: "part time", frequency, schedule }
+}
+
+fn crowded_band() -> List<Station> {
+  [
+    nonstop(540_000, Sound(noise(1009))),
+    nonstop(565_000, Sound(noise(31)), strength: 40),
+    part_time(620_000, Sound(noise(4999))),
+  ]
+}
+
+fn largest_difference(a: [i16], b: [i16]) -> Int {
+  List.filled_by(a.size, n => (Int(a[n]) - Int(b[n])).abs()).max() else 0
+}
+
+test "a listener who comes back hears the same samples as one who stayed" {
+  var stayer = Radio(crowded_band(), plain)
+  stayer.turn_to(620_000)
+  stayer.set_clock(each(0ms, 700ms * 123_456_789_012))
+  var wanderer = copy stayer
+
+  for hertz in [540_000, 1_600_000, 565_000, 620_000] {
+    wanderer.turn_to(hertz)
+    _ = listen(edit wanderer, 600ms)
+  }
+
+  _ = listen(edit stayer, 2400ms)
+  (stayed, returned) = (listen(edit stayer, 100ms), listen(edit wanderer, 100ms))
+
+  // The circuits keep a trace of where they've been, but it's nothing like a slip of one sample.
+  expect largest_difference(stayed, returned) < 100
+  expect largest_difference(stayed[1..], returned) > 5000
+}
+
+test "setting the clock lands where playing on would have" {
+  var player = Radio([nonstop(530_000, Sound(noise(1009)))], plain)
+  var skipper = copy player
+  _ = listen(edit player, 2345ms)
+  skipper.set_clock(1345ms)
+  _ = listen(edit skipper, 1s)
+
+  expect skipper.clock() == player.clock()
+  expect largest_difference(listen(edit player, 50ms), listen(edit skipper, 50ms)) < 100
+}
+
+test "the radio plays on from the latest time that the clock can be set to" {
+  var radio = Radio([nonstop(530_000, tone(1000))], plain)
+  radio.set_clock(1us * (1 << 60))
+  _ = listen(edit radio, 300ms)
+  expect peak(listen(edit radio, 10ms)) > 10_000
+}
+
+type Place = Int where 530 <= it <= 680
+type Pause = Int where 1 <= it <= 300
+type Moves = List<(Place, Pause)> where it.size <= 6
+
+test "the radio agrees with a plain one whose stations all play all the time" (moves: Moves) {
+  set_time_limit(120s)
+
+  // With this reach, the oscillators' steps are exact, so the two can't drift apart in phase.
+  var radio = Radio(crowded_band(), Settings { ..plain, reach: 49_152, tuning_help: 75 })
+  var model = PlainRadio {
+    reach: 49_152.0,
+    stations: [
+      PlainStation {
+        frequency: 540_000,
+        strength: 1.0,
+        tape: noise(1009),
+        on_air: 1009,
+        period: 1009,
+      },
+      PlainStation { frequency: 565_000, strength: 0.4, tape: noise(31), on_air: 31, period: 31 },
+      PlainStation {
+        frequency: 620_000,
+        strength: 1.0,
+        tape: noise(4999),
+        on_air: 560 * 48,
+        period: 700 * 48,
+      },
+    ],
+  }
+
+  for (kilohertz, pause) in moves + [(620, 200), (545, 200)] {
+    radio.turn_to(1000 * kilohertz)
+    for _ in 0..pause {
+      heard = listen(edit radio, 1ms)
+      expected = model.play(radio.tuned())
+
+      // The radio's volume comes up over its first tenth of a second.
+      scale = 32_767.0 * min(F64(radio.clock()) / 4800.0, 1.0)
+      for n in 0..48 { expect (F64(heard[n]) - scale * expected[n]).abs() < 150.0 }
+    }
+  }
+}
+
+const lively = Settings { volume_limit: 80 }
+
+test "the sound doesn't depend on the size of the blocks" (sizes: List<u8>) {
+  var whole = Radio(crowded_band(), lively)
+  whole.turn_to(550_000)
+  var pieces = copy whole
+
+  var expected = List.filled(sizes.sum(size => Int(size)), i16(0)), heard = List<i16>()
+  whole.render(edit expected)
+  for size in sizes {
+    var block = List.filled(size, i16(0))
+    pieces.render(edit block)
+    heard.append(block)
+  }
+
+  expect heard == expected and pieces.clock() == heard.size
+}
+
+test "stations that are out of reach make no difference at all" {
+  near = Station { ..nonstop(530_000, tone(1000)), fading: 50 }
+  var alone = Radio([near], lively)
+  var among = Radio(List.filled_by(1000, i => nonstop(570_000 + i, tone(600))) + [near], lively)
+  expect listen(edit alone, 300ms) == listen(edit among, 300ms)
+}
+
+test "hundreds of stations on one frequency overload the aerial, and nothing overflows" {
+  var radio = Radio(List.filled(300, nonstop(530_000, Sound(noise(1009)))), lively)
+  radio.turn_to(each(530_000, 534_000))
+  expect peak(listen(edit radio, 60ms)) <= 26_214 and radio.glow() == 100
+}
+
+type Action =
+  | turn_to(Int)
+  | turn_by(i16)
+  | set_clock(radio_dial.ClockTime)
+  | set_volume(Percent)
+  | set_limit(Percent)
+  | set_help(Percent)
+  | render(u8)
+
+test "any settings and any use are safe" (
+  settings: Settings,
+  places: List<(radio_dial.Frequency, Percent, Percent)>,
+  actions: List<Action>,
+) {
+  stations = places.map(((frequency, strength, fading)) => {
+    Station { ..nonstop(frequency, Sound([32_767, -32_768, -32_768]), strength), fading }
+  })
+
+  var radio = Radio(stations, Settings { ..settings, lowest: 0, highest: 300_000_000_000 })
+  var limit = settings.volume_limit
+  for action in actions {
+    match action {
+      :turn_to(hertz) => radio.turn_to(hertz)
+      :turn_by(hertz) => radio.turn_by(hertz)
+      :set_clock(time) => radio.set_clock(time)
+      :set_volume(volume) => radio.set_volume(volume)
+      :set_help(help) => radio.set_tuning_help(help)
+      :set_limit(percent) => {
+        limit = percent
+        radio.set_volume_limit(percent)
+      }
+      :render(milliseconds) => {
+        expect 100 * peak(listen(edit radio, 1ms * milliseconds)) <= 32_768 * limit
+        expect 0 <= radio.glow() <= 100
+      }
+    }
+  }
+}
