@@ -7,6 +7,7 @@ import ./src/radio
 import ./src/schedule
 import ./src/sound
 import ./src/units
+import ./src/wav
 
 pub const sample_rate = units.sample_rate
 
@@ -24,3 +25,12 @@ pub type BadSetup = radio.BadSetup
 pub type ClockTime = radio.ClockTime
 pub type Percent = units.Percent
 pub type Reach = units.Reach
+
+pub type BadWav = wav.BadWav
+pub type TooLongForWav = wav.TooLongForWav
+
+// Reads a WAV file of any sample rate and number of channels.
+pub fn read_wav(file: [u8]) -> Sound fails BadWav { wav.read(file) }
+
+// Makes a WAV file of blocks that the radio has returned.
+pub fn write_wav(samples: [i16]) -> List<u8> fails TooLongForWav { wav.write(samples) }

@@ -1,0 +1,72 @@
+fn chunk(name: Str, body: [u8]) -> List<u8> {
+  concat([name, u32(body.size).le_bytes(), body, List.filled(body.size % 2, u8(0))])
+}
+
+fn format(tag: u16, bits: u16, channels: u16 = 1, rate: u32 = 48_000) -> List<u8> {
+  var body = List<u8>()
+  body.put_le16(tag)
+  body.put_le16(channels)
+  body.put_le32(rate)
+  body.put_le32(rate * channels * bits / 8)
+  body.put_le16(channels * bits / 8)
+  body.put_le16(bits)
+  body
+}
+
+// A file with a chunk of odd length that a reader has to skip.
+fn file_of(format_chunk: [u8], data: [u8]) -> List<u8> {
+  chunks = chunk("fmt ", format_chunk) + chunk("LIST", "odd") + chunk("data", data)
+  chunk("RIFF", concat(["WAVE", chunks]))
+}
+
+fn samples_in(file: [u8]) -> List<i16> { read(file).samples.value }
+
+test "what's written reads back the same" (rest: List<i16>, last: i16) {
+  samples = rest + [last]
+  expect samples_in(write(samples)) == samples
+}
+
+test "the header, worked by hand" {
+  chunks = chunk("fmt ", format(1, 16)) + chunk("data", [0xfe, 0xff])
+  expect write([-2]) == chunk("RIFF", concat(["WAVE", chunks]))
+}
+
+test "each encoding is read" {
+  expect samples_in(file_of(format(1, 8), [0, 128, 255])) == [-32_768, 0, 32_512]
+  expect samples_in(file_of(format(1, 24), [9, 1, 2, 9, 0, 0x80])) == [513, -32_768]
+  expect samples_in(file_of(format(1, 32), [9, 9, 0xff, 0xff])) == [-1]
+
+  // These are a half, minus two and a NaN.
+  floats: List<u8> = [0, 0, 0, 0x3f, 0, 0, 0, 0xc0, 0, 0, 0xc0, 0x7f]
+  expect samples_in(file_of(format(3, 32), floats)) == [16_384, -32_768, 0]
+
+  extensible = format(0xfffe, 16) + [22, 0, 16, 0, 4, 0, 0, 0, 1, 0] + List.filled(14, u8(0))
+  expect samples_in(file_of(extensible, [7, 0])) == [7]
+}
+
+test "stereo is mixed to mono" {
+  expect samples_in(file_of(format(1, 16, channels: 2), [10, 0, 30, 0, 0, 0, 8, 0])) == [20, 4]
+}
+
+test "other sample rates are converted" {
+  expect samples_in(file_of(format(1, 16, rate: 16_000), [0, 0, 90, 0])) == [0, 30, 60, 90, 60, 30]
+  expect samples_in(file_of(format(1, 16, rate: 96_000), [1, 0, 2, 0, 3, 0])) == [1, 3]
+  expect read(file_of(format(1, 8, rate: 44_100), List.filled(4410, u8(0)))).duration() == 100ms
+}
+
+test "a file from a pipe, whose size was never filled in, is read to its end" {
+  var file = write([1, 2, 3])
+  file.store_le32(40, 0xffff_ffff)
+  expect samples_in(file) == [1, 2, 3]
+}
+
+test "a file that can't be played says why" {
+  expect read("ID3 and then an MP3") fails :not_a_wav
+  expect read(file_of(format(2, 4), [1])) fails :unsupported_encoding
+  expect read(file_of(format(1, 16, channels: 0), [1, 2])) fails :bad_format
+  expect read(file_of(format(1, 16, rate: 1), [1, 2])) fails :bad_format
+  expect read(write([])) fails :no_samples
+
+  whole = file_of(format(1, 16), [1, 2, 3, 4])
+  for size in 12..whole.size { expect read(whole[..size]) fails :truncated }
+}
