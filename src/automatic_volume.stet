@@ -13,7 +13,7 @@ const threshold = full_level / 10
 const fine = 256
 
 internal type AutomaticVolume {
-  // The detector's mean over the last 32 ms or so, which is too slow to follow the program.
+  // The detector's mean over the last 16 ms or so, which is too slow to follow the program.
   carrier: Int = 0,
   // This rises with the carrier, but takes a quarter of a second to follow it down.
   held: Int = 0,
@@ -27,9 +27,9 @@ internal inline fn AutomaticVolume.measure(edit self, envelope: Frame) {
   for sample in envelope { total += sample }
   mean = Int(total) * fine / frame_size
 
-  // A program can't double its carrier. So if the mean has doubled, a stronger station has arrived,
-  // and waiting would let it blare.
-  @carrier = max(@carrier + (mean - @carrier) / 32, mean / 2)
+  // Only loud bass can raise a frame's mean by a third. So such a rise is taken for a stronger
+  // station, which would blare if we waited.
+  @carrier = max(@carrier + (mean - @carrier) / 16, mean * 3 / 4)
   @held = max(@held - @held / 256, @carrier)
 }
 

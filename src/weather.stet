@@ -22,7 +22,7 @@ internal inline fn fill_with_static(
   crackle: i32 = if luck % 320 == 0 { i32(luck >> 30) + 2 } else { 1 }
 
   // A larger crackle would be taken for a station, and light the indicator.
-  size = min(i32(amount) * 20 * crackle, 6000)
+  size = min(i32(amount) * 20 * crackle, 5000)
 
   for n in 0..frame_size {
     noise = i32.wrap(scramble(u32.wrap(now * frame_size) +% u32(n)))
@@ -32,12 +32,13 @@ internal inline fn fill_with_static(
 }
 
 // How much of a station's signal gets through. Two slow waves, at rates that come from its
-// frequency, make dips that are several seconds apart and of uneven depth.
+// frequency, make a dip every five seconds or so, of between half and all of `depth`.
 internal fn fading(depth: Percent, frequency: Frequency, now: Int) -> Fraction {
   seed = scramble(u32.wrap(frequency))
   slow = swell(seed, 13_000 + Int(seed & 8191), now)
   quick = swell(scramble(seed), 4000 + Int(seed >> 21), now)
-  Fraction(one - slow * quick / one * depth / 100)
+  dip = quick * (one + slow) / (2 * one)
+  Fraction(one - dip * depth / 100)
 }
 
 // A wave between 0 and `one`, with a period in milliseconds.

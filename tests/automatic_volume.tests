@@ -24,6 +24,21 @@ test "after a strong station, a weak one swells up within a second" {
   expect peak(listen(edit radio, 10ms)) > usual * 95 / 100
 }
 
+test "landing on a strong station doesn't blare" {
+  var radio = Radio([nonstop(700_000, tone(1000))], plain)
+  radio.turn_to(650_000)
+  _ = listen(edit radio, 300ms)
+
+  var loudest = 0
+  for _ in 0..25 {
+    radio.turn_by(2000)
+    loudest = max(loudest, peak(listen(edit radio, 10ms)))
+  }
+
+  _ = listen(edit radio, 500ms)
+  expect loudest < peak(listen(edit radio, 10ms)) * 7 / 4
+}
+
 fn glow_at(hertz: Int, strength: Int) -> Int {
   var radio = Radio([nonstop(700_000, tone(1000), strength)], plain)
   radio.turn_to(hertz)

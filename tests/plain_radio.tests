@@ -71,7 +71,7 @@ pub fn PlainRadio.play(edit self, tuned: Int) -> List<F64> {
     @bias += (envelope - @bias) / 64.0
   }
 
-  @carrier = max(@carrier + (mean - @carrier) / 32.0, mean / 2.0)
+  @carrier = max(@carrier + (mean - @carrier) / 16.0, mean * 0.75)
   @held = max(@held * 255.0 / 256.0, @carrier)
   heard.map(sample => (sample / max(@held, 0.1)).clamp(-1.0, 1.0))
 }
