@@ -1,5 +1,5 @@
 // The stations, in their order along the dial.
-import ./schedule { Schedule }
+import ./schedule { Cue, Schedule }
 import ./units { Frequency, Millis, Percent, frame_size }
 
 // Stations may share a frequency, as a day service and a night service would.
@@ -14,19 +14,19 @@ pub data Station {
 }
 
 // Fills `out` with what the station sends from the start of the millisecond `now`, and returns
-// whether it's on the air. Nothing that a listener does can change the answer.
-internal fn Station.broadcast(self, now: Millis, edit out: [i16]) -> Bool {
-  claim result == @schedule.is_on_air(now)
-  claim if result {
+// its cue, or none if it's off the air. Nothing that a listener does can change the answer.
+internal fn Station.broadcast(self, now: Millis, edit out: [i16]) -> Cue? {
+  claim (result is not none) == @schedule.is_on_air(now)
+  claim if result is not none {
     any slot in @schedule.slots {
       @schedule.since_start(slot, now) < slot.length
         and slot.sound.continues_with(@schedule.since_start(slot, now) * frame_size, out)
     }
   }
 
-  cue = @schedule.cue(now) else return false
+  cue = try @schedule.cue(now)
   @schedule.slots[cue.slot].sound.play(cue.elapsed * frame_size, edit out)
-  true
+  cue
 }
 
 internal fn Station.distance(self, place: Frequency) -> Frequency {

@@ -36,7 +36,7 @@ test "only stations within reach are found" {
 test "a station sends its program from wherever the clock has reached" {
   var out = [i16(0); 3]
   station = mornings("counting", 100)
-  expect not station.broadcast(8h.ms(), edit out)
-  expect station.broadcast((33h + 21ms).ms(), edit out)
+  expect station.broadcast(8h.ms(), edit out) is none
+  expect station.broadcast((33h + 21ms).ms(), edit out) is not none
   expect out == [8, 9, 10]
 }

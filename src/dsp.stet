@@ -24,7 +24,7 @@ internal type Sine = i32 where -2 * one <= it <= 2 * one
 // Folds the phase into a triangle wave, and rounds that off with a polynomial of degree five.
 internal inline fn cosine(phase: u32) -> Sine {
   triangle = one - abs(i32.wrap(phase) >> 16)
-  square: Fraction = (triangle * triangle) >> 14
+  square = (abs(triangle) * abs(triangle)) >> 14
   (triangle * (25_727 - ((square * (10_520 - ((square * 1177) >> 14))) >> 14))) >> 14
 }
 

@@ -142,18 +142,21 @@ pub fn Radio.render(edit self, edit block: [i16]) {
     if @unheard == 0 { @make_frame() }
     count = min(@unheard, block.size - done)
     ready = @frame[frame_size - @unheard..][..count]
-    scale_to_limit(ready, @settings.volume_limit, edit block[done..done + count])
+    turn_down(ready, @settings.volume_limit, edit block[done..done + count])
     @unheard -= count
     done += count
   }
 }
 
 fn Radio.make_frame(edit self) {
+  claim @unheard == frame_size
+
   @tuner.advance(@knob, @band, @settings.reach, @settings.tuning_help, @next_frame)
-  @receiver.receive(@band, @tuner, @next_frame, edit @frame)
+  var received = [i16(0); frame_size]
+  @receiver.receive(@band, @tuner, @next_frame, edit received)
 
   @eased_volume += (@volume - @eased_volume).sign()
-  for edit sample in @frame { sample = i16(i32(sample) * i32(@eased_volume) / 100) }
+  turn_down(received, @eased_volume, edit @frame)
 
   @next_frame += 1
   @unheard = frame_size
@@ -163,10 +166,11 @@ spec fn is_within_limit(sample: Int, limit: Int) -> Bool {
   100 * max(sample, -sample) <= 32_768 * limit
 }
 
-// The limit scales the sound and doesn't clip it, so a low limit causes no distortion.
-simd fn scale_to_limit(samples: [i16], limit: Percent, edit out: [i16]) {
+// This scales the sound and doesn't clip it, so a low limit causes no distortion.
+simd fn turn_down(samples: [i16], limit: Percent, edit out: [i16]) {
   require out.size == samples.size
   claim every sample in out { is_within_limit(sample, limit) }
+  claim every i in 0..out.size { out[i] == samples[i] * limit / 100 }
 
   for i in 0..samples.size { out[i] = i16(i32(samples[i]) * i32(limit) / 100) }
 }

@@ -2,6 +2,7 @@
 // carrier, which turns at its distance from that frequency. Their sum goes through the tuning
 // filter, and its envelope is the sound. So a station that's off tune is weak and distorted, and
 // two that are close whistle against each other, for the same reasons as in a real set.
+import arrays
 import ./automatic_volume { AutomaticVolume }
 import ./band { Band, Station }
 import ./dsp { Fraction, Frame, LowPass, cosine, magnitude, max_voltage, one, sine }
@@ -95,13 +96,14 @@ inline fn Receiver.add_stations(
   var program = [i16(0); frame_size]
   (from, to) = band.near(tuned, @reach)
   for station in band.stations[from..to] {
-    if not station.broadcast(now, edit program) { continue }
+    cue = station.broadcast(now, edit program) else continue
+    power = station.schedule.power(cue, now)
+    share = reception(station, tuned, @reach, now)
 
     // Like its program, a station's carrier is found from the clock.
     step = @step(station.frequency)
     phase = step *% u32.wrap(now * frame_size) -% @local_phase
-    taper = edge_taper(station.distance(tuned), @reach)
-    carrier = (carrier_size(station, taper, now), carrier_size(station, taper, now + 1))
+    carrier = (scale(power.0, share), scale(power.1, share))
     add_carrier(program, carrier, phase, step -% @step(tuned), edit signal)
   }
 
@@ -112,16 +114,21 @@ fn Receiver.step(self, frequency: Frequency) -> u32 { u32.wrap(frequency) *% @st
 
 // Takes a station down to nothing over the last quarter of the reach, so that there's no click
 // where it stops being processed.
-fn edge_taper(distance: Frequency, reach: Reach) -> Int {
-  min(4 * (reach - distance) * one / reach, one)
+fn edge_taper(distance: Frequency, reach: Reach) -> Fraction {
+  Fraction(min(4 * (reach - distance) * one / reach, one))
 }
 
-// The size of a station's carrier at the aerial, at the instant `now`.
-fn carrier_size(station: Station, taper: Int, now: Int) -> Fraction {
-  sent = Int(station.schedule.power(now)) * station.strength / 100
-  arrived = sent * weather.fading(station.fading, station.frequency, now) / one
-  Fraction(arrived * taper / one)
+// How much of what a station sends arrives at the aerial.
+fn reception(station: Station, tuned: Frequency, reach: Reach, now: Millis) -> Fraction {
+  strength = Fraction(one * station.strength / 100)
+  faded = scale(strength, weather.fading(station.fading, station.frequency, now))
+  scale(faded, edge_taper(station.distance(tuned), reach))
 }
+
+fn scale(a: Fraction, b: Fraction) -> Fraction { (a * b) >> 14 }
+
+// In 256ths.
+const progress_through_frame: [u8; frame_size] = arrays.filled_by(n => u8(n * 256 / frame_size))
 
 // `carrier` has its size at each end of the frame. It slides between them, since steps would buzz.
 inline fn add_carrier(
@@ -131,9 +138,9 @@ inline fn add_carrier(
   step: u32,
   edit signal: Pair<Frame>,
 ) {
-  slope = (carrier.1 - carrier.0) * 256 / frame_size
   for n in 0..frame_size {
-    size = carrier.0 + ((slope * i32(n)) >> 8)
+    progress = i32(progress_through_frame[n])
+    size = (carrier.0 * (256 - progress) + carrier.1 * progress) >> 8
 
     // A full-scale sample moves the carrier by seven eighths, so it never quite vanishes.
     amplitude = ((one + ((i32(program[n]) * 7) >> 4)) * size) >> 14

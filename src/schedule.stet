@@ -124,14 +124,16 @@ internal fn Schedule.cue(self, now: Int) -> Cue? {
 // How long a transmitter takes to power up or down. A sudden carrier would make a loud thump.
 const warm_up = 250
 
-// How much of its power the transmitter has at the instant `now`. Programs that follow each other
-// without a gap don't interrupt it.
-internal fn Schedule.power(self, now: Int) -> Fraction {
-  cue = @cue(now) else return 0
+// How much of its power the transmitter has at the start and the end of the millisecond `now`,
+// whose cue is given. Programs that follow each other without a gap don't interrupt it.
+internal fn Schedule.power(self, cue: Cue, now: Millis) -> (Fraction, Fraction) {
   remaining = @slots[cue.slot].length - cue.elapsed
+  is_warming = cue.elapsed < warm_up and @cue(now - cue.elapsed - 1) is none
+  is_cooling = remaining <= warm_up and @cue(now + remaining) is none
 
-  var warmth = warm_up
-  if cue.elapsed < warmth and @cue(now - cue.elapsed - 1) is none { warmth = cue.elapsed }
-  if remaining < warmth and @cue(now + remaining) is none { warmth = remaining }
-  Fraction(warmth * one / warm_up)
+  rise = if is_warming { cue.elapsed } else { warm_up }
+  fall = if is_cooling { remaining } else { warm_up + 1 }
+  (warmth(min(rise, fall)), warmth(min(rise + 1, fall - 1)))
 }
+
+fn warmth(milliseconds: Int) -> Fraction { Fraction(min(milliseconds, warm_up) * one / warm_up) }

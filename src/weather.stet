@@ -33,7 +33,7 @@ internal inline fn fill_with_static(
 
 // How much of a station's signal gets through. Two slow waves, at rates that come from its
 // frequency, make a dip every five seconds or so, of between half and all of `depth`.
-internal fn fading(depth: Percent, frequency: Frequency, now: Int) -> Fraction {
+internal fn fading(depth: Percent, frequency: Frequency, now: Millis) -> Fraction {
   seed = scramble(u32.wrap(frequency))
   slow = swell(seed, 13_000 + Int(seed & 8191), now)
   quick = swell(scramble(seed), 4000 + Int(seed >> 21), now)
@@ -42,7 +42,7 @@ internal fn fading(depth: Percent, frequency: Frequency, now: Int) -> Fraction {
 }
 
 // A wave between 0 and `one`, with a period in milliseconds.
-fn swell(start: u32, period: Int, now: Int) -> Int {
+fn swell(start: u32, period: Int, now: Millis) -> Int {
   phase = start +% u32.wrap(now) *% (0xffff_ffff / u32(period))
   ((one + Int(cosine(phase))) / 2).clamp(0, one)
 }
