@@ -49,9 +49,13 @@ pub type Radio {
   frame: [i16; frame_size] = [0; frame_size],
   unheard: Size = 0,
 } where unheard <= frame_size and settings.lowest <= settings.highest
+  // Nothing that's done to a radio can change its stations.
+  claim every pub method { identical(@band, old @band) }
 
 // The clock starts at zero, and the knob at the bottom of the dial.
 pub fn Radio.new(stations: [Station], settings: Settings) -> Radio fails BadSetup {
+  claim if succeeds { result.settings == settings and result.clock() == 0 }
+
   if settings.lowest > settings.highest { fail :dial_is_backward }
   for station in stations {
     if not settings.lowest <= station.frequency <= settings.highest {
@@ -75,7 +79,7 @@ pub type ClockTime = Duration where it >= 0s
 
 // Sets the broadcast clock, to the millisecond. Daily schedules count from a midnight at zero.
 pub fn Radio.set_clock(edit self, time: ClockTime) {
-  claim @clock() == time.ms() * frame_size
+  claim @clock() == time.ms() * frame_size and @settings == old @settings
 
   (@next_frame, @unheard) = (time.ms(), 0)
 }
@@ -129,7 +133,8 @@ pub fn Radio.glow(self) -> Percent { @receiver.automatic_volume.glow() }
 pub fn Radio.render(edit self, edit block: [i16]) {
   claim every sample in block { is_within_limit(sample, old @settings.volume_limit) }
   claim @clock() == (old self).clock() + block.size
-  claim identical(@band, old @band) and @settings == old @settings
+  claim @settings == old @settings
+  claim terminates
   claim never allocates
   claim never frees
 
