@@ -2,7 +2,6 @@
 // carrier, which turns at its distance from that frequency. Their sum goes through the tuning
 // filter, and its envelope is the sound. So a station that's off tune is weak and distorted, and
 // two that are close whistle against each other, for the same reasons as in a real set.
-import arrays
 import ./automatic_volume { AutomaticVolume }
 import ./band { Band, Station }
 import ./dsp { Fraction, Frame, LowPass, cosine, magnitude, max_voltage, one, sine }
@@ -128,7 +127,13 @@ fn reception(station: Station, tuned: Frequency, reach: Reach, now: Millis) -> F
 fn scale(a: Fraction, b: Fraction) -> Fraction { (a * b) >> 14 }
 
 // In 256ths.
-const progress_through_frame: [u8; frame_size] = arrays.filled_by(n => u8(n * 256 / frame_size))
+const progress_through_frame = ramp()
+
+fn ramp() -> [u8; frame_size] {
+  var steps = [u8(0); frame_size]
+  for n in 0..frame_size { steps[n] = u8(n * 256 / frame_size) }
+  steps
+}
 
 // `carrier` has its size at each end of the frame. It slides between them, since steps would buzz.
 inline fn add_carrier(
