@@ -11,3 +11,17 @@
 4. A station is on the air exactly when its schedule says so, and plays what the staff chose.
 5. Stations that are far from the needle can't be heard, and don't slow the radio down.
 6. The sound doesn't depend on the size of the blocks that my player asks for, and making a block never allocates memory.
+
+## Other rules
+- Rule 1 is about a station's place in its program. What's heard also has that moment's static, and the automatic volume takes up to a second to recover from a stronger station.
+- Schedules and `set_clock` round down to a millisecond. Time zones and summer time are left to the host.
+- Each program starts its sound from the beginning, and cuts it off when the program ends. A program may run past the end of its schedule's period.
+- A nonstop station's sound began when the clock was at zero. To have it carry on from one day to the next, count the clock from one fixed midnight.
+- Programs that overlap are refused, and so is a station beyond the ends of the dial.
+- Stations may share a frequency. If both are on the air, both are heard.
+- A station takes a quarter of a second to come up after a gap in its schedule, and to die away before one. Its sound is playing during that time.
+- The needle trails the knob by about 16 ms, and stops at the ends of the dial. A new radio starts at the bottom of the dial, and its volume comes up over a tenth of a second.
+- Tuning help takes a second and a half to reach its full pull. It lets go at once when the nearest station changes or signs off.
+- If two stations are equally near, the help picks the lower frequency. A station's strength makes no difference to it.
+- The automatic volume evens out the stations' strengths, and not the loudness of their recordings.
+- WAV files can be 8, 16, 24 or 32-bit PCM or 32-bit float, at 4 kHz or more, with any number of channels. A file that's cut short is refused.

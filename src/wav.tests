@@ -65,6 +65,9 @@ test "a file that can't be played says why" {
   expect read(file_of(format(2, 4), [1])) fails :unsupported_encoding
   expect read(file_of(format(1, 16, channels: 0), [1, 2])) fails :bad_format
   expect read(file_of(format(1, 16, rate: 1), [1, 2])) fails :bad_format
+  expect read(file_of(format(1, 16)[..15], [1, 2])) fails :bad_format
+  expect read(file_of(format(0xfffe, 16), [1, 2])) fails :bad_format
+  expect read(chunk("RIFF", concat(["WAVE", chunk("data", [1, 2])]))) fails :bad_format
   expect read(write([])) fails :no_samples
 
   whole = file_of(format(1, 16), [1, 2, 3, 4])
