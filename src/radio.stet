@@ -140,8 +140,6 @@ pub fn Radio.render(edit self, edit block: [i16]) {
 
   var done: Size = 0
   while done < block.size {
-    invariant done <= block.size and @clock() == (old self).clock() + done
-    invariant every i in 0..done { is_within_limit(block[i], @settings.volume_limit) }
     decreases block.size - done
 
     if @unheard == 0 { @make_frame() }

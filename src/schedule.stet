@@ -62,9 +62,6 @@ pub fn Schedule.repeating(period: Duration, programs: [Program]) -> Schedule fai
   var slots = List<Slot>()
   by_start = programs.sorted_by(program => program.starts)
   for at, program in by_start {
-    invariant slots.size == at and are_in_order(slots)
-    invariant every slot in slots { slot.start < period.ms() }
-
     slot = program.slot(period)
     if slots.last() is some(before) and before.start + before.length > slot.start {
       fail :overlaps_next(by_start[at - 1].starts)

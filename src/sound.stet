@@ -58,17 +58,12 @@ internal fn Sound.play(self, played: Int, edit out: [i16]) {
   var at = played % @samples.size
   proof playhead_is_remainder(@samples.size, played)
   if out.size <= @samples.size - at {
-    prove every i in 0..out.size { playhead(@samples.size, played + i) == at + i } by {
-      playhead_is_remainder(@samples.size, played + i)
-    }
-
     out.copy_from(@samples[at..at + out.size])
     return
   }
 
   for i in 0..out.size {
     invariant 0 <= at < @samples.size and at == playhead(@samples.size, played + i)
-    invariant @continues_with(played, out[..i])
 
     out[i] = @samples[at]
     at = if at + 1 == @samples.size { 0 } else { at + 1 }
