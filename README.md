@@ -4,7 +4,7 @@ A make-believe old radio, as a Stet package. You give it sounds and schedules, a
 The package does no input or output. Your program reads the knob and plays the blocks.
 
 ## Using it
-Add it with `stet add PATH clinic/radio_dial`. This program needs two WAV files of your own:
+Add it with `stet add PATH clinic/radio_dial`. This program needs two WAV files of your own, and `may read songs.wav, news.wav` under its limits in package.stet:
 
 ```stet
 import clinic/radio_dial { Program, Radio, Schedule, Settings, Station }
@@ -76,8 +76,9 @@ Only the stations within reach are processed, with integers, a millisecond at a 
 - A schedule's programs never overlap, and a station is on the air exactly when one of them covers the time. Turning the staff's list into those programs is only tested.
 - The search for nearby stations finds exactly those within reach.
 - `render` never allocates or frees memory, and never loops forever.
+- No WAV file can make the reader overflow or index out of range.
 
-No WAV file can make the reader's own code overflow or index out of range. Some of the radio's arithmetic is checked at run time instead, and is tested with extreme settings.
+Some of the radio's own arithmetic is checked at run time instead, and is tested with extreme settings.
 
 ## What's only tested
 - The whole radio is compared, sample by sample, with a plain floating-point one in which every station plays all the time. That covers the tuning filter, the detector and the automatic volume.
