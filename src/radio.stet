@@ -79,7 +79,8 @@ pub type ClockTime = Duration where it >= 0s
 
 // Sets the broadcast clock, to the millisecond. Daily schedules count from a midnight at zero.
 pub fn Radio.set_clock(edit self, time: ClockTime) {
-  claim @clock() == time.ms() * frame_size and @settings == old @settings
+  claim @clock() == time.ms() * frame_size
+  claim identical(self, Radio { ..old self, next_frame: @next_frame, unheard: @unheard })
 
   (@next_frame, @unheard) = (time.ms(), 0)
 }
@@ -88,12 +89,14 @@ pub fn Radio.set_clock(edit self, time: ClockTime) {
 pub fn Radio.turn_to(edit self, hertz: Int) {
   // Turning the knob changes nothing else, so it can't disturb a station or the clock.
   claim identical(self, Radio { ..old self, knob: @knob })
+  claim @knob == min(max(hertz, @settings.lowest), @settings.highest)
 
   @knob = hertz.clamp(@settings.lowest, @settings.highest)
 }
 
 pub fn Radio.turn_by(edit self, hertz: Int) {
   claim identical(self, Radio { ..old self, knob: @knob })
+  claim @knob == min(max(old @knob + hertz, @settings.lowest), @settings.highest)
 
   @turn_to(hertz.saturating_add(@knob))
 }
@@ -105,14 +108,15 @@ pub fn Radio.set_volume(edit self, volume: Percent) {
 }
 
 pub fn Radio.set_volume_limit(edit self, limit: Percent) {
-  claim @settings.volume_limit == limit and @clock() == (old self).clock()
+  claim @settings == Settings { ..old @settings, volume_limit: limit }
+  claim identical(self, Radio { ..old self, settings: @settings })
 
   @settings.volume_limit = limit
 }
 
 pub fn Radio.set_tuning_help(edit self, help: Percent) {
   claim @settings == Settings { ..old @settings, tuning_help: help }
-  claim @clock() == (old self).clock()
+  claim identical(self, Radio { ..old self, settings: @settings })
 
   @settings.tuning_help = help
 }
@@ -133,7 +137,7 @@ pub fn Radio.glow(self) -> Percent { @receiver.automatic_volume.glow() }
 pub fn Radio.render(edit self, edit block: [i16]) {
   claim every sample in block { is_within_limit(sample, old @settings.volume_limit) }
   claim @clock() == (old self).clock() + block.size
-  claim @settings == old @settings
+  claim @settings == old @settings and @knob == old @knob and @volume == old @volume
   claim terminates
   claim never allocates
   claim never frees

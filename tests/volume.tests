@@ -1,4 +1,4 @@
-import radio_dial { Radio, Settings, Sound }
+import radio_dial { Percent, Radio, Settings, Sound }
 import ./listening { heard_at, listen, nonstop, peak, plain, tone }
 
 fn blaring() -> Sound {
@@ -31,4 +31,15 @@ test "the listener's volume is a share of the limit" {
   radio.set_volume(0)
   _ = listen(edit radio, 100ms)
   expect peak(listen(edit radio, 10ms)) == 0
+}
+
+test "lowering the limit makes no sample louder" (volume: Percent, a: Percent, b: Percent) {
+  var before = Radio([nonstop(530_000, blaring())], Settings { volume_limit: max(a, b) })
+  before.set_volume(volume)
+  _ = listen(edit before, 110ms)
+  var after = copy before
+  after.set_volume_limit(min(a, b))
+
+  (usual, lowered) = (listen(edit before, 110ms), listen(edit after, 110ms))
+  for n in 0..usual.size { expect lowered[n].abs() <= usual[n].abs() }
 }
