@@ -54,6 +54,12 @@ pub type Radio {
 
 // The clock starts at zero, and the knob at the bottom of the dial.
 pub fn Radio.new(stations: [Station], settings: Settings) -> Radio fails BadSetup {
+  claim succeeds
+    == (settings.lowest <= settings.highest
+      and every station in stations { settings.lowest <= station.frequency <= settings.highest })
+
+  // It has just the stations that it was given, each as it was given.
+  claim if succeeds { is_permutation(result.band.stations, stations) }
   claim if succeeds { result.settings == settings and result.clock() == 0 }
 
   if settings.lowest > settings.highest { fail :dial_is_backward }

@@ -28,6 +28,48 @@ spec fn are_in_order(slots: [Slot]) -> Bool {
   }
 }
 
+// A program's start and end, in whole milliseconds from the start of the period.
+spec fn Program.start(self) -> Int { @starts.micros().floor_div(1000) }
+spec fn Program.end(self) -> Int { (@starts.micros() + @lasts.micros()).floor_div(1000) }
+
+spec fn Slot.is_for(self, program: Program) -> Bool {
+  @start == program.start()
+    and @start + @length == program.end()
+    and identical(@sound, program.sound)
+}
+
+// Whether it has a slot for each of the programs that staff listed, and no others.
+spec fn Schedule.follows(self, period: Duration, programs: [Program]) -> Bool {
+  @period == period.ms()
+    and every program in programs {
+      any slot in @slots { slot.is_for(program) }
+    }
+    and every slot in @slots {
+      any program in programs { slot.is_for(program) }
+    }
+}
+
+spec fn Program.fits(self, period: Duration) -> Bool {
+  @is_in_range(period) and @end() <= @start() + period.ms()
+}
+
+spec fn Program.is_in_range(self, period: Duration) -> Bool {
+  0 <= @start() < period.ms() and 1ms <= @lasts <= period
+}
+
+spec fn Program.is_clear_of(self, other: Program, period: Duration) -> Bool {
+  (@end() <= other.start() and other.end() <= @start() + period.ms())
+    or (other.end() <= @start() and @end() <= other.start() + period.ms())
+}
+
+spec fn can_follow(period: Duration, programs: [Program]) -> Bool {
+  period >= 1ms
+    and every program in programs { program.fits(period) }
+    and every j in 0..programs.size {
+      every i in 0..j { programs[i].is_clear_of(programs[j], period) }
+    }
+}
+
 // Each Duration is the `starts` of the program at fault.
 pub type BadSchedule =
   | period_too_short
@@ -48,20 +90,38 @@ BadSchedule is Shown {
 
 // A station that's always on the air. Its sound began when the clock was at zero.
 pub fn Schedule.nonstop(sound: Sound) -> Schedule {
+  claim every now: Int { result.is_on_air(now) }
+  claim every slot in result.slots { identical(slot.sound, sound) }
+  claim every slot in result.slots {
+    every now in 0..last_millisecond { result.since_start(slot, now) == now }
+  }
+
   Schedule { period: last_millisecond, slots: [Slot { start: 0, length: last_millisecond, sound }] }
 }
 
 pub fn Schedule.daily(programs: [Program]) -> Schedule fails BadSchedule {
+  claim succeeds == can_follow(24h, programs)
+  claim if succeeds { result.follows(24h, programs) }
+
   Schedule.repeating(24h, programs)
 }
 
 // The programs can be in any order. Between them, the station is off the air.
 pub fn Schedule.repeating(period: Duration, programs: [Program]) -> Schedule fails BadSchedule {
+  claim succeeds == can_follow(period, programs)
+  claim if succeeds { result.follows(period, programs) }
+
   if period < 1ms { fail :period_too_short }
 
   var slots = List<Slot>()
   by_start = programs.sorted_by(program => program.starts)
+  proof permutation_all_pairs(by_start, programs, (a, b) => a.is_clear_of(b, period))
+  proof permutation_has_same_items(by_start, programs)
   for at, program in by_start {
+    invariant slots.size == at and are_in_order(slots)
+    invariant every i in 0..at { slots[i].is_for(by_start[i]) }
+    invariant every i in 0..at { by_start[i].is_in_range(period) }
+
     slot = program.slot(period)
     if slots.last() is some(before) and before.start + before.length > slot.start {
       fail :overlaps_next(by_start[at - 1].starts)
@@ -74,16 +134,31 @@ pub fn Schedule.repeating(period: Duration, programs: [Program]) -> Schedule fai
     fail :overlaps_next(by_start[slots.size - 1].starts)
   }
 
+  prove every i in 0..slots.size { by_start[i].end() <= by_start[0].start() + period.ms() }
+  prove every i in 0..slots.size { by_start[0].start() <= by_start[i].start() }
+  prove every i in 0..slots.size { by_start[i].fits(period) }
+  prove every j in 0..slots.size {
+    every i in 0..j { by_start[i].end() <= by_start[j].start() }
+  }
+
+  prove every j in 0..slots.size {
+    every i in 0..j { by_start[i].is_clear_of(by_start[j], period) }
+  }
+
   Schedule { period: period.ms(), slots }
 }
 
 fn Program.slot(self, period: Duration) -> Slot fails BadSchedule {
+  claim succeeds == @is_in_range(period)
+  claim if succeeds { result.is_for(self) }
+
   if @starts < 0s or @starts.ms() >= period.ms() { fail :starts_outside_period(@starts) }
   if @lasts < 1ms { fail :too_short(@starts) }
   if @lasts > period { fail :overlaps_next(@starts) }
 
-  start = @starts.ms()
-  Slot { start, length: (@starts + @lasts).ms() - start, sound: @sound }
+  // These are added as numbers, since a sum of Durations stops at the largest one.
+  (start, end) = (@starts.ms(), (@starts.micros() + @lasts.micros()) / 1000)
+  Slot { start, length: end - start, sound: @sound }
 }
 
 // Says that slot number `slot` is on the air, and has been for `elapsed` milliseconds.

@@ -36,6 +36,12 @@ test "programs that follow each other still do after rounding" {
   expect whats_on(schedule, 2ms) == (2, 0s)
 }
 
+test "a program that ends past the largest Duration isn't cut short" {
+  longest = 1us * (1 << 60)
+  schedule = Schedule.repeating(longest, [program(longest - 1h, 2h)])
+  expect whats_on(schedule, 30m) == (0, 90m)
+}
+
 test "a schedule that can't be followed is refused, and the program is named" {
   expect Schedule.repeating(each(-1h, 0s, 999us), []) fails :period_too_short
   expect Schedule.daily([program(24h, 1h)]) fails :starts_outside_period(24h)

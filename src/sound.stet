@@ -20,6 +20,11 @@ pub fn Sound.new(take samples: List<i16>) -> Sound fails EmptySound {
 
 // Makes a playlist, by copying the sounds end to end.
 pub fn Sound.join(sounds: [Sound]) -> Sound fails EmptySound {
+  claim fails == sounds.is_empty()
+  claim if succeeds {
+    result.samples.value == sounds.flat_map(sound => sound.samples.value)
+  }
+
   var samples = List<i16>()
   samples.reserve(sounds.sum(sound => sound.samples.size))
   for sound in sounds { samples.extend(sound.samples.value) }
