@@ -49,6 +49,8 @@ pub type Radio {
   frame: [i16; frame_size] = [0; frame_size],
   unheard: Size = 0,
 } where unheard <= frame_size and settings.lowest <= settings.highest
+  claim @receiver.reach == @settings.reach
+
   // Nothing that's done to a radio can change its stations.
   claim every pub method { identical(@band, old @band) }
 
@@ -162,7 +164,18 @@ pub fn Radio.render(edit self, edit block: [i16]) {
 }
 
 fn Radio.make_frame(edit self) {
-  claim @unheard == frame_size
+  proved require @unheard == 0
+  claim @unheard == frame_size and @clock() == (old self).clock()
+
+  // The frame is received from the radio's own stations, at the time that its clock shows, and with
+  // no more help than its settings allow.
+  claim Receiver.receive.calls.size == 1
+  claim before Receiver.receive(_, band, tuner, now) {
+    identical(band, old @band)
+      and now * frame_size == (old self).clock()
+      and 100 * (tuner.tuned - tuner.needle).abs()
+        <= old @settings.reach * old @settings.tuning_help
+  }
 
   @tuner.advance(@knob, @band, @settings.reach, @settings.tuning_help, @next_frame)
   var received = [i16(0); frame_size]

@@ -17,7 +17,7 @@ const edge_offset = 18_000
 data Pair<T> { real: T, imaginary: T }
 
 internal type Receiver {
-  reach: Reach,
+  internal readonly reach: Reach,
   static: Percent,
   whistles: Percent,
   // How far a phase turns in a sample, for each hertz on the dial.
@@ -50,6 +50,20 @@ internal simd fn Receiver.receive(
 ) {
   // All sound is made here, so the rule of tuning help holds for every frame that's heard.
   proved require tuner.pulls_only_to_nearest(band, now)
+
+  // Just the stations within reach of the tuned frequency are added, as they are at `now`.
+  claim before Receiver.add_station(_, station, tuned, time) {
+    tuned == tuner.tuned
+      and time == now
+      and band.stations.has(station)
+      and station.distance(tuned) < old @reach
+  }
+
+  claim every station in band.stations {
+    if station.distance(tuner.tuned) < old @reach { Receiver.add_station(station: station) called }
+  }
+
+  claim never uses add_carrier except [Receiver.add_station]
 
   var signal = Pair<Frame> { real: [0; frame_size], imaginary: [0; frame_size] }
   weather.fill_with_static(@static, now, edit signal.real, edit signal.imaginary)
@@ -92,21 +106,32 @@ inline fn Receiver.add_stations(
   now: Millis,
   edit signal: Pair<Frame>,
 ) {
-  var program = [i16(0); frame_size]
   (from, to) = band.near(tuned, @reach)
-  for station in band.stations[from..to] {
-    cue = station.broadcast(now, edit program) else continue
-    power = station.schedule.power(cue, now)
-    share = reception(station, tuned, @reach, now)
-
-    // Like its program, a station's carrier is found from the clock.
-    step = @step(station.frequency)
-    phase = step *% u32.wrap(now * frame_size) -% @local_phase
-    carrier = (scale(power.0, share), scale(power.1, share))
-    add_carrier(program, carrier, phase, step -% @step(tuned), edit signal)
-  }
-
+  for station in band.stations[from..to] { @add_station(station, tuned, now, edit signal) }
   @local_phase = @local_phase +% @step(tuned) *% frame_size
+}
+
+inline fn Receiver.add_station(
+  self,
+  station: Station,
+  tuned: Frequency,
+  now: Millis,
+  edit signal: Pair<Frame>,
+) {
+  // A station that's on the air gets one carrier, which carries what the station sends at `now`.
+  claim add_carrier.calls.size == Int(station.schedule.is_on_air(now))
+  claim before add_carrier(program) { station.sends(now, program) }
+
+  var program = [i16(0); frame_size]
+  cue = station.broadcast(now, edit program) else return
+  power = station.schedule.power(cue, now)
+  share = reception(station, tuned, @reach, now)
+
+  // Like its program, a station's carrier is found from the clock.
+  step = @step(station.frequency)
+  phase = step *% u32.wrap(now * frame_size) -% @local_phase
+  carrier = (scale(power.0, share), scale(power.1, share))
+  add_carrier(program, carrier, phase, step -% @step(tuned), edit signal)
 }
 
 fn Receiver.step(self, frequency: Frequency) -> u32 { u32.wrap(frequency) *% @step_per_hertz }
