@@ -1,4 +1,4 @@
-import radio_dial { Percent, Program, Radio, Schedule, Settings, Sound, Station }
+import radio_dial { ClockTime, Percent, Program, Radio, Schedule, Settings, Sound, Station }
 import random
 import ./listening { listen, nonstop, peak, plain, tone }
 import ./plain_radio { PlainRadio, PlainStation }
@@ -19,6 +19,7 @@ fn crowded_band() -> List<Station> {
     nonstop(540_000, Sound(noise(1009))),
     nonstop(565_000, Sound(noise(31)), strength: 40),
     part_time(620_000, Sound(noise(4999))),
+    Station { ..nonstop(670_000, Sound(noise(2003))), fading: 80 },
   ]
 }
 
@@ -67,43 +68,65 @@ type Place = Int where 530 <= it <= 680
 type Pause = Int where 1 <= it <= 300
 type Moves = List<(Place, Pause)> where it.size <= 6
 
-test "the radio agrees with a plain one whose stations all play all the time" (moves: Moves) {
-  set_time_limit(120s)
+fn plain_band() -> List<PlainStation> {
+  [
+    PlainStation {
+      frequency: 540_000,
+      strength: 1.0,
+      tape: noise(1009),
+      on_air: 1009,
+      period: 1009,
+    },
+    PlainStation { frequency: 565_000, strength: 0.4, tape: noise(31), on_air: 31, period: 31 },
+    PlainStation {
+      frequency: 620_000,
+      strength: 1.0,
+      tape: noise(4999),
+      on_air: 560 * 48,
+      period: 700 * 48,
+    },
+    PlainStation {
+      frequency: 670_000,
+      strength: 1.0,
+      fading: 0.8,
+      tape: noise(2003),
+      on_air: 2003,
+      period: 2003,
+    },
+  ]
+}
 
-  // With this reach, the oscillators' steps are exact, so the two can't drift apart in phase.
-  var radio = Radio(crowded_band(), Settings { ..plain, reach: 49_152, tuning_help: 75 })
-  var model = PlainRadio {
-    reach: 49_152.0,
-    stations: [
-      PlainStation {
-        frequency: 540_000,
-        strength: 1.0,
-        tape: noise(1009),
-        on_air: 1009,
-        period: 1009,
-      },
-      PlainStation { frequency: 565_000, strength: 0.4, tape: noise(31), on_air: 31, period: 31 },
-      PlainStation {
-        frequency: 620_000,
-        strength: 1.0,
-        tape: noise(4999),
-        on_air: 560 * 48,
-        period: 700 * 48,
-      },
-    ],
-  }
+fn expect_both_radios_agree(start: ClockTime, moves: Moves) {
+  settings = Settings { ..plain, reach: plain_radio.reach, tuning_help: 75 }
+  var radio = Radio(crowded_band(), settings), model = PlainRadio(plain_band(), start.ms())
+  radio.set_clock(start)
 
-  for (kilohertz, pause) in moves + [(620, 200), (545, 200)] {
+  var volume = 0
+  for (kilohertz, pause) in moves + [(620, 200), (545, 200), (668, 200)] {
     radio.turn_to(1000 * kilohertz)
     for _ in 0..pause {
       heard = listen(edit radio, 1ms)
       expected = model.play(radio.tuned())
 
       // The radio's volume comes up over its first tenth of a second.
-      scale = 32_767.0 * min(F64(radio.clock()) / 4800.0, 1.0)
+      volume = min(volume + 1, 100)
+      scale = 32_767.0 * F64(volume) / 100.0
       for n in 0..48 { expect (F64(heard[n]) - scale * expected[n]).abs() < 150.0 }
     }
   }
+}
+
+test "the radio agrees with a plain one whose stations all play all the time" (
+  start: ClockTime,
+  moves: Moves,
+) {
+  set_time_limit(120s)
+  expect_both_radios_agree(start, moves)
+}
+
+test "the two still agree as a count of samples or milliseconds outgrows 32 bits" {
+  count = each(1 << 31, 1 << 32, 1 << 40) / each(1, 48)
+  expect_both_radios_agree(1ms * count - each(300ms, 500ms), [])
 }
 
 const lively = Settings { volume_limit: 80 }
@@ -140,7 +163,7 @@ test "hundreds of stations on one frequency overload the aerial, and nothing ove
 type Action =
   | turn_to(Int)
   | turn_by(i16)
-  | set_clock(radio_dial.ClockTime)
+  | set_clock(ClockTime)
   | set_volume(Percent)
   | set_limit(Percent)
   | set_help(Percent)

@@ -1,17 +1,40 @@
 // A slow and obvious radio to compare the real one with. It works in floats, a sample at a time,
-// and every station really plays all the time. It has no static or fading.
+// and every station really plays all the time. It has no static or whistle.
 import math { tau }
 
 // It's on the air for the first `on_air` samples of every `period`.
 pub data PlainStation {
   frequency: Int,
   strength: F64,
+  fading: F64 = 0.0,
   tape: List<i16>,
   on_air: Int,
   period: Int,
   playhead: Int = 0,
   time: Int = 0,
   angle: F64 = 0.0,
+}
+
+fn hash(n: u32) -> u32 {
+  var x = n
+  x = (x ^ (x >> 16)) *% 0x7feb_352d
+  x = (x ^ (x >> 15)) *% 0x846c_a68b
+  x ^ (x >> 16)
+}
+
+// Between 0 and 1. Its phase is in 2^32ths of a turn, and its period in milliseconds.
+fn wave(phase: u32, period: Int, now: Int) -> F64 {
+  turn = 1 << 32
+  turned = (phase + (now % turn) * ((turn - 1) / period)) % turn
+  (1.0 + (tau * F64(turned) / F64(turn)).cos()) / 2.0
+}
+
+// The share of its signal that the weather lets through in the millisecond `now`.
+fn PlainStation.gets_through(self, now: Int) -> F64 {
+  seed = hash(u32(@frequency))
+  slow = wave(seed, 13_000 + Int(seed) % 8192, now)
+  quick = wave(hash(seed), 4000 + Int(seed >> 21), now)
+  1.0 - @fading * quick * (1.0 + slow) / 2.0
 }
 
 // Returns the size of its modulated carrier for one sample.
@@ -37,9 +60,15 @@ fn low_pass(edit recent: [F64; 9], sample: F64) -> F64 {
   total
 }
 
+// With this reach, the real oscillators' steps are exact, so the two radios can't drift apart.
+pub const reach = 49_152
+
+// The reach stands for 18 kHz, so in this many samples a carrier turns once for each hertz.
+const cycle = reach * 48_000 / 18_000
+
 pub data PlainRadio {
   stations: List<PlainStation>,
-  reach: F64,
+  now: Int = 0,
   real: [F64; 9] = [0.0; 9],
   imaginary: [F64; 9] = [0.0; 9],
   audio: [F64; 9] = [0.0; 9],
@@ -48,11 +77,24 @@ pub data PlainRadio {
   held: F64 = 0.0,
 }
 
+// Switches on at the millisecond `now`, when its stations have been playing ever since zero.
+pub fn PlainRadio.new(take stations: List<PlainStation>, now: Int) -> PlainRadio {
+  played = now * 48
+  for edit station in stations {
+    station.time = played % station.period
+    station.playhead = station.time % station.tape.size
+    station.angle = tau * F64(station.frequency * (played % cycle) % cycle) / F64(cycle)
+  }
+
+  PlainRadio { stations, now }
+}
+
 fn PlainRadio.envelope(edit self, tuned: Int) -> F64 {
   var (real, imaginary) = (0.0, 0.0)
   for edit station in @stations {
-    offset = F64(station.frequency - tuned) / @reach
-    size = station.transmit() * (4.0 * (1.0 - offset.abs())).clamp(0.0, 1.0)
+    offset = F64(station.frequency - tuned) / F64(reach)
+    arriving = station.transmit() * station.gets_through(@now)
+    size = arriving * (4.0 * (1.0 - offset.abs())).clamp(0.0, 1.0)
     real += size * station.angle.cos()
     imaginary += size * station.angle.sin()
     station.angle += tau * offset * 18_000.0 / 48_000.0
@@ -71,6 +113,7 @@ pub fn PlainRadio.play(edit self, tuned: Int) -> List<F64> {
     @bias += (envelope - @bias) / 64.0
   }
 
+  @now += 1
   @carrier = max(@carrier + (mean - @carrier) / 16.0, mean * 0.75)
   @held = max(@held * 255.0 / 256.0, @carrier)
   heard.map(sample => (sample / max(@held, 0.1)).clamp(-1.0, 1.0))
