@@ -146,6 +146,9 @@ pub fn Radio.render(edit self, edit block: [i16]) {
   claim every sample in block { is_within_limit(sample, old @settings.volume_limit) }
   claim @clock() == (old self).clock() + block.size
   claim @settings == old @settings and @knob == old @knob and @volume == old @volume
+
+  // It doesn't so much as measure the distance to a station that's out of reach.
+  claim before Station.distance(station, place) { station.distance(place) < old @settings.reach }
   claim terminates
   claim never allocates
   claim never frees

@@ -39,6 +39,13 @@ internal fn Tuner.advance(
   now: Millis,
 ) {
   claim @pulls_only_to_nearest(band, now)
+  claim if @nearest is some(at) {
+    band.is_nearest_on_air(at, @needle, now) and band.stations[at].distance(@needle) < reach
+  } else {
+    every station in band.stations {
+      if station.schedule.is_on_air(now) { station.distance(@needle) >= reach }
+    }
+  }
 
   // Nobody is trapped on a station: the needle only ever follows the hand, and what's heard stays
   // close to the needle. With the help off, it's exactly there.
