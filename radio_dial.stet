@@ -9,6 +9,9 @@ import ./src/sound
 import ./src/units
 import ./src/wav
 
+// A panic would stop the radio in front of a listener, so every index and sum has to be proved.
+must only panic explicitly
+
 pub const sample_rate = units.sample_rate
 
 pub type Sound = sound.Sound

@@ -18,13 +18,20 @@ internal type AutomaticVolume {
   // This rises with the carrier, but takes a quarter of a second to follow it down.
   held: Int = 0,
 }
+  claim -max_voltage * fine <= @carrier <= max_voltage * fine
+  claim 0 <= @held <= max_voltage * fine
 
 internal fn AutomaticVolume.new() -> AutomaticVolume { AutomaticVolume {} }
 
 // Takes in a frame of the detector's output.
 internal inline fn AutomaticVolume.measure(edit self, envelope: Frame) {
   var total: i32 = 0
-  for sample in envelope { total += sample }
+  for n, sample in envelope {
+    invariant -n * max_voltage <= total <= n * max_voltage
+
+    total += sample
+  }
+
   mean = Int(total) * fine / frame_size
 
   // Only loud bass can raise a frame's mean by a third. So such a rise is taken for a stronger

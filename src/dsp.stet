@@ -23,8 +23,11 @@ internal type Sine = i32 where -2 * one <= it <= 2 * one
 
 // Folds the phase into a triangle wave, and rounds that off with a polynomial of degree five.
 internal inline fn cosine(phase: u32) -> Sine {
+  claim never panics
+
   triangle = one - abs(i32.wrap(phase) >> 16)
   square = (abs(triangle) * abs(triangle)) >> 14
+  prove -one <= triangle <= one and 0 <= square <= one
   (triangle * (25_727 - ((square * (10_520 - ((square * 1177) >> 14))) >> 14))) >> 14
 }
 
@@ -34,6 +37,8 @@ internal type Magnitude = i32 where 0 <= it <= 16 * max_voltage
 
 // The length of (x, y), times 1.647. Each step of this CORDIC turns the point nearer to the x axis.
 internal inline fn magnitude(x: Voltage, y: Voltage) -> Magnitude {
+  claim result >= max(x, -x)
+
   var (along, across) = (abs(x) + abs(y), abs(abs(x) - abs(y)))
   (along, across) = (along + (across >> 1), abs(across - (along >> 1)))
   (along, across) = (along + (across >> 2), abs(across - (along >> 2)))

@@ -2,7 +2,7 @@
 import ./band { Band, Station }
 import ./receiver { Receiver }
 import ./tuner { Tuner }
-import ./units { Frequency, Millis, Percent, Reach, frame_size }
+import ./units { Frequency, Millis, Percent, Reach, frame_size, last_millisecond }
 
 pub data Settings {
   // The loudest that any sample may be, as a share of full scale. Staff have to choose this.
@@ -50,6 +50,7 @@ pub type Radio {
   unheard: Size = 0,
 } where unheard <= frame_size and settings.lowest <= settings.highest
   claim @receiver.reach == @settings.reach
+  claim if @tuner.nearest is some(at) { at < @band.stations.size }
 
   // Nothing that's done to a radio can change its stations.
   claim every pub method { identical(@band, old @band) }
@@ -89,6 +90,9 @@ pub type ClockTime = Duration where it >= 0s
 pub fn Radio.set_clock(edit self, time: ClockTime) {
   claim @clock() == time.ms() * frame_size
   claim identical(self, Radio { ..old self, next_frame: @next_frame, unheard: @unheard })
+
+  // Whatever it's set to, the clock has 36,000 years to run.
+  claim last_millisecond - @next_frame > (24h * 366 * 36_000).ms()
 
   (@next_frame, @unheard) = (time.ms(), 0)
 }
@@ -149,12 +153,20 @@ pub fn Radio.render(edit self, edit block: [i16]) {
 
   // It doesn't so much as measure the distance to a station that's out of reach.
   claim before Station.distance(station, place) { station.distance(place) < old @settings.reach }
+
+  // It can't panic until the clock has run out.
+  claim never panics except [clock_has_run_out]
+  claim before clock_has_run_out() {
+    (old self).clock() + (old block).size > last_millisecond * frame_size
+  }
+
   claim terminates
   claim never allocates
   claim never frees
 
   var done: Size = 0
   while done < block.size {
+    invariant @clock() == (old self).clock() + done
     decreases block.size - done
 
     if @unheard == 0 { @make_frame() }
@@ -187,9 +199,11 @@ fn Radio.make_frame(edit self) {
   @eased_volume += (@volume - @eased_volume).sign()
   turn_down(received, @eased_volume, edit @frame)
 
-  @next_frame += 1
+  @next_frame = Millis.of(@next_frame + 1) else clock_has_run_out()
   @unheard = frame_size
 }
+
+fn clock_has_run_out() -> never { panic("nobody listens for 36,000 years") }
 
 spec fn is_within_limit(sample: Int, limit: Int) -> Bool {
   100 * max(sample, -sample) <= 32_768 * limit

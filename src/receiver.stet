@@ -30,6 +30,7 @@ internal type Receiver {
   loudspeaker: LowPass = LowPass(),
   internal readonly automatic_volume: AutomaticVolume = AutomaticVolume(),
 }
+  claim 0 <= @bias >> 6 <= max_voltage
 
 internal fn Receiver.new(reach: Reach, static: Percent, whistles: Percent) -> Receiver {
   Receiver {
@@ -50,6 +51,8 @@ internal simd fn Receiver.receive(
 ) {
   // All sound is made here, so the rule of tuning help holds for every frame that's heard.
   proved require tuner.pulls_only_to_nearest(band, now)
+  proved require if tuner.nearest is some(at) { at < band.stations.size }
+  claim never panics
 
   // Just the stations within reach of the tuned frequency are added, as they are at `now`.
   claim before Receiver.add_station(_, station, tuned, time) {
@@ -74,6 +77,8 @@ internal simd fn Receiver.receive(
   var audio: Frame = [0; frame_size]
   feedback = @feedback(band, tuner)
   for n in 0..frame_size {
+    invariant every i in 0..n { audio[i] >= 0 }
+
     whistle = (signal.real[n] * feedback) >> 8
     audio[n] = min(magnitude(signal.real[n], signal.imaginary[n]) + whistle, max_voltage)
   }
@@ -88,6 +93,8 @@ internal simd fn Receiver.receive(
 // whistle whose pitch falls as the knob nears a station. Just before the pitch would become a
 // growl, the station captures the detector, and the whistle stops. The result is in 256ths.
 fn Receiver.feedback(self, band: Band, tuner: Tuner) -> u8 {
+  proved require if tuner.nearest is some(at) { at < band.stations.size }
+
   distance = if tuner.nearest is some(at) {
     band.stations[at].distance(tuner.tuned)
   } else {
@@ -118,9 +125,12 @@ inline fn Receiver.add_station(
   now: Millis,
   edit signal: Pair<Frame>,
 ) {
+  proved require station.distance(tuned) < @reach
+
   // A station that's on the air gets one carrier, which carries what the station sends at `now`.
   claim add_carrier.calls.size == Int(station.schedule.is_on_air(now))
   claim before add_carrier(program) { station.sends(now, program) }
+  claim never panics
 
   var program = [i16(0); frame_size]
   cue = station.broadcast(now, edit program) else return
@@ -168,12 +178,16 @@ inline fn add_carrier(
   step: u32,
   edit signal: Pair<Frame>,
 ) {
+  claim never panics
+
   for n in 0..frame_size {
     progress = i32(progress_through_frame[n])
     size = (carrier.0 * (256 - progress) + carrier.1 * progress) >> 8
 
     // A full-scale sample moves the carrier by seven eighths, so it never quite vanishes.
     amplitude = ((one + ((i32(program[n]) * 7) >> 4)) * size) >> 14
+    prove 0 <= size <= one
+    prove 0 <= amplitude < 2 * one
     angle = phase +% step *% u32(n)
 
     // The aerial overloads if dozens of strong stations are piled on one spot.
@@ -186,8 +200,13 @@ inline fn add_carrier(
 
 // A high-pass filter at 120 Hz, which takes out the carrier and leaves what it carries.
 inline fn Receiver.remove_bias(edit self, edit audio: Frame) {
+  proved require every sample in audio { sample >= 0 }
+  claim never panics
+
   var bias = @bias
   for edit sample in audio {
+    invariant 0 <= bias >> 6 <= max_voltage
+
     sample -= bias >> 6
     bias += sample
   }

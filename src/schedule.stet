@@ -199,6 +199,9 @@ const warm_up = 250
 // How much of its power the transmitter has at the start and the end of the millisecond `now`,
 // whose cue is given. Programs that follow each other without a gap don't interrupt it.
 internal fn Schedule.power(self, cue: Cue, now: Millis) -> (Fraction, Fraction) {
+  proved require cue.slot < @slots.size and cue.elapsed < @slots[cue.slot].length
+  claim never panics
+
   remaining = @slots[cue.slot].length - cue.elapsed
   is_warming = cue.elapsed < warm_up and @cue(now - cue.elapsed - 1) is none
   is_cooling = remaining <= warm_up and @cue(now + remaining) is none

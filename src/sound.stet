@@ -1,5 +1,5 @@
 // A recording that a station plays on a loop.
-import ./units { sample_rate }
+import ./units { frame_size }
 
 // Mono samples, at 48 kHz. Copies share their samples, so many programs can use one recording.
 pub type Sound { pub readonly samples: Frozen<List<i16>> } where samples.size > 0
@@ -26,13 +26,14 @@ pub fn Sound.join(sounds: [Sound]) -> Sound fails EmptySound {
   }
 
   var samples = List<i16>()
-  samples.reserve(sounds.sum(sound => sound.samples.size))
+  total = sounds.sum(sound => i128(sound.samples.size))
+  samples.reserve(Size.of(total) else out_of_memory())
   for sound in sounds { samples.extend(sound.samples.value) }
   Sound.new(samples)
 }
 
 // How long it takes to play once, rounded down to a microsecond.
-pub fn Sound.duration(self) -> Duration { 1us * (@samples.size * 1_000_000 / sample_rate) }
+pub fn Sound.duration(self) -> Duration { 1us * (@samples.size * 1000 / frame_size) }
 
 // Where a player is after it has played `played` samples one by one, rewinding at each end.
 internal spec fn playhead(size: Int, played: Int) -> Int {

@@ -43,6 +43,8 @@ internal fn fading(depth: Percent, frequency: Frequency, now: Millis) -> Fractio
 
 // A wave between 0 and `one`, with a period in milliseconds.
 fn swell(start: u32, period: Int, now: Millis) -> Int {
+  require 0 < period < 1 << 32
+
   phase = start +% u32.wrap(now) *% (0xffff_ffff / u32(period))
   ((one + Int(cosine(phase))) / 2).clamp(0, one)
 }
