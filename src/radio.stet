@@ -147,6 +147,7 @@ pub fn Radio.glow(self) -> Percent { @receiver.automatic_volume.glow() }
 
 // Fills a block of any size with the next mono samples, and moves the clock on by as many.
 pub fn Radio.render(edit self, edit block: [i16]) {
+  claim same as Radio.render_sample_by_sample
   claim every sample in block { is_within_limit(sample, old @settings.volume_limit) }
   claim @clock() == (old self).clock() + block.size
   claim @settings == old @settings and @knob == old @knob and @volume == old @volume
@@ -167,15 +168,43 @@ pub fn Radio.render(edit self, edit block: [i16]) {
   var done: Size = 0
   while done < block.size {
     invariant @clock() == (old self).clock() + done
+    invariant identical(self, Radio.render_sample_by_sample.after(done).self)
+    invariant block == Radio.render_sample_by_sample.after(done).block
     decreases block.size - done
 
     if @unheard == 0 { @make_frame() }
     count = min(@unheard, block.size - done)
     ready = @frame[frame_size - @unheard..][..count]
+    prove every i in done + 1..done + count + 1 {
+      identical(Radio.render_sample_by_sample.after(i).self, Radio {
+        ..self,
+        unheard: @unheard - (i - done),
+      })
+        and Radio.render_sample_by_sample.after(i).block.size == block.size
+        and every k in 0..block.size {
+          Radio.render_sample_by_sample.after(i).block[k]
+            == if done <= k < i { ready[k - done] * @settings.volume_limit / 100 } else { block[k] }
+        }
+    }
+
     turn_down(ready, @settings.volume_limit, edit block[done..done + count])
     @unheard -= count
     done += count
   }
+}
+
+// The plain version of `render`. It can't tell where one block ends and the next begins.
+fn Radio.render_sample_by_sample(edit self, edit block: [i16]) {
+  claim never panics except [clock_has_run_out]
+
+  for i in 0..block.size { block[i] = @next_sample() }
+}
+
+fn Radio.next_sample(edit self) -> i16 {
+  if @unheard == 0 { @make_frame() }
+  sample = @frame[frame_size - @unheard]
+  @unheard -= 1
+  i16(sample * @settings.volume_limit / 100)
 }
 
 fn Radio.make_frame(edit self) {
@@ -191,6 +220,13 @@ fn Radio.make_frame(edit self) {
       and 100 * (tuner.tuned - tuner.needle).abs()
         <= old @settings.reach * old @settings.tuning_help
   }
+
+  // What's received goes into the frame unshifted, at a volume that moves toward the listener's.
+  claim every Receiver.receive(out: received) returned _ {
+    every n in 0..frame_size { @frame[n] == received[n] * @eased_volume / 100 }
+  }
+
+  claim (@volume - @eased_volume).abs() == max((@volume - old @eased_volume).abs() - 1, 0)
 
   @tuner.advance(@knob, @band, @settings.reach, @settings.tuning_help, @next_frame)
   var received = [i16(0); frame_size]
