@@ -1,4 +1,6 @@
 // The radio that a program holds: its knobs, its clock, and the blocks of sound that it returns.
+part radio_laws
+
 import ./band { Band, Station }
 import ./receiver { Receiver }
 import ./tuner { Tuner }
