@@ -223,6 +223,10 @@ fn Radio.make_frame(edit self) {
         <= old @settings.reach * old @settings.tuning_help
   }
 
+  // The needle follows the listener's knob, and the display shows the tuning that was heard.
+  claim min(old @needle(), @knob) <= @needle() <= max(old @needle(), @knob)
+  claim every Receiver.receive(tuner: tuner) returned _ { identical(tuner, @tuner) }
+
   // What's received goes into the frame unshifted, at a volume that moves toward the listener's.
   claim every Receiver.receive(out: received) returned _ {
     every n in 0..frame_size { @frame[n] == received[n] * @eased_volume / 100 }
