@@ -202,13 +202,28 @@ internal fn Schedule.power(self, cue: Cue, now: Millis) -> (Fraction, Fraction) 
   proved require cue.slot < @slots.size and cue.elapsed < @slots[cue.slot].length
   claim never panics
 
-  remaining = @slots[cue.slot].length - cue.elapsed
-  is_warming = cue.elapsed < warm_up and @cue(now - cue.elapsed - 1) is none
-  is_cooling = remaining <= warm_up and @cue(now + remaining) is none
+  // The time since the last gap and until the next. Short programs may lie between here and there.
+  var rise: Int = cue.elapsed
+  while rise < warm_up and @cue(now - rise - 1) is some(before) {
+    decreases warm_up - rise
 
-  rise = if is_warming { cue.elapsed } else { warm_up }
-  fall = if is_cooling { remaining } else { warm_up + 1 }
+    rise += before.elapsed + 1
+  }
+
+  var fall = @remaining(cue)
+  while fall <= warm_up and @cue(now + fall) is some(next) {
+    decreases warm_up + 1 - fall
+
+    fall += @remaining(next)
+  }
+
   (warmth(min(rise, fall)), warmth(min(rise + 1, fall - 1)))
+}
+
+fn Schedule.remaining(self, cue: Cue) -> Int {
+  proved require cue.slot < @slots.size
+
+  @slots[cue.slot].length - cue.elapsed
 }
 
 fn warmth(milliseconds: Int) -> Fraction { Fraction(min(milliseconds, warm_up) * one / warm_up) }

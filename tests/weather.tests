@@ -52,6 +52,12 @@ test "a station signs on and off without a thump" {
   expect peak(listen(edit radio, 1500ms)) < 2000 and radio.glow() == 0
 }
 
+test "there's no thump if the first and last programs are as short as a time pip" {
+  var radio = Radio([silent_station([(200ms, 100ms), (300ms, 800ms), (1100ms, 100ms)])], plain)
+  expect peak(listen(edit radio, 700ms)) < 2000 and radio.glow() >= 99
+  expect peak(listen(edit radio, 1500ms)) < 2000 and radio.glow() == 0
+}
+
 test "the carrier stays up from one program to the next, and over midnight" {
   var radio = Radio([silent_station([(0s, 500ms), (500ms, 24h - 500ms)])], plain)
   radio.set_clock(24h - 1s)
