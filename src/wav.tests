@@ -48,6 +48,14 @@ test "stereo is mixed to mono" {
   expect samples_in(file_of(format(1, 16, channels: 2), [10, 0, 30, 0, 0, 0, 8, 0])) == [20, 4]
 }
 
+test "any number of channels are averaged" (first: i16, others: List<i16>) {
+  channels = [first] + others
+  data = channels.flat_map(sample => copy u16.wrap(sample).le_bytes()[..])
+  mean = channels.sum(sample => Int(sample)) / channels.size
+  expect samples_in(file_of(format(1, 16, u16(channels.size)), data + data))
+    == [i16(mean), i16(mean)]
+}
+
 test "other sample rates are converted" {
   expect samples_in(file_of(format(1, 16, rate: 16_000), [0, 0, 90, 0])) == [0, 30, 60, 90, 60, 30]
   expect samples_in(file_of(format(1, 16, rate: 96_000), [1, 0, 2, 0, 3, 0])) == [1, 3]
@@ -69,6 +77,11 @@ test "a file that can't be played says why" {
   expect read(file_of(format(0xfffe, 16), [1, 2])) fails :bad_format
   expect read(chunk("RIFF", concat(["WAVE", chunk("data", [1, 2])]))) fails :bad_format
   expect read(write([])) fails :no_samples
+
+  // This says that a 16-bit mono sample takes three bytes.
+  var padded = format(1, 16)
+  padded.store_le16(12, 3)
+  expect read(file_of(padded, [1, 2, 3])) fails :bad_format
 
   whole = file_of(format(1, 16), [1, 2, 3, 4])
   for size in 12..whole.size { expect read(whole[..size]) fails :truncated }

@@ -1,5 +1,5 @@
 import radio_dial { Radio, Settings, Sound }
-import ./listening { amount_of, heard_at, nonstop, peak, plain, tone }
+import ./listening { amount_of, heard_at, listen, nonstop, peak, plain, tone }
 
 test "a station that's tuned in plays its sound cleanly" {
   heard = heard_at(700_000, [nonstop(700_000, tone(1000)), nonstop(900_000, tone(600))])
@@ -27,6 +27,18 @@ test "the whistle falls in pitch as the knob nears a station, from either side" 
   expect whistle > 1000.0 and F64(peak(heard)) < 1.1 * whistle
 }
 
+fn whistle_at(whistles: Int) -> F64 {
+  amount_of(2000, heard_at(704_000, [nonstop(700_000, Sound([0]))], Settings {
+    ..whistling,
+    whistles,
+  }))
+}
+
+test "the whistle is as loud as staff set it" {
+  whistles = each(20, 100)
+  expect 0.95 < whistle_at(whistles) / whistle_at(40) * 40.0 / F64(whistles) < 1.05
+}
+
 test "there's no whistle on a station, or if staff turn it off" {
   stations = [nonstop(700_000, Sound([0]))]
   expect peak(heard_at(700_000 + each(0, 500), stations, whistling)) < 30
@@ -48,6 +60,15 @@ test "the knob stops at the ends of the dial" {
   expect radio.knob == 1_600_000
   radio.turn_by(Int.min_value())
   expect radio.knob == 530_000
+}
+
+test "the needle trails the knob by about 16 ms, and then arrives" {
+  var radio = Radio([], plain)
+  radio.turn_by(100_000)
+  _ = listen(edit radio, 16ms)
+  expect 60_000 < radio.needle() - 530_000 < 67_000
+  _ = listen(edit radio, 200ms)
+  expect radio.needle() == 630_000
 }
 
 test "a station that nobody could tune to is refused" {

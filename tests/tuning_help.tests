@@ -74,3 +74,20 @@ test "there's no pull when nothing is on the air" {
   radio = radio_at(703_000, [closed])
   expect radio.tuned() == 703_000 and radio.station_name() is none
 }
+
+test "the help reaches as far as staff set it to, and no farther" {
+  help = each(10, 50, 100)
+  range = 400 * help
+  var inside =
+    radio_at(700_000 + range * 2 / 3, [silent(700_000)], Settings { ..plain, tuning_help: help })
+  var outside = copy inside
+  outside.turn_to(700_000 + range)
+  _ = (listen(edit inside, 1500ms), listen(edit outside, 1500ms))
+  expect inside.tuned() == 700_000 and outside.tuned() == outside.knob
+}
+
+test "the help prefers a weak station that's nearer to a strong one" {
+  var radio = radio_at(709_000, [nonstop(700_000, Sound([0]), strength: 5), silent(720_000)])
+  _ = listen(edit radio, 1500ms)
+  expect radio.tuned() == 700_000
+}
