@@ -177,14 +177,15 @@ pub fn Radio.render(edit self, edit block: [i16]) {
     if @unheard == 0 { @make_frame() }
     count = min(@unheard, block.size - done)
     ready = @frame[frame_size - @unheard..][..count]
+
+    // The plain version takes these same samples from the frame, one after another.
     prove every i in done + 1..done + count + 1 {
-      identical(Radio.render_sample_by_sample.after(i).self, Radio {
-        ..self,
-        unheard: @unheard - (i - done),
-      })
-        and Radio.render_sample_by_sample.after(i).block.size == block.size
+      plain_radio = Radio.render_sample_by_sample.after(i).self
+      plain_block = Radio.render_sample_by_sample.after(i).block
+      identical(plain_radio, Radio { ..self, unheard: @unheard - (i - done) })
+        and plain_block.size == block.size
         and every k in 0..block.size {
-          Radio.render_sample_by_sample.after(i).block[k]
+          plain_block[k]
             == if done <= k < i { ready[k - done] * @settings.volume_limit / 100 } else { block[k] }
         }
     }

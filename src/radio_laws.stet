@@ -9,7 +9,6 @@ fn lowering_the_limit_is_never_louder(radio: Radio, limit: Percent, count: Size)
   var usual = copy radio, lowered = copy radio
   lowered.set_volume_limit(limit)
   for _ in 0..count {
-    invariant usual.settings == radio.settings
     invariant identical(lowered, Radio {
       ..usual,
       settings: Settings { ..radio.settings, volume_limit: limit },
