@@ -70,18 +70,24 @@ Only the stations within reach are processed, with integers, a millisecond at a 
 | 120 | 9 | 4.6 s |
 
 ## What's proved
-- **Stations keep their place.** What a station sends at any time is exactly what a player would have reached by playing one sample after another since the program began. The clock moves on by one for each sample returned, and turning the knob changes neither the clock nor the stations. The trip from there through the circuits to the loudspeaker is only tested.
+- **Stations keep their place.** Each millisecond of sound is made at the time on the radio's clock, which moves on by one for each sample returned. Every station that's on the air and within reach then gets a carrier, and is given just the samples that a player would have reached by playing one after another since the program began. The proof stops there, and starts again at the receiver's output. The circuits in between are only tested.
 - **Tuning help pulls only toward the station that's nearest to the needle and on the air,** and never past it. That holds for every millisecond of sound. The pull is never more than `tuning_help` allows, and the needle only ever moves toward the knob. That the help does settle a hand, and gently, is only tested.
-- **No sample exceeds the volume limit,** from the first one after it's set.
-- A schedule's programs never overlap, and a station is on the air exactly when one of them covers the time. Turning the staff's list into those programs is only tested.
-- The search for nearby stations finds exactly those within reach.
-- `render` never allocates or frees memory, and never loops forever.
-- No WAV file can make the reader overflow or index out of range.
+- **No sample exceeds the volume limit,** from the first one after it's set. If staff lower the limit and leave the radio playing, no sample is louder than it would have been.
+- **The radio has what staff chose.** It has exactly the stations that it was given, a schedule has exactly the listed programs, with their sounds and their times to the millisecond, and a playlist has its sounds in order. A station is on the air exactly when one of its programs covers the time. A schedule is refused only if its programs overlap or don't fit its period, or one is under a millisecond, and a radio only if its dial is backward or a station is off it. Which reason a refusal gives is only tested.
+- **Each control changes only its own setting,** and nothing changes a radio's stations.
+- **A station that's out of reach gets no carrier,** and `render` never asks for its distance. That far stations take next to no time is only tested.
+- **The size of the blocks makes no difference.** `render` gives the samples that taking them one at a time would.
+- **`render` can't panic** until the clock runs out, which is at least 36,000 years after any time that it's set to. It never loops forever, and the compiler checks that it never allocates or frees memory, except in a JavaScript build.
+- Nothing else in the package can overflow or index out of range either, whatever is in a WAV file.
 
-Some of the radio's own arithmetic is checked at run time instead, and is tested with extreme settings.
+## What's checked at run time
+- A number that you pass as a `Percent`, a `Frequency`, a `Reach` or a `ClockTime` has to be in range, or your call panics. Test one that comes from outside first, as in `Percent.of(n)`.
+- The WAV reader has two panics for things that shouldn't be possible: an encoding of the wrong width, and a file of 2^47 samples.
+- Making a sound can run out of memory.
 
 ## What's only tested
-- The whole radio is compared, sample by sample, with a plain floating-point one in which every station plays all the time. That covers the tuning filter, the detector and the automatic volume.
-- Static, whistles, fading and the indicator are tested by measuring what comes out.
-- The size of the blocks makes no difference to the sound, and nor do stations that are out of reach.
+- The whole radio is compared, sample by sample, with a plain floating-point one in which every station plays all the time. It starts from any time on the clock, and covers fading, the tuning filter, the detector and the automatic volume. It takes the tuned frequency from the real radio.
+- Static, whistles and the indicator are tested by measuring what comes out.
+- A transmitter's power rises and falls with the distance to the nearest gap in its schedule.
+- test/far_stations.stet fails if 100,000 far stations make the radio four times as slow as ten do.
 - WAV files are decoded and converted correctly.
