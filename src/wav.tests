@@ -1,3 +1,5 @@
+import math { tau }
+
 fn chunk(name: Str, body: [u8]) -> List<u8> {
   concat([name, u32(body.size).le_bytes(), body, List.filled(body.size % 2, u8(0))])
 }
@@ -60,6 +62,30 @@ test "other sample rates are converted" {
   expect samples_in(file_of(format(1, 16, rate: 16_000), [0, 0, 90, 0])) == [0, 30, 60, 90, 60, 30]
   expect samples_in(file_of(format(1, 16, rate: 96_000), [1, 0, 2, 0, 3, 0])) == [1, 3]
   expect read(file_of(format(1, 8, rate: 44_100), List.filled(4410, u8(0)))).duration() == 100ms
+}
+
+// The phase at sample number `n` of a tone that has `cycles` cycles in every `size` samples.
+fn angle(cycles: Int, size: Int, n: Int) -> F64 { tau * F64(cycles * n % size) / F64(size) }
+
+// Reads a file of `size` samples, which has a whole number of cycles of a tone at half scale.
+fn converted_tone(rate: Rate, cycles: Int, size: Size) -> List<i16> {
+  var data = List<u8>()
+  for n in 0..size {
+    sample = (16_384.0 * angle(cycles, size, n).cos()).round().to_int() else panic("it's finite")
+    data.put_le16(u16.wrap(sample))
+  }
+
+  samples_in(file_of(format(1, 16, rate: u32(rate)), data))
+}
+
+test "a 47 kHz tone that nobody could hear in a studio's file doesn't become a whistle" {
+  expect converted_tone(96_000, cycles: 47, size: 96).all(sample => sample.abs() <= 16)
+}
+
+test "a 3 kHz tone in a telephone recording doesn't gain another at 5 kHz" {
+  for n, sample in converted_tone(8000, cycles: 3, size: 8) {
+    expect (F64(sample) - 16_384.0 * angle(3, 48, n).cos()).abs() <= 16.0
+  }
 }
 
 test "a file from a pipe, whose size was never filled in, is read to its end" {
