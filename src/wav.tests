@@ -88,6 +88,42 @@ test "a 3 kHz tone in a telephone recording doesn't gain another at 5 kHz" {
   }
 }
 
+// A converted tone is the same tone and nothing else. It may be quieter if it's near the highest
+// pitch that both rates can hold, and past that it's gone.
+fn expect_only_the_tone(rate: Rate, cycles: Int, size: Size) {
+  heard = converted_tone(rate, cycles, size)
+  expect heard.size == (size * 48_000).ceil_div(rate)
+
+  // The tone starts at its peak, so the first sample gives its size.
+  kept = F64(heard[0])
+  for n, sample in heard {
+    expect (F64(sample) - kept * angle(cycles * rate, size * 48_000, n).cos()).abs() <= 16.0
+  }
+
+  share_of_rate = F64(cycles * rate) / F64(size * min(rate, 48_000))
+  expect -16.0 <= kept <= 16_400.0
+  if share_of_rate <= 0.375 { expect kept >= 16_368.0 }
+  if share_of_rate >= 0.5 { expect kept <= 16.0 }
+}
+
+type LikelyRate = Int where 4000 <= it <= 768_000
+type ToneSize = Int where 1 <= it <= 200
+
+test "a tone of any pitch, at any rate, is converted to just that tone" (
+  rate: LikelyRate,
+  size: ToneSize,
+  cycles: u8,
+) {
+  if rate != 48_000 {
+    expect_only_the_tone(rate, Int(cycles) % (size / 2 + 1), size)
+  }
+}
+
+test "tones are converted at the usual rates, and at those next to the radio's" {
+  rate = each(4000, 8000, 11_025, 22_050, 32_000, 44_100, 47_999, 48_001, 88_200, 96_000, 192_000)
+  for cycles in 0..=25 { expect_only_the_tone(rate, cycles, 50) }
+}
+
 test "a file from a pipe, whose size was never filled in, is read to its end" {
   var file = write([1, 2, 3])
   file.store_le32(40, 0xffff_ffff)
