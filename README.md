@@ -69,6 +69,8 @@ Only the stations within reach are processed, with integers, a millisecond at a 
 | 100,000 | 1 | 1.8 s |
 | 120 | 9 | 4.6 s |
 
+Reading an hour of WAV takes about 1 s at 48 kHz, and 13 s at 44.1 kHz, which has to be converted.
+
 ## What's proved
 - **Stations keep their place.** Each millisecond of sound is made at the time on the radio's clock, which moves on by one for each sample returned. Every station that's on the air and within reach then gets a carrier, and is given just the samples that a player would have reached by playing one after another since the program began. The proof stops there, and starts again at the receiver's output. The circuits in between are only tested.
 - **Tuning help pulls only toward the station that's nearest to the needle and on the air,** and never past it. That holds for every millisecond of sound. The pull is never more than `tuning_help` allows, and the needle only ever moves toward the knob. That the help does settle a hand, and gently, is only tested.
@@ -90,4 +92,4 @@ Only the stations within reach are processed, with integers, a millisecond at a 
 - Static, whistles and the indicator are tested by measuring what comes out.
 - A transmitter's power rises and falls with the distance to the nearest gap in its schedule.
 - test/far_stations.stet fails if 100,000 far stations make the radio four times as slow as ten do.
-- WAV files are decoded and converted correctly.
+- WAV files are decoded correctly, and a tone of any pitch and rate is converted to that tone and no other.

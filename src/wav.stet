@@ -1,12 +1,9 @@
 // Reads the WAV files that staff supply, and writes what the radio plays as one.
+import ./resample { Rate, resample }
 import ./sound { Sound }
 import ./units { sample_rate }
 
 must only panic explicitly
-
-// A lower rate can't carry speech. It's a damaged header, which would stretch a small file into a
-// huge sound.
-const lowest_rate = 4000
 
 pub type BadWav = not_a_wav | truncated | bad_format | unsupported_encoding | no_samples
 
@@ -25,7 +22,6 @@ BadWav is Shown {
 type Encoding = unsigned8 | signed | float32
 type Width = Int where 1 <= it <= 4
 type Channels = Int where 1 <= it <= 0xffff
-type Rate = Int where lowest_rate <= it <= 0xffff_ffff
 data Format { encoding: Encoding, width: Width, channels: Channels, rate: Rate }
 
 // Mixes the file's channels to mono, and converts it to the radio's sample rate.
@@ -48,7 +44,7 @@ pub fn read(file: [u8]) -> Sound fails BadWav {
         following.slice(0, size) else fail :truncated
       }
 
-      return Sound(resample(mix_down(data, known), known.rate)) catch _ { fail :no_samples }
+      return resample(Sound(mix_down(data, known)), known.rate) catch _ { fail :no_samples }
     }
 
     if size + size % 2 > following.size { fail :truncated }
@@ -105,20 +101,6 @@ fn decode(bytes: [u8], encoding: Encoding) -> i16 {
     }
     else => panic("read_format pairs each encoding with its width")
   }
-}
-
-// Draws straight lines between the samples. That's crude at the top of the treble, which the radio
-// filters out. The last line leads back to the first sample, since a sound is played on a loop.
-fn resample(take samples: List<i16>, rate: Rate) -> List<i16> {
-  if rate == sample_rate { return samples }
-
-  ticks = samples.size.checked_mul(sample_rate) else panic("no file in memory has 2^47 samples")
-  List.filled_by(ticks.ceil_div(rate), n => {
-    (at, part) = (n * rate / sample_rate, n * rate % sample_rate)
-    (before, after) =
-      (Int(samples[at]), Int(samples[if at + 1 < samples.size { at + 1 } else { 0 }]))
-    i16(before + (after - before) * part / sample_rate)
-  })
 }
 
 pub data TooLongForWav {}

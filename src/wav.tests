@@ -58,9 +58,7 @@ test "any number of channels are averaged" (first: i16, others: List<i16>) {
     == [i16(mean), i16(mean)]
 }
 
-test "other sample rates are converted" {
-  expect samples_in(file_of(format(1, 16, rate: 16_000), [0, 0, 90, 0])) == [0, 30, 60, 90, 60, 30]
-  expect samples_in(file_of(format(1, 16, rate: 96_000), [1, 0, 2, 0, 3, 0])) == [1, 3]
+test "a file at another rate keeps its length" {
   expect read(file_of(format(1, 8, rate: 44_100), List.filled(4410, u8(0)))).duration() == 100ms
 }
 
@@ -122,6 +120,20 @@ test "a tone of any pitch, at any rate, is converted to just that tone" (
 test "tones are converted at the usual rates, and at those next to the radio's" {
   rate = each(4000, 8000, 11_025, 22_050, 32_000, 44_100, 47_999, 48_001, 88_200, 96_000, 192_000)
   for cycles in 0..=25 { expect_only_the_tone(rate, cycles, 50) }
+}
+
+test "a file at the highest rate that a header can give is converted" {
+  var fastest = format(1, 8)
+  fastest.store_le32(4, 0xffff_ffff)
+  [sample] = samples_in(file_of(fastest, [192, 192, 192])) else panic("it's a single sample long")
+  expect (sample - 16_384).abs() <= 16
+}
+
+test "a full-scale square wave is clipped where it overshoots, and doesn't wrap" {
+  square = List.filled(40, u8(255)) + List.filled(40, u8(0))
+  heard = samples_in(file_of(format(1, 8, rate: 24_000), square))
+  expect heard[2..77].all(sample => sample > 28_000) and heard.has(32_767)
+  expect heard[82..157].all(sample => sample < -28_000) and heard.has(-32_768)
 }
 
 test "a file from a pipe, whose size was never filled in, is read to its end" {
