@@ -64,3 +64,11 @@ test "the carrier stays up from one program to the next, and over midnight" {
   _ = listen(edit radio, 500ms)
   expect peak(listen(edit radio, 1500ms)) == 0 and radio.glow() >= 99
 }
+
+test "there's no thump when the radio is switched back on during a program" {
+  var radio = Radio([silent_station([(9h, 1h)])], plain)
+  radio.set_clock(8h)
+  _ = listen(edit radio, 200ms)
+  radio.set_clock(9h + 30m)
+  expect peak(listen(edit radio, 200ms)) < 2000 and radio.glow() >= 99
+}
