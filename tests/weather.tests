@@ -1,4 +1,4 @@
-import radio_dial { Program, Radio, Schedule, Settings, Sound, Station }
+import radio_dial { Percent, Program, Radio, Schedule, Settings, Sound, Station }
 import ./listening { heard_at, listen, loudness, nonstop, peak, plain, tone }
 
 const hissing = Settings { ..plain, static: 25 }
@@ -71,4 +71,25 @@ test "there's no thump when the radio is switched back on during a program" {
   _ = listen(edit radio, 200ms)
   radio.set_clock(9h + 30m)
   expect peak(listen(edit radio, 200ms)) < 2000 and radio.glow() >= 99
+}
+
+type Instant = Int where 0 <= it < 2000
+type Offset = Int where -10_000 <= it <= 10_000
+
+// Between the two times, the station can sign on or off or fade, and its carrier changes its phase.
+test "a silent station stays quiet, whatever the clock is set from and to" (
+  from: Instant,
+  to: Instant,
+  offset: Offset,
+  fading: Percent,
+) {
+  schedule = Schedule.repeating(2s, [Program { starts: 1s, lasts: 1s, sound: Sound([0]) }])
+  station = Station { name: "silent", frequency: 700_000 + offset, schedule, fading }
+  var radio = Radio([station], Settings { ..plain, lowest: 690_000 })
+  radio.turn_to(700_000)
+  radio.set_clock(1ms * from)
+  _ = listen(edit radio, 200ms)
+
+  radio.set_clock(1ms * to)
+  expect peak(listen(edit radio, 150ms)) < 2000
 }
