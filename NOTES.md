@@ -20,7 +20,8 @@
 - Programs that overlap are refused, and so is a station beyond the ends of the dial.
 - Stations may share a frequency. If both are on the air, both are heard.
 - A station takes a quarter of a second to come up after a gap in its schedule, and to die away before one, however short the programs beside the gap are. Its sound is playing during that time.
-- The needle trails the knob by about 16 ms, and stops at the ends of the dial. A new radio starts at the bottom of the dial, and its volume comes up over a tenth of a second.
+- The needle trails the knob by about 16 ms, and stops at the ends of the dial. A new radio starts at the bottom of the dial.
+- The volume comes up over a tenth of a second on a new radio, and whenever `set_clock` moves the clock.
 - The needle, the indicator and the station's name only change as sound is rendered, even after `set_clock`.
 - Tuning help takes a second and a half to reach its full pull. It lets go at once when the nearest station changes or signs off.
 - If two stations are equally near, the help picks the lower frequency. A station's strength makes no difference to it.

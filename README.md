@@ -52,7 +52,7 @@ fn main() {
 | `static`, `whistles` | 25 and 40 | From 0, for none, to 100 |
 | `tuning_help` | 75 | The percentage of the reach in which the help pulls. 0 turns it off |
 
-Only `render` makes the clock run, so call `set_clock` when the radio is switched back on. Sounds are kept in memory, at 346 MB an hour, and programs that use the same Sound share it.
+Only `render` makes the clock run, so call `set_clock` when the radio is switched back on. The sound then fades in over a tenth of a second, so don't call it for every block. Sounds are kept in memory, at 346 MB an hour, and programs that use the same Sound share it.
 
 ## The demo
     stet build demo/main.stet -o tmp/demo
@@ -76,7 +76,7 @@ Reading an hour of WAV takes about 1 s at 48 kHz, and 13 s at 44.1 kHz, which ha
 - **Tuning help pulls only toward the station that's nearest to the needle and on the air,** and never past it. That holds for every millisecond of sound. The pull is never more than `tuning_help` allows, and the needle only ever moves toward the knob. That the help does settle a hand, and gently, is only tested.
 - **No sample exceeds the volume limit,** from the first one after it's set. If staff lower the limit and leave the radio playing, no sample is louder than it would have been.
 - **The radio has what staff chose.** It has exactly the stations that it was given, a schedule has exactly the listed programs, with their sounds and their times to the millisecond, and a playlist has its sounds in order. A station is on the air exactly when one of its programs covers the time. A schedule is refused only if its programs overlap or don't fit its period, or one is under a millisecond, and a radio only if its dial is backward or a station is off it. Which reason a refusal gives is only tested.
-- **Each control changes only its own setting,** and nothing changes a radio's stations.
+- **Each control changes only its own setting,** except that moving the clock also starts the fade-in. Nothing changes a radio's stations.
 - **A station that's out of reach gets no carrier,** and `render` never asks for its distance. That far stations take next to no time is only tested.
 - **The size of the blocks makes no difference.** `render` gives the samples that taking them one at a time would.
 - **`render` can't panic** until the clock runs out, which is at least 36,000 years after any time that it's set to. It never loops forever, and the compiler checks that it never allocates or frees memory, except in a JavaScript build.

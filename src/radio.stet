@@ -89,13 +89,21 @@ pub fn Radio.clock(self) -> Int { @next_frame * frame_size - @unheard }
 pub type ClockTime = Duration where it >= 0s
 
 // Sets the broadcast clock, to the millisecond. Daily schedules count from a midnight at zero.
+// If that moves the clock, the volume comes up from nothing, as it does on a new radio.
 pub fn Radio.set_clock(edit self, time: ClockTime) {
   claim @clock() == time.ms() * frame_size
-  claim identical(self, Radio { ..old self, next_frame: @next_frame, unheard: @unheard })
+  claim identical(self, Radio {
+    ..old self,
+    next_frame: @next_frame,
+    unheard: @unheard,
+    eased_volume: if @clock() == (old self).clock() { old @eased_volume } else { 0 },
+  })
 
   // Whatever it's set to, the clock has 36,000 years to run.
   claim last_millisecond - @next_frame > (24h * 366 * 36_000).ms()
 
+  // Every carrier jumps when the clock does, which would make a loud thump.
+  if time.ms() * frame_size != @clock() { @eased_volume = 0 }
   (@next_frame, @unheard) = (time.ms(), 0)
 }
 

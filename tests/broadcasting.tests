@@ -57,6 +57,14 @@ test "setting the clock lands where playing on would have" {
   expect largest_difference(listen(edit player, 50ms), listen(edit skipper, 50ms)) < 100
 }
 
+test "setting the clock to the time that it shows makes no difference" {
+  var left = Radio([nonstop(530_000, tone(1000))], plain)
+  _ = listen(edit left, 200ms)
+  var reset = copy left
+  reset.set_clock(200ms)
+  expect listen(edit reset, 50ms) == listen(edit left, 50ms)
+}
+
 test "the radio plays on from the latest time that the clock can be set to" {
   var radio = Radio([nonstop(530_000, tone(1000))], plain)
   radio.set_clock(1us * (1 << 60))
