@@ -1,5 +1,5 @@
 import radio_dial { Program, Radio, Schedule, Settings, Sound, Station }
-import ./listening { listen, nonstop, plain }
+import ./listening { listen, nonstop, peak, plain }
 
 // With the default reach, this help acts within 30 kHz of a station.
 const helped = Settings { ..plain, tuning_help: 75 }
@@ -90,4 +90,12 @@ test "the help prefers a weak station that's nearer to a strong one" {
   var radio = radio_at(709_000, [nonstop(700_000, Sound([0]), strength: 5), silent(720_000)])
   _ = listen(edit radio, 1500ms)
   expect radio.tuned() == 700_000
+}
+
+test "the help holds on when a second station signs on at the same frequency" {
+  schedule = Schedule.daily([Program { starts: 2s, lasts: 1s, sound: Sound([0]) }])
+  var radio =
+    radio_at(715_000, [Station { name: "pips", frequency: 700_000, schedule }, silent(700_000)])
+  _ = listen(edit radio, 1700ms)
+  expect peak(listen(edit radio, 100ms)) < 2000 and radio.tuned() == 700_000
 }
