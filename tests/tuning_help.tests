@@ -99,3 +99,37 @@ test "the help holds on when a second station signs on at the same frequency" {
   _ = listen(edit radio, 1700ms)
   expect peak(listen(edit radio, 100ms)) < 2000 and radio.tuned() == 700_000
 }
+
+// Whether a station is on the air, in each twentieth of a second.
+type OnAir = [Bool; 4]
+type Services = List<(Bool, OnAir)> where it.size <= 5
+type Hand = Int where 670_000 <= it <= 750_000
+
+fn part_time(is_upper: Bool, on_air: [Bool]) -> Station {
+  var programs = List<Program>()
+  for i, is_on in on_air {
+    if is_on {
+      programs.push(Program { starts: 50ms * i, lasts: 50ms, sound: Sound([0]) })
+    }
+  }
+
+  frequency = if is_upper { 720_000 } else { 700_000 }
+  Station { name: "part time", frequency, schedule: Schedule.repeating(200ms, programs) }
+}
+
+test "the help goes by which frequencies are on the air, however stations share them" (
+  services: Services,
+  hand: Hand,
+) {
+  sharing = services.map(((is_upper, on_air)) => part_time(is_upper, on_air))
+  merged = [false, true].map(is_upper => {
+    on_it = services.filter(service => service.0 == is_upper)
+    part_time(is_upper, List.filled_by(4, i => on_it.any(service => service.1[i])))
+  })
+
+  var radio = radio_at(hand, sharing), model = radio_at(hand, merged)
+  for _ in 0..20 {
+    _ = (listen(edit radio, 10ms), listen(edit model, 10ms))
+    expect radio.tuned() == model.tuned()
+  }
+}
