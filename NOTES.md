@@ -18,12 +18,12 @@
 - Each program starts its sound from the beginning, and cuts it off when the program ends. A program may run past the end of its schedule's period.
 - A nonstop station's sound began when the clock was at zero. To have it carry on from one day to the next, count the clock from one fixed midnight.
 - Programs that overlap are refused, and so is a station beyond the ends of the dial.
-- Stations may share a frequency. If both are on the air, both are heard.
+- Stations may share a frequency. If both are on the air, both are heard, and the one that staff listed first is named.
 - A station takes a quarter of a second to come up after a gap in its schedule, and to die away before one, however short the programs beside the gap are. Its sound is playing during that time.
 - The needle trails the knob by about 16 ms, and stops at the ends of the dial. A new radio starts at the bottom of the dial.
 - The volume comes up over a tenth of a second on a new radio, and whenever `set_clock` moves the clock.
 - The needle, the indicator and the station's name only change as sound is rendered, even after `set_clock`.
-- Tuning help takes a second and a half to reach its full pull. It lets go at once when the nearest station changes or signs off.
+- Tuning help takes a second and a half to reach its full pull. It lets go at once when the nearest station changes or signs off, unless the new nearest is on the same frequency.
 - If two stations are equally near, the help picks the lower frequency. A station's strength makes no difference to it.
 - The automatic volume evens out the stations' strengths, and not the loudness of their recordings.
 - WAV files can be 8, 16, 24 or 32-bit PCM or 32-bit float, at 4 kHz or more, with any number of channels. A file that's cut short is refused.

@@ -14,7 +14,9 @@ internal type Tuner {
   internal readonly tuned: Frequency,
   // The place in the band of the station that's nearest to the needle, on the air and within reach.
   internal readonly nearest: Size? = none,
+  // The help's hold on the frequency `gripped`, which is the nearest station's.
   grip: Grip = 0,
+  gripped: Frequency? = none,
 }
 
 internal fn Tuner.new(start: Frequency) -> Tuner { Tuner { needle: start, tuned: start } }
@@ -55,10 +57,12 @@ internal fn Tuner.advance(
   @needle = glide(@needle, knob)
   @tuned = @needle
 
-  // A grip on one station is never carried over to another.
-  nearest = band.nearest_on_air(@needle, reach, now)
-  if nearest != @nearest { (@nearest, @grip) = (nearest, 0) }
-  station = band.stations[nearest else return]
+  @nearest = band.nearest_on_air(@needle, reach, now)
+
+  // A grip only passes from one station to another if they share a frequency.
+  frequency = @nearest.map(at => band.stations[at].frequency)
+  if frequency != @gripped { (@gripped, @grip) = (frequency, 0) }
+  station = band.stations[@nearest else return]
 
   range = reach * help / 100
   distance = station.distance(@needle)
