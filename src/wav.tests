@@ -1,3 +1,4 @@
+import codec
 import math { tau }
 
 fn chunk(name: Str, body: [u8]) -> List<u8> {
@@ -134,6 +135,16 @@ test "a full-scale square wave is clipped where it overshoots, and doesn't wrap"
   heard = samples_in(file_of(format(1, 8, rate: 24_000), square))
   expect heard[2..77].all(sample => sample > 28_000) and heard.has(32_767)
   expect heard[82..157].all(sample => sample < -28_000) and heard.has(-32_768)
+}
+
+// Python's wave module wrote this. It's 24-bit stereo at 44.1 kHz, with 1000 on the left and 3000
+// on the right.
+test "a file that another program wrote is read" {
+  header =
+    "524946463600000057415645666d7420100000000100020044ac000098090400060018006461746112000000"
+  file = codec.from_hex(header + "00e80300b80b00e80300b80b00e80300b80b") else panic("it's hex")
+  heard = samples_in(file)
+  expect heard == [2000, 2000, 2000, 2000]
 }
 
 test "a file from a pipe, whose size was never filled in, is read to its end" {
