@@ -33,7 +33,11 @@ pub type BadWav = wav.BadWav
 pub type TooLongForWav = wav.TooLongForWav
 
 // Reads a WAV file of any sample rate and number of channels.
-pub fn read_wav(file: [u8]) -> Sound fails BadWav { wav.read(file) }
+pub fn read_wav(file: [u8]) -> Sound fails BadWav {
+  claim terminates
+
+  wav.read(file)
+}
 
 // Makes a WAV file of blocks that the radio has returned.
 pub fn write_wav(samples: [i16]) -> List<u8> fails TooLongForWav { wav.write(samples) }

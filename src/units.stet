@@ -5,6 +5,10 @@ pub const sample_rate = 48_000
 // The radio works a millisecond at a time, and that much sound is called a frame.
 pub const frame_size = sample_rate / 1000
 
+// The claims about time all count in frames, so they'd miss a frame that wasn't a whole
+// millisecond.
+claim frame_size * 1000 == sample_rate
+
 // Milliseconds on the broadcast clock. It has twice the range of a Duration, so that it can run for
 // 36,000 years from any time that it's set to.
 pub type Millis = Int where 0 <= it <= last_millisecond
