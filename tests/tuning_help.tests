@@ -69,6 +69,36 @@ test "when a station signs off, the help lets go at once and turns to the next n
   expect radio.tuned() == 715_000
 }
 
+// Settles on a station, strays just past the help's range, and comes back.
+fn pull_after_straying(time: Duration) -> Int {
+  var radio = radio_at(710_000, [silent(700_000)])
+  _ = listen(edit radio, 1500ms)
+  radio.turn_to(735_000)
+  _ = listen(edit radio, time)
+  radio.turn_to(710_000)
+  _ = listen(edit radio, 200ms)
+  radio.needle() - radio.tuned()
+}
+
+test "the help forgives a short slip, and has relaxed after a long one" {
+  expect pull_after_straying(300ms) > 9000
+  expect pull_after_straying(1600ms) < 1500
+}
+
+test "the help starts again after even a short gap in a station's schedule" {
+  schedule = Schedule.repeating(2s, [Program { starts: 0s, lasts: 1999ms, sound: Sound([0]) }])
+  var radio = radio_at(710_000, [Station { name: "gapped", frequency: 700_000, schedule }])
+  _ = listen(edit radio, 1749ms)
+  expect radio.tuned() == 700_000
+  _ = listen(edit radio, 11ms)
+  expect radio.tuned() > 709_900
+}
+
+test "of the stations on one frequency, the one that was listed first is named" {
+  stations = List.filled_by(50, i => Station { ..silent(700_000), name: "{i}" })
+  expect radio_at(700_000, stations).station_name() == "0"
+}
+
 test "there's no pull when nothing is on the air" {
   closed = Station { name: "closed", frequency: 700_000, schedule: Schedule.daily([]) }
   radio = radio_at(703_000, [closed])
