@@ -2,19 +2,21 @@
 
 ## Open questions
 - **What does the volume limit measure?** Here it's the peak sample, as a percentage of full scale. How loud that is in the room depends on the amplifier and the speaker, so staff have to set it by ear.
-- **Should tuning help hold on to a station once the needle is nearer to another?** SPEC.md says "only toward the nearest", so it lets go. A hand that shakes across the midpoint of two close stations gets little help with either.
+- **Should tuning help hold on to a station once the needle is nearer to another?** SPEC.md says "only toward the nearest", so it lets go. A hand that shakes across the midpoint of two close stations gets little help with either. Letting go is also heard as a thump of about half the limit, as when a nearer station signs on.
+- **Should a very fast turn of the knob be muted?** Here it isn't, so a jump onto, off or across a strong station makes a pop, which can be as loud as the limit. Muting would be gentler, and would lose the snatches of stations that a real dial gives.
+- **Should more WAV files from a pipe be accepted?** A recorder that can't go back to fill in the size leaves a made-up one. Here only 0xffffffff means "to the end of the file", so any other is refused as cut short or empty. Accepting more could let a damaged file through.
 
 ## Rules that must always hold
 1. When I come back to a station, it's at exactly the sample that it would have reached if I'd never left.
 2. Tuning help only pulls me toward the nearest station that's on the air, and never past it.
 3. The sound is never louder than the staff's limit, from the first sample after they set it.
 4. A station is on the air exactly when its schedule says so, and plays what the staff chose.
-5. Stations that are far from the needle can't be heard, and don't slow the radio down.
+5. Stations that are out of reach of the tuned frequency can't be heard, and don't slow the radio down.
 6. The sound doesn't depend on the size of the blocks that my player asks for, and making a block never allocates memory.
 
 ## Other rules
 - Rule 1 is about a station's place in its program. What's heard also has that moment's static, and the automatic volume takes up to a second to recover from a stronger station.
-- Schedules and `set_clock` round down to a millisecond. Time zones and summer time are left to the host.
+- Schedules and `set_clock` round down to a millisecond. Overlaps are judged after that, so a program that fills a period which isn't whole milliseconds can be refused if it doesn't start on one. Time zones and summer time are left to the host.
 - Each program starts its sound from the beginning, and cuts it off when the program ends. A program may run past the end of its schedule's period.
 - A nonstop station's sound began when the clock was at zero. To have it carry on from one day to the next, count the clock from one fixed midnight.
 - Programs that overlap are refused, and so is a station beyond the ends of the dial.
@@ -22,9 +24,11 @@
 - A station takes a quarter of a second to come up after a gap in its schedule, and to die away before one, however short the programs beside the gap are. Its sound is playing during that time.
 - The needle trails the knob by about 16 ms, and stops at the ends of the dial. A new radio starts at the bottom of the dial.
 - The volume comes up over a tenth of a second on a new radio, and whenever `set_clock` moves the clock.
+- With `static` above 40, a crackle can now and then flicker the indicator by a few percent.
+- More than about 40 strong stations on one spot overload the receiver, and 200 silence it.
 - The needle, the indicator and the station's name only change as sound is rendered, even after `set_clock`.
-- Tuning help takes a second and a half to reach its full pull. It lets go at once when the nearest station changes or signs off, unless the new nearest is on the same frequency.
+- Tuning help takes a second and a half to reach its full pull, and as long to relax once the needle is past its range. It lets go at once when the nearest station changes or signs off, unless the new nearest is on the same frequency.
 - If two stations are equally near, the help picks the lower frequency. A station's strength makes no difference to it.
-- The automatic volume evens out the stations' strengths, and not the loudness of their recordings.
+- The automatic volume evens out the stations' strengths, and not the loudness of their recordings. But bass that's near full scale turns a station down by up to a quarter.
 - WAV files can be 8, 16, 24 or 32-bit PCM or 32-bit float, at 4 kHz or more, with any number of channels. A file that's cut short is refused.
 - A file that isn't at 48 kHz is converted as a loop. It keeps its pitches up to three eighths of its own rate or the radio's, whichever is lower, and loses those from a half.

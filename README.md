@@ -46,13 +46,13 @@ fn main() {
 
 | Setting | Default | Meaning |
 |-|-|-|
-| `volume_limit` | none | The largest sample, as a percentage of full scale |
+| `volume_limit` | required | The largest sample, as a percentage of full scale |
 | `lowest`, `highest` | 530,000 and 1,600,000 | The ends of the dial, in hertz |
 | `reach` | 40,000 | How far along the dial a station can be heard. Stations that are closer together than this can interfere |
 | `static`, `whistles` | 25 and 40 | From 0, for none, to 100 |
 | `tuning_help` | 75 | The percentage of the reach in which the help pulls. 0 turns it off |
 
-Only `render` makes the clock run, so call `set_clock` when the radio is switched back on. The sound then fades in over a tenth of a second, so don't call it for every block. Sounds are kept in memory, at 346 MB an hour, and programs that use the same Sound share it.
+Only `render` makes the clock run, so call `set_clock` when the radio is switched back on. The sound then fades in over a tenth of a second, so don't call it for every block. Every schedule counts from the clock's zero, so for a weekly one, give it the time since the week began. Sounds are kept in memory, at 346 MB an hour, and programs that use the same Sound share it.
 
 ## The demo
     stet build demo/main.stet -o tmp/demo
@@ -72,24 +72,25 @@ Only the stations within reach are processed, with integers, a millisecond at a 
 Reading an hour of WAV takes about 1 s at 48 kHz, and 13 s at 44.1 kHz, which has to be converted.
 
 ## What's proved
-- **Stations keep their place.** Each millisecond of sound is made at the time on the radio's clock, which moves on by one for each sample returned. Every station that's on the air and within reach then gets a carrier, and is given just the samples that a player would have reached by playing one after another since the program began. The proof stops there, and starts again at the receiver's output. The circuits in between are only tested.
+- **Stations keep their place.** Each millisecond of sound is made at the time on the radio's clock, which moves on by one for each sample returned. Every station that's on the air and within reach of the tuned frequency then gets a carrier, and is given just the samples that a player would have reached by playing one after another since the program began. The proof stops there, and starts again at the receiver's output. The circuits in between are only tested.
 - **Tuning help pulls only toward the station that's nearest to the needle and on the air,** and never past it. That holds for every millisecond of sound. The pull is never more than `tuning_help` allows, and the needle only ever moves toward the knob. That the help does settle a hand, and gently, is only tested.
 - **No sample exceeds the volume limit,** from the first one after it's set. If staff lower the limit and leave the radio playing, no sample is louder than it would have been.
-- **The radio has what staff chose.** It has exactly the stations that it was given, a schedule has exactly the listed programs, with their sounds and their times to the millisecond, and a playlist has its sounds in order. A station is on the air exactly when one of its programs covers the time. A schedule is refused only if its programs overlap or don't fit its period, or one is under a millisecond, and a radio only if its dial is backward or a station is off it. Which reason a refusal gives is only tested.
+- **The radio has what staff chose.** It has exactly the stations that it was given, a schedule has exactly the listed programs, with their sounds and their times to the millisecond, and a playlist has its sounds in order. A station is on the air exactly when one of its programs covers the time. A schedule is refused only if its programs overlap or don't fit its period once their times are rounded down, or one is under a millisecond, and a radio only if its dial is backward or a station is off it. Which reason a refusal gives is only tested.
 - **Each control changes only its own setting,** except that moving the clock also starts the fade-in. Nothing changes a radio's stations.
-- **A station that's out of reach gets no carrier,** and `render` never asks for its distance. That far stations take next to no time is only tested.
+- **A station that's out of reach gets no carrier,** and `render` never asks for its distance. Reach counts from the tuned frequency, which the help can pull away from the needle. That far stations take next to no time is only tested.
 - **The size of the blocks makes no difference.** `render` gives the samples that taking them one at a time would.
 - **`render` can't panic** until the clock runs out, which is at least 36,000 years after any time that it's set to. It never loops forever, and the compiler checks that it never allocates or frees memory, except in a JavaScript build.
-- Nothing else in the package can overflow or index out of range either, whatever is in a WAV file.
+- Nothing else in the package can overflow or index out of range either, whatever is in a WAV file, and reading one always ends.
 
 ## What's checked at run time
 - A number that you pass as a `Percent`, a `Frequency`, a `Reach` or a `ClockTime` has to be in range, or your call panics. Test one that comes from outside first, as in `Percent.of(n)`.
-- The WAV reader has two panics for things that shouldn't be possible: an encoding of the wrong width, and a file of 2^47 samples.
+- The WAV reader has three panics for things that shouldn't be possible: an encoding of the wrong width, a filter weight of more than one, and a file of 2^47 samples.
 - Making a sound can run out of memory.
 
 ## What's only tested
 - The whole radio is compared, sample by sample, with a plain floating-point one in which every station plays all the time. It starts from any time on the clock, and covers fading, the tuning filter, the detector and the automatic volume. It takes the tuned frequency from the real radio.
 - Static, whistles and the indicator are tested by measuring what comes out.
+- Setting the clock makes no thump, and the help treats stations that share a frequency as one.
 - A transmitter's power rises and falls with the distance to the nearest gap in its schedule.
 - test/far_stations.stet fails if 100,000 far stations make the radio four times as slow as ten do.
 - WAV files are decoded correctly, and a tone of any pitch and rate is converted to that tone and no other.

@@ -5,7 +5,7 @@ import ./units { frame_size }
 // The number that stands for 1.0, which is also the size of the strongest carrier.
 internal const one = 1 << 14
 
-// There's room for 64 of the strongest stations at their peaks.
+// There's room at the detector for 40 of the strongest stations at their peaks.
 internal const max_voltage = 1 << 21
 
 internal type Fraction = i32 where 0 <= it <= one

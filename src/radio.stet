@@ -152,7 +152,8 @@ pub fn Radio.tuned(self) -> Frequency { @tuner.tuned }
 // The name of the station that's nearest to the needle, if one is on the air and within reach.
 pub fn Radio.station_name(self) -> Str? { @band.stations[try @tuner.nearest].name }
 
-// How brightly the signal indicator glows. It's 0 between stations, and 100 on the strongest.
+// How brightly the signal indicator glows. It's 100 on the strongest station, and 0 between
+// stations, apart from a rare flicker if the static is high.
 pub fn Radio.glow(self) -> Percent { @receiver.automatic_volume.glow() }
 
 // Fills a block of any size with the next mono samples, and moves the clock on by as many.

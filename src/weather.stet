@@ -21,7 +21,7 @@ internal inline fn fill_with_static(
   luck = scramble(~u32.wrap(now))
   crackle: i32 = if luck % 320 == 0 { i32(luck >> 30) + 2 } else { 1 }
 
-  // A larger crackle would be taken for a station, and light the indicator.
+  // A larger crackle would often be taken for a station, and light the indicator.
   size = min(i32(amount) * 20 * crackle, 5000)
 
   for n in 0..frame_size {

@@ -18,7 +18,7 @@ test "staff can turn the static up, or off" {
   expect 3.9 < louder / loudness(heard_at(800_000, [], hissing)) < 4.1
 }
 
-test "static crackles now and then, and never lights the indicator" {
+test "three seconds of full static have some crackles, and don't light the indicator" {
   var radio = Radio([], Settings { ..plain, static: 100 }), crackles = 0
   for _ in 0..3000 {
     crackles += Int(peak(listen(edit radio, 1ms)) > 20_000)
