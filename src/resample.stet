@@ -68,11 +68,7 @@ simd fn weighted_sum(samples: [i16], weights: [Weight]) -> Int {
   claim -(1 << 62) <= result <= 1 << 62
 
   var total = 0
-  for i in 0..samples.size {
-    invariant -i * (1 << 39) <= total <= i * (1 << 39)
-
-    total += Int(samples[i]) * Int(weights[i])
-  }
+  for i in 0..samples.size { total += Int(samples[i]) * Int(weights[i]) }
 
   total
 }
