@@ -130,6 +130,21 @@ test "a file at the highest rate that a header can give is converted" {
   expect (sample - 16_384).abs() <= 16
 }
 
+// A silent 16-bit mono file, whose header gives any rate at all.
+fn silence_at(rate: u32, size: Size) -> List<u8> {
+  var header = format(1, 16)
+  header.store_le32(4, rate)
+  file_of(header, List.filled(2 * size, u8(0)))
+}
+
+test "a second at 768,000 samples a second is read, and a higher rate is refused" {
+  set_time_limit(120s)
+  expect samples_in(silence_at(768_000, 768_000)).size == 48_000
+  expect read(silence_at(768_001, 768_000)) fails :bad_format
+  expect read(silence_at(4_000_000_001, 20_000_000)) fails :bad_format
+  expect "{BadWav.bad_format}" == "the WAV file's format is missing or impossible"
+}
+
 test "a full-scale square wave is clipped where it overshoots, and doesn't wrap" {
   square = List.filled(40, u8(255)) + List.filled(40, u8(0))
   heard = samples_in(file_of(format(1, 8, rate: 24_000), square))
