@@ -145,6 +145,29 @@ test "a second at 768,000 samples a second is read, and a higher rate is refused
   expect "{BadWav.bad_format}" == "the WAV file's format is missing or impossible"
 }
 
+fn expect_only_possible_rates(rate: u32) {
+  file = silence_at(rate, 20)
+  if 4000 <= rate <= 768_000 {
+    expect samples_in(file).size == (20 * 48_000).ceil_div(rate)
+  } else {
+    expect read(file) fails :bad_format
+
+    // It's refused from the header alone, so the size of the file can't make anyone wait.
+    expect read(file[..36]) fails :bad_format
+  }
+}
+
+test "a file is read if its rate is possible, and otherwise refused at once" (
+  rate: u32,
+  shift: u8,
+) {
+  expect_only_possible_rates(rate >> (shift % 24))
+}
+
+test "the possible rates end exactly at 4 kHz and 768 kHz" {
+  expect_only_possible_rates(each(0, 3999, 4000, 768_000, 768_001, 0xffff_ffff))
+}
+
 test "a full-scale square wave is clipped where it overshoots, and doesn't wrap" {
   square = List.filled(40, u8(255)) + List.filled(40, u8(0))
   heard = samples_in(file_of(format(1, 8, rate: 24_000), square))
