@@ -30,5 +30,5 @@
 - Tuning help takes a second and a half to reach its full pull, and as long to relax once the needle is past its range. It lets go at once when the nearest station changes or signs off, unless the new nearest is on the same frequency.
 - If two stations are equally near, the help picks the lower frequency. A station's strength makes no difference to it.
 - The automatic volume evens out the stations' strengths, and not the loudness of their recordings. But bass that's near full scale turns a station down by up to a quarter.
-- WAV files can be 8, 16, 24 or 32-bit PCM or 32-bit float, at 4 kHz or more, with any number of channels. A file that's cut short is refused.
+- WAV files can be 8, 16, 24 or 32-bit PCM or 32-bit float, at 4 to 768 kHz, with any number of channels. A file that's cut short is refused.
 - A file that isn't at 48 kHz is converted as a loop. It keeps its pitches up to three eighths of its own rate or the radio's, whichever is lower, and loses those from a half.

@@ -9,7 +9,10 @@ import ./units { sample_rate }
 // huge sound.
 const lowest_rate = 4000
 
-internal type Rate = Int where lowest_rate <= it <= 0xffff_ffff
+// No recorder has a higher rate. It's a damaged header too, and would be slow to convert.
+const highest_rate = 768_000
+
+internal type Rate = Int where lowest_rate <= it <= highest_rate
 
 // In terms of the lower of the two rates, the filter looks this many samples each way, and halves a
 // pitch at `cutoff` of that rate. So it's flat to three eighths, and passes nothing from a half.

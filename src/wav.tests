@@ -123,9 +123,8 @@ test "tones are converted at the usual rates, and at those next to the radio's" 
   for cycles in 0..=25 { expect_only_the_tone(rate, cycles, 50) }
 }
 
-test "a file at the highest rate that a header can give is converted" {
-  var fastest = format(1, 8)
-  fastest.store_le32(4, 0xffff_ffff)
+test "a file at the highest possible rate is converted" {
+  fastest = format(1, 8, rate: 768_000)
   [sample] = samples_in(file_of(fastest, [192, 192, 192])) else panic("it's a single sample long")
   expect (sample - 16_384).abs() <= 16
 }
