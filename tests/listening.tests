@@ -5,10 +5,10 @@ import radio_dial { Radio, Schedule, Settings, Sound, Station }
 // A radio with its effects turned off, so that a test can turn on just the one that it's about.
 pub const plain = Settings { volume_limit: 100, static: 0, whistles: 0, tuning_help: 0 }
 
-// A tone at half of full scale. It loops cleanly if `hertz` is a multiple of 100.
-pub fn tone(hertz: Int) -> Sound {
+// It loops cleanly if `hertz` is a multiple of 100.
+pub fn tone(hertz: Int, amplitude: F64 = 16_384.0) -> Sound {
   Sound(List.filled_by(480, n => {
-    i16((16_384.0 * (tau * F64(hertz * n) / 48_000.0).sin()).to_int() else panic("it's finite"))
+    i16((amplitude * (tau * F64(hertz * n) / 48_000.0).sin()).to_int() else panic("it's finite"))
   }))
 }
 

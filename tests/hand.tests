@@ -1,0 +1,40 @@
+// Helpers for tests that move the knob, and report it every 10 ms as a host would.
+import math { tau }
+import radio_dial { Radio, Settings, Station }
+import ./listening { listen }
+
+// The usual radio, with no static or whistles.
+pub const hushed = Settings { volume_limit: 100, static: 0, whistles: 0 }
+
+// A new radio, whose knob has rested for three seconds.
+pub fn resting_at(hertz: Int, stations: [Station], settings: Settings = hushed) -> Radio {
+  var radio = Radio(stations, settings)
+  radio.turn_to(hertz)
+  _ = listen(edit radio, 3s)
+  radio
+}
+
+// Turns the knob evenly to `hertz`, and returns what's heard on the way.
+pub fn sweep(edit radio: Radio, hertz: Int, time: Duration) -> List<i16> {
+  (start, reports) = (radio.knob, time / 10ms)
+  var heard = List<i16>()
+  for report in 1..=reports {
+    radio.turn_to(start + (hertz - start) * report / reports)
+    heard.append(listen(edit radio, 10ms))
+  }
+
+  heard
+}
+
+// Shakes the knob by `hertz` to either side, five times a second, and returns what's heard.
+pub fn shake(edit radio: Radio, hertz: Int, time: Duration) -> List<i16> {
+  middle = radio.knob
+  var heard = List<i16>()
+  for report in 1..=time / 10ms {
+    offset = F64(hertz) * (tau * F64(report) / 20.0).sin()
+    radio.turn_to(middle + (offset.round().to_int() else panic("it's finite")))
+    heard.append(listen(edit radio, 10ms))
+  }
+
+  heard
+}
