@@ -1,6 +1,6 @@
 // With silent programs, and no static or whistles, whatever is heard is the radio's own doing.
-import radio_dial { Radio, Sound, Station }
-import ./hand { resting_at, shake, sweep }
+import radio_dial { ClockTime, Percent, Radio, Reach, Settings, Sound, Station }
+import ./hand { hushed, resting_at, shake, sweep }
 import ./listening { listen, nonstop, peak }
 
 // An eighth of the volume limit.
@@ -47,4 +47,55 @@ test "a hand that shakes right across a station is quiet" {
   var radio = resting_at(700_000, [silent(700_000)])
   expect peak(shake(edit radio, 45_000, 2s)) <= quiet
   expect peak(listen(edit radio, 2s)) <= quiet
+}
+
+// This leaves room on the dial for the widest reach.
+const middle = 20_000_000
+
+// A place on the dial, as a percentage of the reach from its middle.
+type Place = Int where -150 <= it <= 150
+
+fn hertz_at(place: Place, reach: Reach) -> Int { middle + reach * place / 100 }
+
+fn wide_dial(reach: Reach) -> Settings { Settings { ..hushed, reach, highest: 2 * middle } }
+
+// A time, in the host's reports of the knob.
+type Reports = Int where 1 <= it <= 25
+data Turn { to: Place, takes: Reports, rests: Bool }
+type Turns = List<Turn> where it.size <= 6
+
+// The strength and fading of stations on one frequency, which add up and don't whistle.
+type Pile = List<(Percent, Percent)> where 1 <= it.size <= 5
+
+test "any turning of the knob is quiet, at any reach and strength" (
+  reach: Reach,
+  pile: Pile,
+  help: Percent,
+  start: ClockTime,
+  turns: Turns,
+) {
+  set_time_limit(120s)
+  stations = pile.map(((strength, fading)) => Station { ..silent(middle, strength), fading })
+  var radio = Radio(stations, Settings { ..wide_dial(reach), tuning_help: help })
+  radio.set_clock(start)
+  for turn in turns {
+    expect peak(sweep(edit radio, hertz_at(turn.to, reach), 10ms * turn.takes)) <= quiet
+    if turn.rests { expect peak(listen(edit radio, 250ms)) <= quiet }
+  }
+}
+
+// At a narrow reach, the tuning gets from anywhere to anywhere in one millisecond.
+test "a jump of any size is quiet, from anywhere in a station's reach" {
+  set_time_limit(120s)
+  stations = each([silent(middle, strength: 10)], [silent(middle)], List.filled(20, silent(middle)))
+  settings = Settings { ..wide_dial(20), lowest: middle - 1000, tuning_help: 0 }
+  var settled = Radio(stations, settings)
+  settled.turn_to(middle - each(0..=20))
+  _ = listen(edit settled, 200ms)
+
+  for step in -20..=40 {
+    var radio = copy settled
+    radio.turn_by(16 * step)
+    expect peak(listen(edit radio, 4ms)) <= quiet
+  }
 }
