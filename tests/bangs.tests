@@ -1,5 +1,5 @@
 // With silent programs, and no static or whistles, whatever is heard is the radio's own doing.
-import radio_dial { ClockTime, Percent, Radio, Reach, Settings, Sound, Station }
+import radio_dial { ClockTime, Percent, Program, Radio, Reach, Schedule, Settings, Sound, Station }
 import ./hand { hushed, resting_at, shake, sweep }
 import ./listening { listen, nonstop, peak }
 
@@ -98,4 +98,37 @@ test "a jump of any size is quiet, from anywhere in a station's reach" {
     radio.turn_by(16 * step)
     expect peak(listen(edit radio, 4ms)) <= quiet
   }
+}
+
+test "the help lets go quietly, and at once, when the needle crosses a midpoint" {
+  var radio = resting_at(719_000, [silent(700_000), silent(740_000)])
+  radio.turn_to(721_000)
+  for _ in 0..2100 {
+    expect peak(listen(edit radio, 1ms)) <= quiet
+    if radio.needle() > 720_000 { expect radio.tuned() >= radio.needle() }
+  }
+}
+
+fn part_time(station: Station, starts: Duration, lasts: Duration) -> Station {
+  Station { ..station, schedule: Schedule.daily([Program { starts, lasts, sound: Sound([0]) }]) }
+}
+
+test "the help lets go quietly when a nearer station signs on" {
+  var radio = resting_at(718_000, [silent(700_000), part_time(silent(730_000), 4s, lasts: 1h)])
+  expect peak(listen(edit radio, 3s)) <= quiet
+  expect radio.tuned() == 730_000
+}
+
+test "the help lets go quietly when its station signs off beside another" {
+  var radio = resting_at(718_000, [part_time(silent(700_000), 0s, lasts: 4s), silent(740_000)])
+  expect peak(listen(edit radio, 3s)) <= quiet
+  expect radio.station_name() == "740000"
+}
+
+test "the help lets go quietly, and at once, when staff turn it off" {
+  var radio = resting_at(718_000, [silent(700_000)])
+  radio.set_tuning_help(0)
+  expect peak(listen(edit radio, 1ms)) <= quiet
+  expect radio.tuned() == 718_000
+  expect peak(listen(edit radio, 2s)) <= quiet
 }
