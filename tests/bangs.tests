@@ -132,3 +132,47 @@ test "the help lets go quietly, and at once, when staff turn it off" {
   expect radio.tuned() == 718_000
   expect peak(listen(edit radio, 2s)) <= quiet
 }
+
+// Everything that can make the help let go or change its pull.
+type Upset = turn_to(Place) | set_help(Percent) | sign_on | sign_off | set_clock(ClockTime)
+
+// How long the help has had to take hold, in tenths of a second.
+type Hold = Int where 3 <= it <= 18
+
+// The stations are three quarters of the reach apart or more, so they whistle only faintly.
+type QuarterReach = Int where 1 <= it <= 2_500_000
+type Quarters = Int where 3 <= it <= 4
+
+test "whatever changes the help's pull is quiet, at any reach and strength" (
+  quarter: QuarterReach,
+  gap: Quarters,
+  weakness: (Percent, Percent),
+  hand: Percent,
+  hold: Hold,
+  upset: Upset,
+) {
+  set_time_limit(120s)
+  (reach, time) = (4 * quarter, 100ms * hold)
+  var lower = silent(middle, 100 - weakness.0)
+  var upper = silent(middle + gap * quarter, 100 - weakness.1)
+  if upset is :sign_off | :set_clock(_) { lower = part_time(lower, 0s, lasts: time) }
+  if upset is :sign_on { upper = part_time(upper, time, lasts: 1h) }
+
+  var radio = Radio([lower, upper], Settings { ..wide_dial(reach), tuning_help: 100 })
+  radio.turn_to(hertz_at(hand, reach))
+  _ = listen(edit radio, 250ms)
+  expect peak(listen(edit radio, time - 250ms)) <= quiet
+
+  match upset {
+    :turn_to(place) => radio.turn_to(hertz_at(place, reach))
+    :set_help(help) => radio.set_tuning_help(help)
+    :set_clock(to) => radio.set_clock(to)
+    :sign_on | :sign_off => {}
+  }
+
+  expect peak(listen(edit radio, 150ms)) <= quiet
+
+  // If the help was only turned down, it still has most of its grip, and snatches the tuning back.
+  radio.set_tuning_help(100)
+  expect peak(listen(edit radio, 50ms)) <= quiet
+}
