@@ -2,17 +2,17 @@
 
 ## Open questions
 - **What does the volume limit measure?** Here it's the peak sample, as a percentage of full scale. How loud that is in the room depends on the amplifier and the speaker, so staff have to set it by ear.
-- **Should tuning help hold on to a station once the needle is nearer to another?** SPEC.md says "only toward the nearest", so it lets go. A hand that shakes across the midpoint of two close stations gets little help with either. Letting go is also heard as a thump of about half the limit, as when a nearer station signs on.
-- **Should a very fast turn of the knob be muted?** Here it isn't, so a jump onto, off or across a strong station makes a pop, which can be as loud as the limit. Muting would be gentler, and would lose the snatches of stations that a real dial gives.
 - **Should more WAV files from a pipe be accepted?** A recorder that can't go back to fill in the size leaves a made-up one. Here only 0xffffffff means "to the end of the file", so any other is refused as cut short or empty. Accepting more could let a damaged file through.
 
 ## Rules that must always hold
 1. When I come back to a station, it's at exactly the sample that it would have reached if I'd never left.
-2. Tuning help only pulls me toward the nearest station that's on the air, and never past it.
+2. Tuning help only pulls me toward the nearest station that's on the air, and never past it. It never pulls toward another, even for a moment to soften letting go.
 3. The sound is never louder than the staff's limit, from the first sample after they set it.
 4. A station is on the air exactly when its schedule says so, and plays what the staff chose.
 5. Stations that are out of reach of the tuned frequency can't be heard, and don't slow the radio down.
 6. The sound doesn't depend on the size of the blocks that my player asks for, and making a block never allocates memory.
+7. Neither turning the knob nor the help letting go makes a bang of its own. With silent programs, and no static or whistles, no turn and no change in the help's pull takes a sample past an eighth of the limit, at any reach or strength. Stations that are within reach together may still whistle against each other more loudly.
+8. However the sound is softened, every station keeps its place, and the size of the blocks makes no difference.
 
 ## Other rules
 - Rule 1 is about a station's place in its program. What's heard also has that moment's static, and the automatic volume takes up to a second to recover from a stronger station.
@@ -23,6 +23,9 @@
 - Stations may share a frequency. If both are on the air, both are heard, and the one that staff listed first is named.
 - A station takes a quarter of a second to come up after a gap in its schedule, and to die away before one, however short the programs beside the gap are. Its sound is playing during that time.
 - The needle trails the knob by about 16 ms, and stops at the ends of the dial. A new radio starts at the bottom of the dial.
+- A very fast turn near a station is softened, and so is a sudden change in the help's pull. All of the sound is turned down, by more for a larger move. An ordinary sweep still gives a snatch of each station, and a trembling hand isn't punished with silence.
+- A station is heard in full within a quarter of a second of landing on it, apart from the automatic volume's recovery from a stronger one.
+- Nothing is softened for a listener who stays on a station, or whose shaking hand the help holds there, or where no station is on the air within reach. Crackles never set it off. It never affects the needle, the tuned frequency, the station's name or the indicator.
 - The volume comes up over a tenth of a second on a new radio, and whenever `set_clock` moves the clock.
 - With `static` above 40, a crackle can now and then flicker the indicator by a few percent.
 - More than about 40 strong stations on one spot overload the receiver, and 200 silence it.

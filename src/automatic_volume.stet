@@ -4,10 +4,13 @@ import ./dsp { Frame, max_voltage }
 import ./units { Percent, frame_size }
 
 // What the detector gives for the strongest carrier: `dsp.one` times the gain of `dsp.magnitude`.
-const full_level = 26_980
+internal const full_level = 26_980
 
 // Below this level the gain stops rising, or the static between stations would roar.
 const threshold = full_level / 10
+
+// The size of sound that comes out at full scale.
+internal type Level = i32 where threshold <= it <= max_voltage
 
 // The levels are kept times this, so that a slow change isn't rounded away.
 const fine = 256
@@ -40,7 +43,7 @@ internal inline fn AutomaticVolume.measure(edit self, envelope: Frame) {
   @held = max(@held - @held / 256, @carrier)
 }
 
-fn AutomaticVolume.level(self) -> i32 { i32(max(@held / fine, threshold)) }
+internal fn AutomaticVolume.level(self) -> Level { Level(max(@held / fine, threshold)) }
 
 // Sound that's as large as its carrier comes out at full scale, and anything larger is clipped.
 internal inline fn AutomaticVolume.amplify(self, audio: Frame, edit out: [i16; frame_size]) {

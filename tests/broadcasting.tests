@@ -155,6 +155,22 @@ test "the sound doesn't depend on the size of the blocks" (sizes: List<u8>) {
   expect heard == expected and pieces.clock() == heard.size
 }
 
+test "softening doesn't depend on the size of the blocks either" {
+  size = each(1, 7, 47, 49, 329)
+  var whole = Radio(crowded_band(), lively)
+  var pieces = copy whole
+
+  // Each turn comes partway through a frame.
+  for hertz in [620_000, 540_000, 1_600_000, 670_000] {
+    whole.turn_to(hertz)
+    pieces.turn_to(hertz)
+    var expected = [i16(0); 47 * 49], heard = [i16(0); 47 * 49]
+    whole.render(edit expected)
+    for at in 0..heard.size by size { pieces.render(edit heard[at..at + size]) }
+    expect heard == expected
+  }
+}
+
 test "stations that are out of reach make no difference at all" {
   near = Station { ..nonstop(530_000, tone(1000)), fading: 50 }
   var alone = Radio([near], lively)

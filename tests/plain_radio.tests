@@ -75,6 +75,9 @@ pub data PlainRadio {
   bias: F64 = 0.0,
   carrier: F64 = 0.0,
   held: F64 = 0.0,
+  last_tuned: Int? = none,
+  thump: F64 = 0.0,
+  damping: F64 = 0.0,
 }
 
 // Switches on at the millisecond `now`, when its stations have been playing ever since zero.
@@ -103,8 +106,34 @@ fn PlainRadio.envelope(edit self, tuned: Int) -> F64 {
   low_pass(edit @real, real).hypot(low_pass(edit @imaginary, imaginary))
 }
 
-// A millisecond of sound, in which 1.0 is full scale.
+// How far its carrier is taken to swing, between being tuned in and being tuned to `tuned`.
+fn PlainStation.swing(self, tuned: Int) -> F64 {
+  distance = min(F64((tuned - @frequency).abs()) / F64(reach), 1.0)
+  size = 1.0 - (1.0 - distance.powi(2)).powi(5) + distance / 2.0
+  if tuned < @frequency { -size } else { size }
+}
+
+// A millisecond of sound, in which 1.0 is full scale. It's softened if the tuning has moved fast.
 pub fn PlainRadio.play(edit self, tuned: Int) -> List<F64> {
+  @thump *= (63.0 / 64.0).powi(48)
+  for station in @stations {
+    if station.time < station.on_air {
+      change = station.swing(tuned) - station.swing(@last_tuned else tuned)
+      @thump += change.abs() * station.strength * station.gets_through(@now)
+    }
+  }
+
+  @last_tuned = tuned
+  heard = @receive(tuned)
+  before = @damping
+  @damping = max(0.875 * before, 10.0 * (@thump / max(@held, 0.1) - 0.0625))
+  List.filled_by(48, n => {
+    progress = min(F64(n + 1) / 8.0, 1.0).powi(2)
+    heard[n] / (1.0 + before * (1.0 - progress) + @damping * progress)
+  })
+}
+
+fn PlainRadio.receive(edit self, tuned: Int) -> List<F64> {
   var heard = List<F64>(), mean = 0.0
   for _ in 0..48 {
     envelope = @envelope(tuned)

@@ -40,6 +40,16 @@ test "static and its crackles are the same however the knob is turned between st
   expect shake(edit turned, 100_000, 2s) == listen(edit still, 2s)
 }
 
+test "a loud program is turned down without a click" {
+  var radio = resting_at(700_000, [nonstop(700_000, tone(100))], Settings { ..hushed, reach: 4000 })
+  for _ in 0..10 {
+    var heard = listen(edit radio, 1ms), turned = copy radio
+    turned.turn_by(20_000)
+    heard.append(listen(edit turned, 100ms))
+    for n in 1..heard.size { expect (Int(heard[n]) - Int(heard[n - 1])).abs() < 2000 }
+  }
+}
+
 // The checksums below were recorded from the radio's circuits with nothing softened.
 fn checksum(samples: [i16]) -> u32 { crc.crc32(0, radio_dial.write_wav(samples)) }
 
