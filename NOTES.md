@@ -1,8 +1,7 @@
 # Notes
 
 ## Open questions
-- **What does the volume limit measure?** Here it's the peak sample, as a percentage of full scale. How loud that is in the room depends on the amplifier and the speaker, so staff have to set it by ear.
-- **Should more WAV files from a pipe be accepted?** A recorder that can't go back to fill in the size leaves a made-up one. Here only 0xffffffff means "to the end of the file", so any other is refused as cut short or empty. Accepting more could let a damaged file through.
+- **Should stations that sign on together on one frequency come up more slowly?** Each makes a soft thump of about a nineteenth of the limit, and they add up, so three pass an eighth. It comes from neither the knob nor the help, and softening it would change what a listener who stays there hears, so it's left.
 
 ## Rules that must always hold
 1. When I come back to a station, it's at exactly the sample that it would have reached if I'd never left.
@@ -16,6 +15,7 @@
 
 ## Other rules
 - Rule 1 is about a station's place in its program. What's heard also has that moment's static, and the automatic volume takes up to a second to recover from a stronger station.
+- The volume limit measures the peak sample, as a percentage of full scale. How loud that is in the room depends on the amplifier and the speaker, so staff have to set it by ear.
 - Schedules and `set_clock` round down to a millisecond. Overlaps are judged after that, so a program that fills a period which isn't whole milliseconds can be refused if it doesn't start on one. Time zones and summer time are left to the host.
 - Each program starts its sound from the beginning, and cuts it off when the program ends. A program may run past the end of its schedule's period.
 - A nonstop station's sound began when the clock was at zero. To have it carry on from one day to the next, count the clock from one fixed midnight.
@@ -30,8 +30,10 @@
 - With `static` above 40, a crackle can now and then flicker the indicator by a few percent.
 - More than about 40 strong stations on one spot overload the receiver, and 200 silence it.
 - The needle, the indicator and the station's name only change as sound is rendered, even after `set_clock`.
-- Tuning help takes a second and a half to reach its full pull, and as long to relax once the needle is past its range. It lets go at once when the nearest station changes or signs off, unless the new nearest is on the same frequency.
+- Tuning help takes a second and a half to reach its full pull, and as long to relax once the needle is past its range. It lets go at once when the nearest station changes or signs off, unless the new nearest is on the same frequency. So a hand that shakes across the midpoint of two close stations gets little help with either.
 - If two stations are equally near, the help picks the lower frequency. A station's strength makes no difference to it.
 - The automatic volume evens out the stations' strengths, and not the loudness of their recordings. But bass that's near full scale turns a station down by up to a quarter.
 - WAV files can be 8, 16, 24 or 32-bit PCM or 32-bit float, at 4 to 768 kHz, with any number of channels. A file that's cut short is refused.
+- Any other rate is refused at once, as an impossible format.
+- Only the size 0xffffffff means "to the end of the file", for a recorder that writes to a pipe. Any other size is taken at its word.
 - A file that isn't at 48 kHz is converted as a loop. It keeps its pitches up to three eighths of its own rate or the radio's, whichever is lower, and loses those from a half.

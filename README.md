@@ -54,6 +54,8 @@ fn main() {
 
 Only `render` makes the clock run, so call `set_clock` when the radio is switched back on. The sound then fades in over a tenth of a second, so don't call it for every block. Every schedule counts from the clock's zero, so for a weekly one, give it the time since the week began. Sounds are kept in memory, at 346 MB an hour, and programs that use the same Sound share it.
 
+You can report the knob as it is, however wildly it moves. When a quick turn would make a bang, or the help letting go would, the radio turns its sound down for a moment.
+
 ## The demo
     stet build demo/main.stet -o tmp/demo
     tmp/demo tmp/dial.wav
@@ -69,15 +71,18 @@ Only the stations within reach are processed, with integers, a millisecond at a 
 | 100,000 | 1 | 1.8 s |
 | 120 | 9 | 4.6 s |
 
+A knob that never stops moving near stations takes up to about 60% longer.
+
 Reading an hour of WAV takes about 1 s at 48 kHz, and 13 s at 44.1 kHz, which has to be converted.
 
 ## What's proved
 - **Stations keep their place.** Each millisecond of sound is made at the time on the radio's clock, which moves on by one for each sample returned. Every station that's on the air and within reach of the tuned frequency then gets a carrier, and is given just the samples that a player would have reached by playing one after another since the program began. The proof stops there, and starts again at the receiver's output. The circuits in between are only tested.
 - **Tuning help pulls only toward the station that's nearest to the needle and on the air,** and never past it. That holds for every millisecond of sound. The pull is never more than `tuning_help` allows, and the needle only ever moves toward the knob. That the help does settle a hand, and gently, is only tested.
 - **No sample exceeds the volume limit,** from the first one after it's set. If staff lower the limit and leave the radio playing, no sample is louder than it would have been.
+- **Softening only ever turns a sample down.** That it turns it down enough to stop a bang, and only when the tuning moves quickly, is only tested.
 - **The radio has what staff chose.** It has exactly the stations that it was given, a schedule has exactly the listed programs, with their sounds and their times to the millisecond, and a playlist has its sounds in order. A station is on the air exactly when one of its programs covers the time. A schedule is refused only if its programs overlap or don't fit its period once their times are rounded down, or one is under a millisecond, and a radio only if its dial is backward or a station is off it. Which reason a refusal gives is only tested.
 - **Each control changes only its own setting,** except that moving the clock also starts the fade-in. Nothing changes a radio's stations.
-- **A station that's out of reach gets no carrier,** and `render` never asks for its distance. Reach counts from the tuned frequency, which the help can pull away from the needle. That far stations take next to no time is only tested.
+- **A station that's out of reach gets no carrier.** Reach counts from the tuned frequency, which the help can pull away from the needle. That far stations take next to no time is only tested.
 - **The size of the blocks makes no difference.** `render` gives the samples that taking them one at a time would.
 - **`render` can't panic** until the clock runs out, which is at least 36,000 years after any time that it's set to. It never loops forever, and the compiler checks that it never allocates or frees memory, except in a JavaScript build.
 - Nothing else in the package can overflow or index out of range either, whatever is in a WAV file, and reading one always ends.
@@ -88,9 +93,11 @@ Reading an hour of WAV takes about 1 s at 48 kHz, and 13 s at 44.1 kHz, which ha
 - Making a sound can run out of memory.
 
 ## What's only tested
-- The whole radio is compared, sample by sample, with a plain floating-point one in which every station plays all the time. It starts from any time on the clock, and covers fading, the tuning filter, the detector and the automatic volume. It takes the tuned frequency from the real radio.
+- The whole radio is compared, sample by sample, with a plain floating-point one in which every station plays all the time. It starts from any time on the clock, and covers fading, the tuning filter, the detector, the automatic volume and softening. It takes the tuned frequency from the real radio.
 - Static, whistles and the indicator are tested by measuring what comes out.
+- With silent programs, and no static or whistles, neither turning the knob nor a change in the help's pull takes a sample past an eighth of the limit. That's tried on generated turns, reaches, strengths and reasons to let go.
+- A sweep gives a snatch of each station, a trembling hand still hears its station, and one that's landed on is in full within a quarter of a second. A listener who stays on a station, or whom the help holds there, hears nothing softened.
 - Setting the clock makes no thump, and the help treats stations that share a frequency as one.
 - A transmitter's power rises and falls with the distance to the nearest gap in its schedule.
 - test/far_stations.stet fails if 100,000 far stations make the radio four times as slow as ten do.
-- WAV files are decoded correctly, and a tone of any pitch and rate is converted to that tone and no other.
+- WAV files are decoded correctly, a rate outside 4 to 768 kHz is refused, and a tone of any pitch and rate is converted to that tone and no other.
