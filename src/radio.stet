@@ -163,7 +163,8 @@ pub fn Radio.render(edit self, edit block: [i16]) {
   claim @clock() == (old self).clock() + block.size
   claim @settings == old @settings and @knob == old @knob and @volume == old @volume
 
-  // It doesn't so much as measure the distance to a station that's out of reach.
+  // It never asks a station that's out of reach for its distance. This doesn't cover the one look
+  // that softening takes at a station in the millisecond when it goes out of reach.
   claim before Station.distance(station, place) { station.distance(place) < old @settings.reach }
 
   // It can't panic until the clock has run out.

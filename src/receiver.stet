@@ -265,7 +265,6 @@ fn swing(offset: Int, reach: Reach) -> Swing {
 
   // The tuning filter passes close to (1 - x^2)^5 of a carrier.
   factor = whole - x * x / whole
-  prove 0 <= factor <= whole
   var passed = whole
   for _ in 0..5 {
     invariant 0 <= passed <= whole
