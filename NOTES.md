@@ -1,7 +1,7 @@
 # Notes
 
 ## Open questions
-- **Should stations that sign on together on one frequency come up more slowly?** Each makes a soft thump of about a nineteenth of the limit, and they add up, so three pass an eighth. It comes from neither the knob nor the help, and softening it would change what a listener who stays there hears, so it's left.
+- **Should a long recording that no airing has room for ever be heard to its end?** As the ticket asks, one that fills a whole airing gives way to the next, so its end is never reached. If a playlist has both short and long programs, a recording that a long one would have had room for can lose its end in a short one.
 
 ## Rules that must always hold
 1. When I come back to a station, it's at exactly the sample that it would have reached if I'd never left.
@@ -12,15 +12,19 @@
 6. The sound doesn't depend on the size of the blocks that my player asks for, and making a block never allocates memory.
 7. Neither turning the knob nor the help letting go makes a bang of its own. With silent programs, and no static or whistles, no turn and no change in the help's pull takes a sample past an eighth of the limit, at any reach or strength. Stations that are within reach together may still whistle against each other more loudly.
 8. However the sound is softened, every station keeps its place, and the size of the blocks makes no difference.
+9. Every recording in a playlist gets its turn, in order. None is skipped, and none holds up the rest.
+10. Whenever I tune in, I hear the recording that the running order gives, at the sample it would have reached if I'd never left.
+11. Evening out a recording never clips it.
 
 ## Other rules
 - Rule 1 is about a station's place in its program. What's heard also has that moment's static, and the automatic volume takes up to a second to recover from a stronger station.
 - The volume limit measures the peak sample, as a percentage of full scale. How loud that is in the room depends on the amplifier and the speaker, so staff have to set it by ear.
 - Schedules and `set_clock` round down to a millisecond. Overlaps are judged after that, so a program that fills a period which isn't whole milliseconds can be refused if it doesn't start on one. Time zones and summer time are left to the host.
-- Each program starts its sound from the beginning, and cuts it off when the program ends. A program may run past the end of its schedule's period.
-- A nonstop station's sound began when the clock was at zero. To have it carry on from one day to the next, count the clock from one fixed midnight.
+- A program with a plain or joined sound starts it from the beginning, and cuts it off when the program ends. A program may run past the end of its schedule's period.
+- A nonstop station's sound or playlist began when the clock was at zero. To have it carry on from one day to the next, count the clock from one fixed midnight.
 - Programs that overlap are refused, and so is a station beyond the ends of the dial.
 - Stations may share a frequency. If both are on the air, both are heard, and the one that staff listed first is named.
+- Stations that sign on together on one frequency each come up as they would alone. Each makes a soft thump of about a nineteenth of the limit, and these add up, so three pass an eighth. That isn't softened.
 - A station takes a quarter of a second to come up after a gap in its schedule, and to die away before one, however short the programs beside the gap are. Its sound is playing during that time.
 - The needle trails the knob by about 16 ms, and stops at the ends of the dial. A new radio starts at the bottom of the dial.
 - A very fast turn near a station is softened, and so is a sudden change in the help's pull. All of the sound is turned down, by more for a larger move. An ordinary sweep still gives a snatch of each station, and a trembling hand isn't punished with silence.
@@ -29,11 +33,22 @@
 - The volume comes up over a tenth of a second on a new radio, and whenever `set_clock` moves the clock.
 - With `static` above 40, a crackle can now and then flicker the indicator by a few percent.
 - More than about 40 strong stations on one spot overload the receiver, and 200 silence it.
-- The needle, the indicator and the station's name only change as sound is rendered, even after `set_clock`.
+- The needle, the indicator, the station's name and the title only change as sound is rendered, even after `set_clock`.
 - Tuning help takes a second and a half to reach its full pull, and as long to relax once the needle is past its range. It lets go at once when the nearest station changes or signs off, unless the new nearest is on the same frequency. So a hand that shakes across the midpoint of two close stations gets little help with either.
 - If two stations are equally near, the help picks the lower frequency. A station's strength makes no difference to it.
-- The automatic volume evens out the stations' strengths, and not the loudness of their recordings. But bass that's near full scale turns a station down by up to a quarter.
+- The automatic volume evens out the stations' strengths, and not the loudness of what they send. But bass that's near full scale turns a station down by up to a quarter.
 - WAV files can be 8, 16, 24 or 32-bit PCM or 32-bit float, at 4 to 768 kHz, with any number of channels. A file that's cut short is refused.
 - Any other rate is refused at once, as an impossible format.
 - Only the size 0xffffffff means "to the end of the file", for a recorder that writes to a pipe. Any other size is taken at its word.
 - A file that isn't at 48 kHz is converted as a loop. It keeps its pitches up to three eighths of its own rate or the radio's, whichever is lower, and loses those from a half.
+
+### Playlists
+- A playlist with no recordings is refused. Names and titles can be any text, and a recording can be listed more than once.
+- Two playlists are the same if their names, titles and samples are all the same, in the same order, even if they were made separately. Programs in one schedule that use the same playlist share one place in it. Each schedule keeps its own place, and is refused if it has two different playlists of one name.
+- Each recording is padded with silence to a whole millisecond. The padding counts as part of it for timing and for its title, but not for its loudness.
+- An airing is one run of a program, even if another follows at once, and it opens at the beginning of a recording. The first airing, which opens with the first recording, is the one that's on at the clock's zero, counted from its own start, or else the first to start after that.
+- A later airing opens with the recording that the one before cut off. It opens with the next instead if that one ended exactly with a recording, or if the recording filled the whole airing without finishing. All of this goes by the clock alone.
+- A recording is sent at one steady gain, right to within 1%, that brings its root mean square to 4,096. The gain is at most 16, and never takes a sample beyond 32,767 either way.
+- A recording that will be cut off is scaled, in the airing's last two seconds, by the time left divided by two seconds. One that finishes isn't faded, and a nonstop playlist is never cut off.
+- The radio's title is what the named station was playing in the latest millisecond rendered. There's none for a plain sound, or if no station is named.
+- The running order rounds its time down to a millisecond. The next recording is the first to start strictly after that, even if it's the same one again. There's none if it would start after the latest time that the clock can be set to, which is about 36,500 years.
