@@ -1,0 +1,46 @@
+// A host that only uses plain or joined sounds has to go on compiling, and hearing the same.
+import radio_dial { BadSchedule, Program, Radio, Schedule, Settings, Sound, Station }
+import ./listening { listen, tone }
+
+// A new kind of refusal from `daily`, or a new field in a Program, would break this.
+fn program_at_fault(programs: [Program]) -> Sound? {
+  _ = Schedule.daily(programs) catch e {
+    at = try time_at_fault(e)
+    Program { starts: _, lasts: _, sound } = try programs.first_where(each => each.starts == at)
+    return sound
+  }
+
+  none
+}
+
+fn time_at_fault(problem: BadSchedule) -> Duration? {
+  match problem {
+    :period_too_short => none
+    :starts_outside_period(at) | :too_short(at) | :overlaps_next(at) => at
+  }
+}
+
+test "a host can match on every reason that a schedule of sounds is refused" {
+  programs = [Program { starts: 9h, lasts: 0s, sound: Sound([7]) }]
+  expect program_at_fault(programs).map(sound => sound.samples[0]) == 7
+}
+
+test "plain and joined sounds give the samples that they did before there were playlists" {
+  joined = Sound.join([tone(1000, 2300.0), Sound([5, -32_768, 9]), tone(700, 30_000.0)])
+  schedule = Schedule.repeating(2s, [
+    Program { starts: 300ms, lasts: 701ms, sound: joined },
+    Program { starts: 1700ms, lasts: 600ms, sound: tone(400) },
+  ])
+
+  var radio = Radio(
+    [
+      Station { name: "part time", frequency: 530_000, schedule },
+      Station { name: "nonstop", frequency: 555_000, schedule: Schedule.nonstop(joined) },
+    ],
+    Settings { volume_limit: 80 },
+  )
+
+  var checksum: u32 = 0
+  for sample in listen(edit radio, 3s) { checksum = checksum *% 31 +% u32.wrap(sample) }
+  expect checksum == 1_926_865_317
+}
