@@ -4,6 +4,7 @@ pub module
 
 import ./src/band
 import ./src/radio
+import ./src/recording
 import ./src/schedule
 import ./src/sound
 import ./src/units
@@ -16,6 +17,7 @@ pub const sample_rate = units.sample_rate
 
 pub type Sound = sound.Sound
 pub type EmptySound = sound.EmptySound
+pub type Recording = recording.Recording
 pub type Program = schedule.Program
 pub type Schedule = schedule.Schedule
 pub type BadSchedule = schedule.BadSchedule

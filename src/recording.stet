@@ -1,0 +1,83 @@
+// A titled sound for a playlist, which is sent at the same loudness as the others.
+import ./sound { Sound }
+import ./units { frame_size }
+
+// The root mean square that a recording is brought to.
+const even_level = 4096
+
+// The gain that leaves a sample as it is.
+const unity = 1 << 16
+const max_gain = 16 * unity
+const max_sample = 32_767
+
+type Gain = i32 where 0 <= it <= max_gain
+
+// Copies share the title and the samples, so many playlists can use one recording.
+pub type Recording { shared_title: Frozen<Text>, pub readonly sound: Sound, gain: Gain }
+  claim never_clips(@gain, @sound.samples.value)
+
+spec fn never_clips(gain: Int, samples: [i16]) -> Bool {
+  every sample in samples { -max_sample * unity <= sample * gain <= max_sample * unity }
+}
+
+// Whether the gain is at most 16, clips nothing, and leaves the root mean square at most 4,096.
+spec fn is_allowed(gain: Int, samples: [i16]) -> Bool {
+  gain <= 16 * unity
+    and never_clips(gain, samples)
+    and gain * gain * samples.sum(sample => square(sample))
+      <= 4096 * 4096 * unity * unity * samples.size
+}
+
+// Measures the sound's loudness, and doesn't copy it.
+pub fn Recording.new(title: Str, sound: Sound) -> Recording {
+  claim result.title() == title and identical(result.sound, sound)
+
+  // The gain is the largest that's allowed, in steps that are far finer than 1% of it.
+  claim is_allowed(result.gain, sound.samples.value)
+  claim not is_allowed(result.gain + 1, sound.samples.value)
+  claim result.gain >= 8000
+
+  Recording { shared_title: Frozen.of(copy title), sound, gain: even_gain(sound.samples.value) }
+}
+
+pub fn Recording.title(self) -> Str { @shared_title.value }
+
+fn square(sample: i16) -> i128 {
+  claim result == sample * sample
+
+  Int(sample) * sample
+}
+
+fn even_gain(samples: [i16]) -> Gain {
+  var peak = 0
+  for sample in samples { peak = max(peak, Int(sample).abs()) }
+  if peak == 0 { return max_gain }
+
+  energy = samples.sum(sample => square(sample))
+  gain_squared = i128(even_level * unity) * (even_level * unity) * samples.size / energy
+  wanted = Int(min(gain_squared, max_gain * max_gain)).isqrt()
+  Gain(min(wanted, max_sample * unity / peak))
+}
+
+// In milliseconds, with the silence that pads the last one.
+internal fn Recording.length(self) -> Size {
+  claim (result - 1) * frame_size < @sound.samples.size <= result * frame_size
+
+  @sound.samples.size.ceil_div(frame_size)
+}
+
+// Its sample number `at`, once it has been evened out and padded.
+internal spec fn Recording.sample(self, at: Int) -> Int {
+  (@sound.samples.get(at) else 0) * @gain / unity
+}
+
+// Fills `out` with what follows the first `elapsed` milliseconds.
+internal fn Recording.play(self, elapsed: Size, edit out: [i16]) {
+  proved require elapsed < @length()
+  claim every i in 0..out.size { out[i] == @sample(elapsed * frame_size + i) }
+  claim every sample in out { -32_767 <= sample <= 32_767 }
+
+  samples = @sound.samples[elapsed * frame_size..].first_items(out.size)
+  for i, sample in samples { out[i] = i16(Int(sample) * @gain / unity) }
+  out[samples.size..].fill(0)
+}
