@@ -3,6 +3,7 @@
 pub module
 
 import ./src/band
+import ./src/playlist
 import ./src/radio
 import ./src/recording
 import ./src/schedule
@@ -18,6 +19,8 @@ pub const sample_rate = units.sample_rate
 pub type Sound = sound.Sound
 pub type EmptySound = sound.EmptySound
 pub type Recording = recording.Recording
+pub type Playlist = playlist.Playlist
+pub type EmptyPlaylist = playlist.EmptyPlaylist
 pub type Program = schedule.Program
 pub type Schedule = schedule.Schedule
 pub type BadSchedule = schedule.BadSchedule

@@ -18,7 +18,7 @@ pub fn Sound.new(take samples: List<i16>) -> Sound fails EmptySound {
   Sound { samples: Frozen.of(samples) }
 }
 
-// Makes a playlist, by copying the sounds end to end.
+// Makes one sound, by copying the sounds end to end.
 pub fn Sound.join(sounds: [Sound]) -> Sound fails EmptySound {
   claim fails == sounds.is_empty()
   claim if succeeds {

@@ -11,12 +11,12 @@ test "a sound loops without a gap" {
   expect played(sound, 3_000_000_000_001, 2) == [2, 3]
 }
 
-test "a playlist plays its sounds in order" {
-  playlist = Sound.join([Sound([1, 2]), Sound([7]), Sound([1, 2])])
-  expect played(playlist, 0, 6) == [1, 2, 7, 1, 2, 1]
+test "a joined sound plays its parts in order" {
+  joined = Sound.join([Sound([1, 2]), Sound([7]), Sound([1, 2])])
+  expect played(joined, 0, 6) == [1, 2, 7, 1, 2, 1]
 }
 
-test "an empty sound or playlist is refused" {
+test "an empty sound, or a join of none, is refused" {
   expect Sound([]) fails EmptySound {}
   expect Sound.join([]) fails EmptySound {}
 }
