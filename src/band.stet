@@ -13,23 +13,31 @@ pub data Station {
   fading: Percent = 0,
 }
 
-// Whether a program is on at `now`, and `samples` is what a player of its sound would play next if
-// it had been playing ever since that program began.
-internal spec fn Station.sends(self, now: Int, samples: [i16]) -> Bool {
+// Whether a program is on at `now`, and `samples` is what a player of its sound or playlist would
+// play next if it had been playing ever since that program began.
+internal spec fn Station.sends(self, now: Millis, samples: [i16]) -> Bool {
   any slot in @schedule.slots {
-    @schedule.since_start(slot, now) < slot.length
-      and slot.sound.continues_with(@schedule.since_start(slot, now) * frame_size, samples)
+    elapsed = @schedule.since_start(slot, now)
+    elapsed < slot.length and match slot.source {
+      :sound(sound) => sound.continues_with(elapsed * frame_size, samples)
+      :playlist(series) => series.continues_with(@schedule.round(elapsed, now), elapsed, samples)
+    }
   }
 }
 
 // Fills `out` with what the station sends from the start of the millisecond `now`, and returns
 // its cue, or none if it's off the air. Nothing that a listener does can change the answer.
 internal fn Station.broadcast(self, now: Millis, edit out: [i16]) -> Cue? {
+  require out.size <= frame_size
   claim (result is not none) == @schedule.is_on_air(now)
   claim if result is not none { @sends(now, out) }
 
   cue = try @schedule.cue(now)
-  @schedule.slots[cue.slot].sound.play(cue.elapsed * frame_size, edit out)
+  match @schedule.slots[cue.slot].source {
+    :sound(sound) => sound.play(cue.elapsed * frame_size, edit out)
+    :playlist(series) => series.play(@schedule.round(cue.elapsed, now), cue.elapsed, edit out)
+  }
+
   cue
 }
 

@@ -1,6 +1,9 @@
 // What a station broadcasts, and when. A schedule has no moving parts: its place is worked out from
 // the clock, so a station that nobody listens to needs no work.
 import ./dsp { Fraction, one }
+import ./playlist { Playlist }
+import ./rotation { Rotation }
+import ./series { Series }
 import ./sound { Sound }
 import ./units { Millis, last_millisecond }
 
@@ -9,11 +12,13 @@ import ./units { Millis, last_millisecond }
 // 1:00.
 pub data Program { starts: Duration, lasts: Duration, sound: Sound }
 
+internal type Source = sound(Sound) | playlist(Series)
+
 // A program whose start and end have been rounded down to whole milliseconds.
 internal type Slot {
   internal readonly start: Millis,
   internal readonly length: Millis,
-  internal readonly sound: Sound,
+  internal readonly source: Source,
 }
 
 pub type Schedule { internal readonly period: Millis, internal readonly slots: List<Slot> }
@@ -35,7 +40,7 @@ spec fn Program.end(self) -> Int { (@starts.micros() + @lasts.micros()).floor_di
 spec fn Slot.is_for(self, program: Program) -> Bool {
   @start == program.start()
     and @start + @length == program.end()
-    and identical(@sound, program.sound)
+    and identical(@source, :sound(program.sound))
 }
 
 // Whether it has a slot for each of the programs that staff listed, and no others.
@@ -91,12 +96,26 @@ BadSchedule is Shown {
 // A station that's always on the air. Its sound began when the clock was at zero.
 pub fn Schedule.nonstop(sound: Sound) -> Schedule {
   claim every now: Int { result.is_on_air(now) }
-  claim every slot in result.slots { identical(slot.sound, sound) }
+  claim every slot in result.slots { identical(slot.source, :sound(sound)) }
   claim every slot in result.slots {
     every now in 0..last_millisecond { result.since_start(slot, now) == now }
   }
 
-  Schedule { period: last_millisecond, slots: [Slot { start: 0, length: last_millisecond, sound }] }
+  Schedule.endless(:sound(sound))
+}
+
+// A station that's always on the air. Its playlist began when the clock was at zero.
+pub fn Schedule.nonstop_playlist(playlist: Playlist) -> Schedule {
+  rotation = Frozen.of(Rotation(playlist, [last_millisecond], none))
+  Schedule.endless(:playlist(Series { rotation, airing: 0 }))
+}
+
+// One airing, which lasts until the clock runs out.
+fn Schedule.endless(take source: Source) -> Schedule {
+  Schedule {
+    period: last_millisecond,
+    slots: [Slot { start: 0, length: last_millisecond, source }],
+  }
 }
 
 pub fn Schedule.daily(programs: [Program]) -> Schedule fails BadSchedule {
@@ -151,7 +170,7 @@ fn Program.slot(self, period: Duration) -> Slot fails BadSchedule {
 
   // These are added as numbers, since a sum of Durations stops at the largest one.
   (start, end) = (@starts.ms(), (@starts.micros() + @lasts.micros()) / 1000)
-  Slot { start, length: end - start, sound: @sound }
+  Slot { start, length: end - start, source: :sound(@sound) }
 }
 
 // Says that slot number `slot` is on the air, and has been for `elapsed` milliseconds.
@@ -184,6 +203,12 @@ internal fn Schedule.cue(self, now: Int) -> Cue? {
   slot = @slots.partition_point(each => each.start <= time) - 1
   elapsed = time - @slots[slot].start
   if elapsed < @slots[slot].length { Cue { slot, elapsed } } else { none }
+}
+
+// The number of the period in which a program began, if it has been on for `elapsed` at `now`. It's
+// -1 for one that was already on at the clock's zero.
+internal fn Schedule.round(self, elapsed: Millis, now: Millis) -> Int {
+  (now - elapsed).floor_div(@period)
 }
 
 // How long a transmitter takes to power up or down. A sudden carrier would make a loud thump.

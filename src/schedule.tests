@@ -5,7 +5,8 @@ fn program(starts: Duration, lasts: Duration, id: i16 = 0) -> Program {
 // The first sample of the program that's on, and how long it has been on.
 fn whats_on(schedule: Schedule, now: Duration) -> (i16, Duration)? {
   cue = try schedule.cue(now.ms())
-  (schedule.slots[cue.slot].sound.samples[0], 1ms * cue.elapsed)
+  :sound(sound) = schedule.slots[cue.slot].source else panic("these tests have no playlists")
+  (sound.samples[0], 1ms * cue.elapsed)
 }
 
 test "a day's programs come round again, and one can run past midnight" {
