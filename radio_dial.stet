@@ -22,8 +22,11 @@ pub type Recording = recording.Recording
 pub type Playlist = playlist.Playlist
 pub type EmptyPlaylist = playlist.EmptyPlaylist
 pub type Program = schedule.Program
+pub type Listing = schedule.Listing
+pub type Content = schedule.Content
 pub type Schedule = schedule.Schedule
 pub type BadSchedule = schedule.BadSchedule
+pub type PlaylistNameClash = schedule.PlaylistNameClash
 pub type Station = band.Station
 pub type Frequency = units.Frequency
 

@@ -1,5 +1,7 @@
 // What a station broadcasts, and when. A schedule has no moving parts: its place is worked out from
 // the clock, so a station that nobody listens to needs no work.
+part sharing
+
 import ./dsp { Fraction, one }
 import ./playlist { Playlist }
 import ./rotation { Rotation }
@@ -12,9 +14,31 @@ import ./units { Millis, last_millisecond }
 // 1:00.
 pub data Program { starts: Duration, lasts: Duration, sound: Sound }
 
-internal type Source = sound(Sound) | playlist(Series)
+// A program that can have a playlist in place of a sound.
+pub data Listing { starts: Duration, lasts: Duration, content: Content }
+
+pub type Content = sound(Sound) | playlist(Playlist)
+
+fn Program.listing(self) -> Listing {
+  claim result.starts == @starts and result.lasts == @lasts
+  claim identical(result.content, :sound(@sound))
+
+  Listing { starts: @starts, lasts: @lasts, content: :sound(@sound) }
+}
 
 // A program whose start and end have been rounded down to whole milliseconds.
+data Booking { start: Millis, length: Millis, content: Content }
+
+internal type Source = sound(Sound) | playlist(Series)
+
+spec fn Source.plays(self, content: Content) -> Bool {
+  match self {
+    :sound(sound) => identical(content, :sound(sound))
+    :playlist(series) => content is :playlist(playlist) and series.playlist() == playlist
+  }
+}
+
+// A booking whose playlist, if it has one, knows how it carries on from the schedule's others.
 internal type Slot {
   internal readonly start: Millis,
   internal readonly length: Millis,
@@ -34,44 +58,48 @@ spec fn are_in_order(slots: [Slot]) -> Bool {
 }
 
 // A program's start and end, in whole milliseconds from the start of the period.
-spec fn Program.start(self) -> Int { @starts.micros().floor_div(1000) }
-spec fn Program.end(self) -> Int { (@starts.micros() + @lasts.micros()).floor_div(1000) }
+spec fn Listing.start(self) -> Int { @starts.micros().floor_div(1000) }
+spec fn Listing.end(self) -> Int { (@starts.micros() + @lasts.micros()).floor_div(1000) }
 
-spec fn Slot.is_for(self, program: Program) -> Bool {
-  @start == program.start()
-    and @start + @length == program.end()
-    and identical(@source, :sound(program.sound))
+spec fn Booking.is_for(self, listing: Listing) -> Bool {
+  @start == listing.start()
+    and @start + @length == listing.end()
+    and identical(@content, listing.content)
+}
+
+spec fn Slot.is_for(self, listing: Listing) -> Bool {
+  @start == listing.start() and @start + @length == listing.end() and @source.plays(listing.content)
 }
 
 // Whether it has a slot for each of the programs that staff listed, and no others.
-spec fn Schedule.follows(self, period: Duration, programs: [Program]) -> Bool {
+spec fn Schedule.follows(self, period: Duration, listings: [Listing]) -> Bool {
   @period == period.ms()
-    and every program in programs {
-      any slot in @slots { slot.is_for(program) }
+    and every listing in listings {
+      any slot in @slots { slot.is_for(listing) }
     }
     and every slot in @slots {
-      any program in programs { slot.is_for(program) }
+      any listing in listings { slot.is_for(listing) }
     }
 }
 
-spec fn Program.fits(self, period: Duration) -> Bool {
+spec fn Listing.fits(self, period: Duration) -> Bool {
   @is_in_range(period) and @end() <= @start() + period.ms()
 }
 
-spec fn Program.is_in_range(self, period: Duration) -> Bool {
+spec fn Listing.is_in_range(self, period: Duration) -> Bool {
   0 <= @start() < period.ms() and 1ms <= @lasts <= period
 }
 
-spec fn Program.is_clear_of(self, other: Program, period: Duration) -> Bool {
+spec fn Listing.is_clear_of(self, other: Listing, period: Duration) -> Bool {
   (@end() <= other.start() and other.end() <= @start() + period.ms())
     or (other.end() <= @start() and @end() <= other.start() + period.ms())
 }
 
-spec fn can_follow(period: Duration, programs: [Program]) -> Bool {
+spec fn can_follow(period: Duration, listings: [Listing]) -> Bool {
   period >= 1ms
-    and every program in programs { program.fits(period) }
-    and every j in 0..programs.size {
-      every i in 0..j { programs[i].is_clear_of(programs[j], period) }
+    and every listing in listings { listing.fits(period) }
+    and every j in 0..listings.size {
+      every i in 0..j { listings[i].is_clear_of(listings[j], period) }
     }
 }
 
@@ -119,48 +147,75 @@ fn Schedule.endless(take source: Source) -> Schedule {
 }
 
 pub fn Schedule.daily(programs: [Program]) -> Schedule fails BadSchedule {
-  claim succeeds == can_follow(24h, programs)
-  claim if succeeds { result.follows(24h, programs) }
+  claim succeeds == can_follow(24h, programs.map(program => program.listing()))
+  claim if succeeds {
+    result.follows(24h, programs.map(program => program.listing()))
+  }
 
   Schedule.repeating(24h, programs)
 }
 
 // The programs can be in any order. Between them, the station is off the air.
 pub fn Schedule.repeating(period: Duration, programs: [Program]) -> Schedule fails BadSchedule {
-  claim succeeds == can_follow(period, programs)
-  claim if succeeds { result.follows(period, programs) }
+  claim succeeds == can_follow(period, programs.map(program => program.listing()))
+  claim if succeeds {
+    result.follows(period, programs.map(program => program.listing()))
+  }
+
+  Schedule.arrange(period, programs.map(program => program.listing()))
+}
+
+// Like `repeating`, for programs of which some have playlists. Those that use the same playlist
+// share one place in it, and carry on from each other.
+pub fn Schedule.from_listings(period: Duration, listings: [Listing]) -> Schedule
+    fails BadSchedule | PlaylistNameClash {
+  claim succeeds == (can_follow(period, listings) and names_are_clear(listings))
+  claim if succeeds { result.follows(period, listings) }
+
+  check_names(listings)
+  Schedule.arrange(period, listings)
+}
+
+fn Schedule.arrange(period: Duration, listings: [Listing]) -> Schedule fails BadSchedule {
+  proved require names_are_clear(listings)
+  claim succeeds == can_follow(period, listings)
+  claim if succeeds { result.follows(period, listings) }
 
   if period < 1ms { fail :period_too_short }
 
-  var slots = List<Slot>()
-  by_start = programs.sorted_by(program => program.starts)
-  for at, program in by_start {
-    invariant slots.size == at and are_in_order(slots)
-    invariant every i in 0..at { slots[i].is_for(by_start[i]) }
+  var bookings = List<Booking>()
+  by_start = listings.sorted_by(listing => listing.starts)
+  for at, listing in by_start {
+    invariant bookings.size == at
+    invariant every j in 0..at {
+      every i in 0..j { bookings[i].start + bookings[i].length <= bookings[j].start }
+    }
+
+    invariant every i in 0..at { bookings[i].is_for(by_start[i]) }
     invariant every i in 0..at { by_start[i].is_in_range(period) }
 
-    slot = program.slot(period)
-    if slots.last() is some(before) and before.start + before.length > slot.start {
+    booking = listing.book(period)
+    if bookings.last() is some(before) and before.start + before.length > booking.start {
       fail :overlaps_next(by_start[at - 1].starts)
     }
 
-    slots.push(slot)
+    bookings.push(booking)
   }
 
-  if slots.last() is some(last) and last.start + last.length > slots[0].start + period.ms() {
-    fail :overlaps_next(by_start[slots.size - 1].starts)
+  if bookings.last() is some(last) and last.start + last.length > bookings[0].start + period.ms() {
+    fail :overlaps_next(by_start[bookings.size - 1].starts)
   }
 
   // Checking neighbors was enough: no two programs overlap, even across the end of the period.
-  prove every i in 0..slots.size { by_start[i].end() <= by_start[0].start() + period.ms() }
-  prove every j in 0..slots.size {
+  prove every i in 0..bookings.size { by_start[i].end() <= by_start[0].start() + period.ms() }
+  prove every j in 0..bookings.size {
     every i in 0..j { by_start[i].is_clear_of(by_start[j], period) }
   }
 
-  Schedule { period: period.ms(), slots }
+  Schedule { period: period.ms(), slots: share_playlists(period.ms(), bookings) }
 }
 
-fn Program.slot(self, period: Duration) -> Slot fails BadSchedule {
+fn Listing.book(self, period: Duration) -> Booking fails BadSchedule {
   claim succeeds == @is_in_range(period)
   claim if succeeds { result.is_for(self) }
 
@@ -170,7 +225,7 @@ fn Program.slot(self, period: Duration) -> Slot fails BadSchedule {
 
   // These are added as numbers, since a sum of Durations stops at the largest one.
   (start, end) = (@starts.ms(), (@starts.micros() + @lasts.micros()) / 1000)
-  Slot { start, length: end - start, source: :sound(@sound) }
+  Booking { start, length: end - start, content: @content }
 }
 
 // Says that slot number `slot` is on the air, and has been for `elapsed` milliseconds.

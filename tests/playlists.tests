@@ -1,40 +1,102 @@
 // What a listener hears of a playlist.
-import radio_dial { Playlist, Radio, Recording, Schedule, Sound, Station }
-import ./listening { amount_of, listen, peak, plain, tone }
-
-fn lasting(seconds: Int, loop_of: Sound) -> Sound {
-  Sound.join(List.filled(100 * seconds, loop_of))
-}
-
-// A radio that's tuned to a lone station, and has settled by the time that its clock shows `time`.
-fn tuned_in(schedule: Schedule, time: Duration) -> Radio {
-  var radio = Radio([Station { name: "Dance Hall", frequency: 530_000, schedule }], plain)
-  radio.set_clock(time - 400ms)
-  _ = listen(edit radio, 400ms)
-  radio
-}
-
-// The 10 ms that are centered on `time`.
-fn heard_around(time: Duration, schedule: Schedule) -> List<i16> {
-  var radio = tuned_in(schedule, time - 5ms)
-  listen(edit radio, 10ms)
-}
+import radio_dial { Playlist, PlaylistNameClash, Radio, Recording, Schedule, Station }
+import ./dance { daily, dance, heard_around, listed, silence, song }
+import ./listening { amount_of, listen, peak, plain }
 
 fn is_heard_at(amplitude: F64, time: Duration, schedule: Schedule) -> Bool {
   (amount_of(1000, heard_around(time, schedule)) - amplitude).abs() <= 0.02 * amplitude
 }
 
 test "a playlist evens out its recordings, and a plain sound is left as it is" {
-  (loud, quiet) = (lasting(3, tone(1000, 23_000.0)), lasting(3, tone(1000, 2300.0)))
-  schedule = Schedule.nonstop_playlist(Playlist("Dance", [
-    Recording("loud", loud),
-    Recording("quiet", quiet),
-    Recording("silent", lasting(3, tone(1000, 0.0))),
-  ]))
+  quiet = song("quiet", 3, amplitude: 2300.0)
+  playlist = Playlist("Dance", [song("loud", 3), quiet, song("silent", 3, amplitude: 0.0)])
+  schedule = Schedule.nonstop_playlist(playlist)
 
   pass = 9s * each(0, 1, 100_000_000_000)
   expect is_heard_at(4902.0, pass + 2s, schedule)
   expect is_heard_at(4902.0, pass + 5s, schedule)
   expect peak(heard_around(pass + 8s, schedule)) <= 2
-  expect is_heard_at(1947.0, pass + 2s, Schedule.nonstop(quiet))
+  expect is_heard_at(1947.0, pass + 2s, Schedule.nonstop(quiet.sound))
+}
+
+// With these, the recordings can be told apart by ear.
+const pitches = [500, 1000, 1500]
+
+fn title_of(block: [i16]) -> Text {
+  ["A", "B", "C"][pitches.find_where(hertz => amount_of(hertz, block) > 500.0) else return "-"]
+}
+
+// The recordings that are heard half a second after each of the times.
+fn heard(schedule: Schedule, times: [Duration]) -> Text {
+  times.map(time => title_of(heard_around(time + 500ms, schedule))).join("")
+}
+
+test "a program carries on with the recording that it cut off the day before" {
+  schedule = daily([listed(9h, 10s, dance(pitches))])
+  expect heard(schedule, [9h, 9h + 3s, 9h + 7s, 9h + 10s]) == "ABC-"
+  expect heard(schedule, [33h, 33h + 5s, 33h + 8s]) == "CAB"
+  expect heard(schedule, [2, 3, 1_000_000].map(day => 24h * day + 9h)) == "BAC"
+}
+
+test "a recording that ended with the airing, or filled it, gives way to the next" {
+  (lasts, openings) = each((8s, "ACBCBB"), (7s, "ACACAA"), (4s, "ABCABB"))
+  schedule = daily([listed(9h, lasts, dance(pitches))])
+  expect heard(schedule, [0, 1, 2, 3, 4, 1_000_000].map(day => 24h * day + 9h)) == openings
+}
+
+test "the programs of a schedule share a place, and each schedule keeps its own" {
+  playlist = dance(pitches)
+
+  // A playlist that's made again from the same titles and samples is the same one.
+  afternoon = listed(15h, 9s, each(playlist, dance(pitches)))
+  twice = daily([afternoon, silence(12h, 1h), listed(9h, 10s, playlist)])
+  expect heard(twice, [9h, 15h, 33h, 39h, 57h, 63h]) == "ACBACB"
+
+  var radio = Radio(
+    [
+      Station { name: "twice", frequency: 530_000, schedule: twice },
+      Station { name: "once", frequency: 900_000, schedule: daily([listed(9h, 10s, playlist)]) },
+    ],
+    plain,
+  )
+
+  for (hertz, title) in [(530_000, "B"), (900_000, "C")] {
+    radio.turn_to(hertz)
+    radio.set_clock(33h)
+    _ = listen(edit radio, 1s)
+    expect title_of(listen(edit radio, 10ms)) == title
+  }
+}
+
+test "a playlist of another name has its own place, even with the same recordings" {
+  first = dance(pitches)
+  schedule =
+    daily([listed(9h, 10s, first), listed(15h, 4s, Playlist("Tea", first.recordings.value))])
+  expect heard(schedule, [9h, 15h, 33h, 39h]) == "AACB"
+}
+
+test "an airing that follows another at once still opens at the beginning of a recording" {
+  playlist = dance(pitches)
+  schedule = daily([listed(9h, 10s, playlist), listed(9h + 10s, 10s, playlist)])
+  expect heard(schedule, [9h + 10s, 9h + 14s, 9h + 15s]) == "CCA"
+}
+
+test "the airing that's on at the clock's zero is the first" {
+  expect heard(daily([listed(24h - 5s, 10s, dance(pitches))]), [0s, 2s, 24h - 5s]) == "BCC"
+
+  // One that ends at zero isn't on then.
+  expect heard(daily([listed(24h - 10s, 10s, dance(pitches))]), [24h - 10s]) == "A"
+}
+
+test "a schedule with two different playlists of one name is refused" {
+  (a, b) = (song("A", 3), song("B", 4))
+  other: List<Recording> =
+    each([a, b], [b, a, song("C", 5)], [a, b, song("D", 5)], [a, b, song("C", 5, 500)])
+  listings = [listed(9h, 10s, dance()), listed(15h, 9s, Playlist("Dance", other))]
+  expect daily(listings) fails PlaylistNameClash { name: "Dance" }
+}
+
+test "listings are refused for the same reasons as programs" {
+  expect daily([listed(9h, 10s, dance()), silence(9h + 9s, 1h)]) fails :overlaps_next(9h)
+  expect daily([listed(9h, 999us, dance())]) fails :too_short(9h)
 }

@@ -1,0 +1,37 @@
+// The playlist that the tests of playlists share, and ways to listen to it.
+import radio_dial { Listing, Playlist, Radio, Recording, Schedule, Sound, Station }
+import ./listening { listen, plain, tone }
+
+// A tone of amplitude 23,000 is evened out to 5,793, and heard at 4,902.
+pub fn song(title: Str, seconds: Int, hertz: Int = 1000, amplitude: F64 = 23_000.0) -> Recording {
+  Recording(title, Sound.join(List.filled(100 * seconds, tone(hertz, amplitude))))
+}
+
+// A, B and C last 3, 4 and 5 seconds.
+pub fn dance(pitches: [Int; 3] = [1000, 1000, 1000]) -> Playlist {
+  Playlist("Dance", [song("A", 3, pitches[0]), song("B", 4, pitches[1]), song("C", 5, pitches[2])])
+}
+
+pub fn listed(starts: Duration, lasts: Duration, playlist: Playlist) -> Listing {
+  Listing { starts, lasts, content: :playlist(playlist) }
+}
+
+pub fn silence(starts: Duration, lasts: Duration) -> Listing {
+  Listing { starts, lasts, content: :sound(Sound([0])) }
+}
+
+pub fn daily(listings: [Listing]) -> Schedule { Schedule.from_listings(24h, listings) }
+
+// A radio that's tuned to a lone station, and has settled by the time that its clock shows `time`.
+pub fn tuned_in(schedule: Schedule, time: Duration) -> Radio {
+  var radio = Radio([Station { name: "Dance Hall", frequency: 530_000, schedule }], plain)
+  radio.set_clock(time - 400ms)
+  _ = listen(edit radio, 400ms)
+  radio
+}
+
+// The 10 ms that are centered on `time`.
+pub fn heard_around(time: Duration, schedule: Schedule) -> List<i16> {
+  var radio = tuned_in(schedule, time - 5ms)
+  listen(edit radio, 10ms)
+}
