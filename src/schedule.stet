@@ -50,6 +50,9 @@ pub type Schedule { internal readonly period: Millis, internal readonly slots: L
   claim are_in_order(@slots)
   claim every slot in @slots { slot.start < @period }
   claim every slot in @slots { slot.start + slot.length <= @slots[0].start + @period }
+  claim every slot in @slots {
+    if slot.source is :playlist(series) { series.length() == slot.length }
+  }
 
 spec fn are_in_order(slots: [Slot]) -> Bool {
   every j in 0..slots.size {
