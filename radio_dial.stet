@@ -27,13 +27,15 @@ pub type Content = schedule.Content
 pub type Schedule = schedule.Schedule
 pub type BadSchedule = schedule.BadSchedule
 pub type PlaylistNameClash = schedule.PlaylistNameClash
+pub type Playing = schedule.Playing
+pub type Upcoming = schedule.Upcoming
 pub type Station = band.Station
 pub type Frequency = units.Frequency
 
 pub type Radio = radio.Radio
 pub type Settings = radio.Settings
 pub type BadSetup = radio.BadSetup
-pub type ClockTime = radio.ClockTime
+pub type ClockTime = units.ClockTime
 pub type Percent = units.Percent
 pub type Reach = units.Reach
 

@@ -4,7 +4,7 @@ part radio_laws
 import ./band { Band, Station }
 import ./receiver { Receiver }
 import ./tuner { Tuner }
-import ./units { Frequency, Millis, Percent, Reach, frame_size, last_millisecond }
+import ./units { ClockTime, Frequency, Millis, Percent, Reach, frame_size, last_millisecond }
 
 pub data Settings {
   // The loudest that any sample may be, as a share of full scale. Staff have to choose this.
@@ -85,8 +85,6 @@ pub fn Radio.new(stations: [Station], settings: Settings) -> Radio fails BadSetu
 
 // The broadcast clock, as the number of the next sample that `render` will return.
 pub fn Radio.clock(self) -> Int { @next_frame * frame_size - @unheard }
-
-pub type ClockTime = Duration where it >= 0s
 
 // Sets the broadcast clock, to the millisecond. Daily schedules count from a midnight at zero.
 // If that moves the clock, the volume comes up from nothing, as it does on a new radio.

@@ -14,6 +14,9 @@ claim frame_size * 1000 == sample_rate
 pub type Millis = Int where 0 <= it <= last_millisecond
 pub const last_millisecond = (1 << 61) / 1000
 
+// A time that the broadcast clock can be set to.
+pub type ClockTime = Duration where it >= 0s
+
 // A place on the dial, in hertz. The range is that of the radio spectrum, which ends at 300 GHz.
 pub type Frequency = Int where 0 <= it <= 300_000_000_000
 

@@ -1,0 +1,50 @@
+// Which recording is on at any time, and which is next.
+part of schedule
+
+// `playlist` is the playlist's name, and `elapsed` is how far into the recording it is.
+pub data Playing { playlist: Text, title: Text, elapsed: Duration }
+
+// `starts` is a time on the clock.
+pub data Upcoming { playlist: Text, title: Text, starts: Duration }
+
+// The recording that's on at `time`, rounded down to a millisecond. There's none during a plain
+// sound, or when the station is off the air.
+pub fn Schedule.playing_at(self, time: ClockTime) -> Playing? {
+  cue = try @cue(time.ms())
+  :playlist(series) = @slots[cue.slot].source else return none
+  spot = series.spot(@round(cue.elapsed, time.ms()), cue.elapsed)
+  Playing {
+    playlist: series.playlist().name,
+    title: series.playlist().recordings[spot.at].title(),
+    elapsed: 1ms * spot.elapsed,
+  }
+}
+
+// The first recording to start after `time`. There's none if the schedule has no playlist, or if it
+// would start later than the clock can be set to.
+pub fn Schedule.next_after(self, time: ClockTime) -> Upcoming? {
+  start = try (@next_in_airing(time.ms()) else @next_airing(time.ms()))
+  starts = try Duration.checked_from_micros(1000 * start)
+  next = @playing_at(starts) else panic("a recording is on when it starts")
+  Upcoming { playlist: next.playlist, title: next.title, starts }
+}
+
+// When the recording that's on ends, if its airing goes on after that.
+fn Schedule.next_in_airing(self, now: Millis) -> Int? {
+  cue = try @cue(now)
+  :playlist(series) = @slots[cue.slot].source else return none
+  remaining = series.remaining(series.spot(@round(cue.elapsed, now), cue.elapsed))
+  if remaining < @remaining(cue) { now + remaining } else { none }
+}
+
+// When a program that has a playlist next starts, in this period or the next.
+fn Schedule.next_airing(self, now: Millis) -> Int? {
+  in_period = now % @period
+  later = @slots[@slots.partition_point(slot => slot.start <= in_period)..]
+  if later.first_where(slot => slot.source is :playlist(_)) is some(next) {
+    return now - in_period + next.start
+  }
+
+  first = try @slots.first_where(slot => slot.source is :playlist(_))
+  now - in_period + @period + first.start
+}
