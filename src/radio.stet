@@ -46,6 +46,8 @@ pub type Radio {
   // The volume follows its knob by one step in each frame, since a jump would click.
   eased_volume: Percent = 0,
   next_frame: Millis = 0,
+  // The time of the latest frame, which setting the clock leaves alone.
+  latest_frame: Millis = 0,
   // The latest frame, of which the last `unheard` samples haven't been returned yet. The limit is
   // applied as they leave, so that a new one takes effect at once.
   frame: [i16; frame_size] = [0; frame_size],
@@ -150,6 +152,12 @@ pub fn Radio.tuned(self) -> Frequency { @tuner.tuned }
 // The name of the station that's nearest to the needle, if one is on the air and within reach.
 pub fn Radio.station_name(self) -> Str? { @band.stations[try @tuner.nearest].name }
 
+// The title of the recording that the named station was playing in the latest millisecond rendered.
+// There's none for a plain sound.
+pub fn Radio.title(self) -> Str? {
+  @band.stations[try @tuner.nearest].schedule.title(@latest_frame)
+}
+
 // How brightly the signal indicator glows. It's 100 on the strongest station, and 0 between
 // stations, apart from a rare flicker if the static is high.
 pub fn Radio.glow(self) -> Percent { @receiver.automatic_volume.glow() }
@@ -235,6 +243,7 @@ fn Radio.make_frame(edit self) {
   // The needle follows the listener's knob, and the display shows the tuning that was heard.
   claim min(old @needle(), @knob) <= @needle() <= max(old @needle(), @knob)
   claim every Receiver.receive(tuner: tuner) returned _ { identical(tuner, @tuner) }
+  claim @latest_frame * frame_size == (old self).clock()
 
   // What's received goes into the frame unshifted, at a volume that moves toward the listener's.
   claim every Receiver.receive(out: received) returned _ {
@@ -250,6 +259,7 @@ fn Radio.make_frame(edit self) {
   @eased_volume += (@volume - @eased_volume).sign()
   turn_down(received, @eased_volume, edit @frame)
 
+  @latest_frame = @next_frame
   @next_frame = Millis.of(@next_frame + 1) else clock_has_run_out()
   @unheard = frame_size
 }

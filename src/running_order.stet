@@ -10,14 +10,24 @@ pub data Upcoming { playlist: Text, title: Text, starts: Duration }
 // The recording that's on at `time`, rounded down to a millisecond. There's none during a plain
 // sound, or when the station is off the air.
 pub fn Schedule.playing_at(self, time: ClockTime) -> Playing? {
-  cue = try @cue(time.ms())
-  :playlist(series) = @slots[cue.slot].source else return none
-  spot = series.spot(@round(cue.elapsed, time.ms()), cue.elapsed)
+  (series, spot, _) = try @position(time.ms())
   Playing {
     playlist: series.playlist().name,
-    title: series.playlist().recordings[spot.at].title(),
+    title: series.title(spot),
     elapsed: 1ms * spot.elapsed,
   }
+}
+
+internal fn Schedule.title(self, now: Millis) -> Str? {
+  (series, spot, _) = try @position(now)
+  series.title(spot)
+}
+
+// Where the program that's on has reached, if it has a playlist.
+fn Schedule.position(self, now: Millis) -> (read Series, Spot, Cue)? {
+  cue = try @cue(now)
+  :playlist(series) = @slots[cue.slot].source else return none
+  (series, series.spot(@round(cue.elapsed, now), cue.elapsed), cue)
 }
 
 // The first recording to start after `time`. There's none if the schedule has no playlist, or if it
@@ -31,9 +41,8 @@ pub fn Schedule.next_after(self, time: ClockTime) -> Upcoming? {
 
 // When the recording that's on ends, if its airing goes on after that.
 fn Schedule.next_in_airing(self, now: Millis) -> Int? {
-  cue = try @cue(now)
-  :playlist(series) = @slots[cue.slot].source else return none
-  remaining = series.remaining(series.spot(@round(cue.elapsed, now), cue.elapsed))
+  (series, spot, cue) = try @position(now)
+  remaining = series.remaining(spot)
   if remaining < @remaining(cue) { now + remaining } else { none }
 }
 

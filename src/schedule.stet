@@ -3,7 +3,7 @@
 part running_order, sharing
 
 import ./dsp { Fraction, one }
-import ./playlist { Playlist }
+import ./playlist { Playlist, Spot }
 import ./rotation { Rotation }
 import ./series { Series }
 import ./sound { Sound }

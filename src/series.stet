@@ -14,6 +14,12 @@ internal fn Series.spot(self, round: Int, elapsed: Millis) -> Spot {
   @playlist().spot(@rotation.opening(round, @airing), elapsed)
 }
 
+internal fn Series.title(self, spot: Spot) -> Str {
+  proved require spot.at < @playlist().recordings.size
+
+  @playlist().recordings[spot.at].title()
+}
+
 // How long an airing lasts.
 internal fn Series.length(self) -> Millis { @rotation.lengths[@airing] }
 

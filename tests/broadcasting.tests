@@ -1,6 +1,6 @@
 import radio_dial { ClockTime, Percent, Program, Radio, Schedule, Settings, Sound, Station }
 import random
-import ./listening { listen, nonstop, peak, plain, tone }
+import ./listening { largest_difference, listen, nonstop, peak, plain, tone }
 import ./plain_radio { PlainRadio, PlainStation }
 
 // Noise sounds quite different if it's out by even one sample.
@@ -21,10 +21,6 @@ fn crowded_band() -> List<Station> {
     part_time(620_000, Sound(noise(4999))),
     Station { ..nonstop(670_000, Sound(noise(2003))), fading: 80 },
   ]
-}
-
-fn largest_difference(a: [i16], b: [i16]) -> Int {
-  List.filled_by(a.size, n => (Int(a[n]) - Int(b[n])).abs()).max() else 0
 }
 
 test "a listener who comes back hears the same samples as one who stayed" {

@@ -32,6 +32,10 @@ pub fn heard_at(hertz: Int, stations: [Station], settings: Settings = plain) -> 
 
 pub fn peak(block: [i16]) -> Int { block.map(sample => Int(sample).abs()).max() else 0 }
 
+pub fn largest_difference(a: [i16], b: [i16]) -> Int {
+  List.filled_by(a.size, n => (Int(a[n]) - Int(b[n])).abs()).max() else 0
+}
+
 pub fn loudness(block: [i16]) -> F64 {
   (F64(block.sum(sample => Int(sample) * Int(sample))) / F64(block.size)).sqrt()
 }
