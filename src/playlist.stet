@@ -1,6 +1,6 @@
 // Recordings that play in order, and start over after the last.
 import ./recording { Recording }
-import ./units { Millis }
+import ./units { Airtime, Millis }
 
 // Copies share their recordings. `starts` has the time of each in one pass through them all.
 pub type Playlist {
@@ -41,7 +41,8 @@ pub fn Playlist.new(name: Str, recordings: [Recording]) -> Playlist fails EmptyP
 internal data Spot { at: Size, elapsed: Millis }
 
 internal fn Playlist.after(self, at: Size) -> Size {
-  claim result == (at + 1) % @recordings.size
+  claim if at < @recordings.size - 1 { result == at + 1 }
+  claim if at == @recordings.size - 1 { result == 0 }
 
   (at + 1) % @recordings.size
 }
@@ -55,21 +56,64 @@ internal spec fn Playlist.player(self, opening: Int, played: Int) -> (Int, Int) 
   if elapsed + 1 < recording.length() { (at, elapsed + 1) } else { (@after(at), 0) }
 }
 
+proof fn player_is_remainder(playlist: Playlist, opening: Int, played: Int) {
+  require 0 <= opening < playlist.recordings.size, played >= 0
+
+  spec at = playlist.player(opening, played).0
+  spec elapsed = playlist.player(opening, played).1
+
+  claim 0 <= at < playlist.recordings.size and 0 <= elapsed < playlist.recordings[at].length()
+  claim playlist.starts[at] + elapsed
+    == (playlist.starts[opening] + played) % playlist.starts[playlist.recordings.size]
+
+  if played > 0 { player_is_remainder(playlist, opening, played - 1) }
+}
+
+// A player is still in the recording that it began with exactly until that has finished.
+proof fn player_begins_with_opening(playlist: Playlist, opening: Int, played: Int) {
+  require 0 <= opening < playlist.recordings.size, played >= 0
+  claim if played < playlist.recordings[opening].length() {
+    playlist.player(opening, played) == (opening, played)
+  } else {
+    playlist.player(opening, played).1 < played
+  }
+
+  if played > 0 { player_begins_with_opening(playlist, opening, played - 1) }
+}
+
 // Where such a player is, found by a binary search.
 internal fn Playlist.spot(self, opening: Size, played: Millis) -> Spot {
   proved require opening < @recordings.size
   claim result.at < @recordings.size and result.elapsed < @recordings[result.at].length()
   claim (result.at, result.elapsed) == @player(opening, played)
 
+  proof player_is_remainder(self, opening, played)
   time = (@starts[opening] + played) % @starts[@recordings.size]
   at = @starts.partition_point(start => start <= time) - 1
   Spot { at, elapsed: time - @starts[at] }
 }
 
+// The rule for what opens the next airing. It's the recording that was on in the last millisecond,
+// unless that finished or had the whole airing to itself.
+internal spec fn Playlist.carries_on_with(self, opening: Int, lasted: Int) -> Int {
+  (last, elapsed) = @player(opening, lasted - 1)
+  recording = @recordings.get(last) else return last
+  if elapsed + 1 == recording.length() or elapsed + 1 == lasted { @after(last) } else { last }
+}
+
 // The recording that opens the next airing, after one that opened with `opening`.
-internal fn Playlist.next_opening(self, opening: Size, lasted: Millis) -> Size {
+internal fn Playlist.next_opening(self, opening: Size, lasted: Airtime) -> Size {
   proved require opening < @recordings.size
-  claim result < @recordings.size
+  claim result < @recordings.size and result == @carries_on_with(opening, lasted)
+
+  // No recording is skipped, and no airing leaves the playlist where it found it without having
+  // played a recording to its end.
+  spec last = @player(opening, lasted - 1).0
+  claim result == last or result == (last + 1) % @recordings.size
+  claim result == (opening + 1) % @recordings.size or @recordings[opening].length() < lasted
+
+  proof player_is_remainder(self, opening, lasted - 1)
+  proof player_begins_with_opening(self, opening, lasted - 1)
 
   // A recording that's too long for its airing would otherwise hold up the rest for ever.
   if lasted < @recordings[opening].length() { @after(opening) } else { @spot(opening, lasted).at }

@@ -24,8 +24,7 @@ spec fn never_clips(gain: Int, samples: [i16]) -> Bool {
 spec fn is_allowed(gain: Int, samples: [i16]) -> Bool {
   gain <= 16 * unity
     and never_clips(gain, samples)
-    and gain * gain * samples.sum(sample => square(sample))
-      <= 4096 * 4096 * unity * unity * samples.size
+    and gain * gain * samples.sum(each => each * each) <= 4096 * 4096 * unity * unity * samples.size
 }
 
 // Measures the sound's loudness, and doesn't copy it.
@@ -42,21 +41,40 @@ pub fn Recording.new(title: Str, sound: Sound) -> Recording {
 
 pub fn Recording.title(self) -> Str { @shared_title.value }
 
-fn square(sample: i16) -> i128 {
-  claim result == sample * sample
+fn even_gain(samples: [i16]) -> Gain {
+  claim is_allowed(result, samples) and not is_allowed(result + 1, samples)
+  claim result >= 8000
 
-  Int(sample) * sample
+  var peak = 0, energy: i128 = 0
+  for at, sample in samples {
+    invariant 0 <= peak <= 32_768 and every i in 0..at { -peak <= samples[i] <= peak }
+    invariant peak == 0 or any i in 0..at { samples[i] == peak or samples[i] == -peak }
+    invariant energy == samples[..at].sum(each => each * each)
+    invariant 0 <= energy <= at * (1 << 30) and (energy == 0) == (peak == 0)
+
+    peak = max(peak, Int(sample).abs())
+    energy += Int(sample) * sample
+  }
+
+  if peak == 0 { return max_gain }
+  (even, highest) = (gain_for_level(energy, samples.size), max_sample * unity / peak)
+  prove highest * peak <= max_sample * unity < (highest + 1) * peak
+  Gain(min(even, highest))
 }
 
-fn even_gain(samples: [i16]) -> Gain {
-  var peak = 0
-  for sample in samples { peak = max(peak, Int(sample).abs()) }
-  if peak == 0 { return max_gain }
+// The gain, up to 16, for `count` samples whose squares add up to `energy`.
+fn gain_for_level(energy: i128, count: Size) -> Gain {
+  proved require 0 < energy <= count * (1 << 30)
+  spec even_energy = 4096 * 4096 * unity * unity * count
 
-  energy = samples.sum(sample => square(sample))
-  gain_squared = i128(even_level * unity) * (even_level * unity) * samples.size / energy
-  wanted = Int(min(gain_squared, max_gain * max_gain)).isqrt()
-  Gain(min(wanted, max_sample * unity / peak))
+  claim every gain in 0..=result { gain * gain * energy <= even_energy }
+  claim result == max_gain or (result + 1) * (result + 1) * energy > even_energy
+  claim result >= 8000
+
+  squared = i128(even_level * unity) * (even_level * unity) * count / energy
+  prove squared * energy <= even_energy < (squared + 1) * energy
+  prove squared >= 1 << 26
+  Gain(Int(min(squared, max_gain * max_gain)).isqrt())
 }
 
 // In milliseconds, with the silence that pads the last one.

@@ -3,35 +3,93 @@
 // repeat before there are more of them than recordings. They're listed that far, and then any round
 // is as quick to look up as the first.
 import ./playlist { Playlist }
-import ./units { Millis }
+import ./units { Airtime }
 
 internal type Rotation {
   internal readonly playlist: Playlist,
   // How long each airing of a round lasts.
-  internal readonly lengths: List<Millis>,
+  internal readonly lengths: List<Airtime>,
   // The length of the airing that began before the clock's zero and is still on then, if one is.
-  internal readonly lead_in: Millis?,
+  internal readonly lead_in: Airtime?,
   // The recording that opens each airing of each round. The round after the last is the same as
   // round number `repeats_from`.
   rounds: List<List<Size>>,
   repeats_from: Size,
 } where repeats_from < rounds.size
+  claim every round, openings in @rounds {
+    lists(openings, @playlist, @lengths, first_opening(@playlist, @lengths, @lead_in, round))
+  }
+  claim first_opening(@playlist, @lengths, @lead_in, @rounds.size)
+    == first_opening(@playlist, @lengths, @lead_in, @repeats_from)
+
+// What opens the airing that follows the first `count` of a round, if `first` opened the round.
+spec fn later_opening(playlist: Playlist, lengths: [Airtime], first: Int, count: Int) -> Int {
+  if count <= 0 or count > lengths.size { return first }
+  playlist.carries_on_with(later_opening(playlist, lengths, first, count - 1), lengths[count - 1])
+}
+
+// What opens a round, found by going through all of the airings before it.
+spec fn first_opening(
+  playlist: Playlist,
+  lengths: [Airtime],
+  lead_in: Airtime?,
+  round: Int,
+) -> Int {
+  if round <= 0 {
+    return if lead_in is some(length) { playlist.carries_on_with(0, length) } else { 0 }
+  }
+
+  later_opening(
+    playlist,
+    lengths,
+    first_opening(playlist, lengths, lead_in, round - 1),
+    lengths.size,
+  )
+}
+
+spec fn lists(openings: [Size], playlist: Playlist, lengths: [Airtime], first: Int) -> Bool {
+  openings.size == lengths.size and every airing, opening in openings {
+    opening < playlist.recordings.size
+      and opening == later_opening(playlist, lengths, first, airing)
+  }
+}
 
 internal fn Rotation.new(
   take playlist: Playlist,
-  take lengths: List<Millis>,
-  lead_in: Millis?,
+  take lengths: List<Airtime>,
+  lead_in: Airtime?,
 ) -> Rotation {
+  claim identical(result.playlist, old playlist)
+  claim result.lengths == old lengths and result.lead_in == lead_in
+
   var opening: Size = if lead_in is some(length) { playlist.next_opening(0, length) } else { 0 }
   var rounds = List<List<Size>>(), round_opened_by = Map<Size, Size>()
   loop {
+    invariant opening < playlist.recordings.size
+    invariant opening == first_opening(playlist, lengths, lead_in, rounds.size)
+    invariant every round, openings in rounds {
+      lists(openings, playlist, lengths, first_opening(playlist, lengths, lead_in, round))
+    }
+
+    invariant every first, round in round_opened_by {
+      round < rounds.size and first == first_opening(playlist, lengths, lead_in, round)
+    }
+
     if round_opened_by.get(opening) is some(repeats_from) {
       return Rotation { playlist, lengths, lead_in, rounds, repeats_from }
     }
 
     round_opened_by[opening] = rounds.size
     var openings = List.filled(lengths.size, Size(0))
+    spec first = opening
     for airing, length in lengths {
+      invariant opening < playlist.recordings.size and openings.size == lengths.size
+      invariant opening == later_opening(playlist, lengths, first, airing)
+      invariant every i in 0..airing {
+        openings[i] < playlist.recordings.size
+          and openings[i] == later_opening(playlist, lengths, first, i)
+      }
+
       openings[airing] = opening
       opening = playlist.next_opening(opening, length)
     }
@@ -40,13 +98,42 @@ internal fn Rotation.new(
   }
 }
 
-// The recording that opens an airing. Round 0 starts at the clock's zero, so the lead-in is in
-// round -1.
+// The recording that opens an airing, if each since the first has carried on from the one before.
+// Round 0 starts at the clock's zero, so the lead-in is in round -1.
+internal spec fn Rotation.carried_on_to(self, round: Int, airing: Int) -> Int {
+  if round < 0 { return 0 }
+  later_opening(@playlist, @lengths, first_opening(@playlist, @lengths, @lead_in, round), airing)
+}
+
+proof fn rounds_repeat(
+  playlist: Playlist,
+  lengths: [Airtime],
+  lead_in: Airtime?,
+  from: Int,
+  cycle: Int,
+  later: Int,
+) {
+  require from >= 0, cycle > 0, later >= 0
+  require first_opening(playlist, lengths, lead_in, from + cycle)
+    == first_opening(playlist, lengths, lead_in, from)
+  claim first_opening(playlist, lengths, lead_in, from + later)
+    == first_opening(playlist, lengths, lead_in, from + later % cycle)
+
+  if later > 0 {
+    rounds_repeat(playlist, lengths, lead_in, from, cycle, later - 1)
+    prove later % cycle
+      == if (later - 1) % cycle + 1 == cycle { 0 } else { (later - 1) % cycle + 1 }
+  }
+}
+
 internal fn Rotation.opening(self, round: Int, airing: Size) -> Size {
   proved require airing < @lengths.size
-  claim result < @playlist.recordings.size
+  claim result < @playlist.recordings.size and result == @carried_on_to(round, airing)
 
   if round < 0 { return 0 }
   if round < @repeats_from { return @rounds[round][airing] }
-  @rounds[@repeats_from + (round - @repeats_from) % (@rounds.size - @repeats_from)][airing]
+
+  (cycle, later) = (@rounds.size - @repeats_from, round - @repeats_from)
+  proof rounds_repeat(@playlist, @lengths, @lead_in, @repeats_from, cycle, later)
+  @rounds[@repeats_from + later % cycle][airing]
 }

@@ -1,10 +1,10 @@
 import ./recording { Recording }
 import ./sound { Sound }
 
-type Length = Int where 1 <= it <= 12
-type Lengths = List<Length> where 1 <= it.size <= 6
+type Short = Int where 1 <= it <= 12
+type Lengths = List<Short> where 1 <= it.size <= 6
 
-fn of_lengths(lengths: [Length]) -> Playlist {
+fn of_lengths(lengths: [Short]) -> Playlist {
   Playlist("any", lengths.map(length => Recording("any", Sound(List.filled(48 * length, i16(0))))))
 }
 
@@ -20,8 +20,8 @@ test "a rotation agrees with going through its airings one by one" (
 ) {
   playlist = of_lengths(recordings)
   last = airings.size - 1
-  lead_in: Millis? = if has_lead_in { airings[last] } else { none }
-  rotation = Rotation(playlist, airings.map(length => Millis(length)), lead_in)
+  lead_in: Airtime? = if has_lead_in { airings[last] } else { none }
+  rotation = Rotation(playlist, airings.map(length => Airtime(length)), lead_in)
   expect rotation.rounds.size <= recordings.size
 
   var opening: Size = 0

@@ -7,7 +7,7 @@ import ./playlist { Playlist, Spot }
 import ./rotation { Rotation }
 import ./series { Series }
 import ./sound { Sound }
-import ./units { ClockTime, Millis, last_millisecond }
+import ./units { Airtime, ClockTime, Millis, last_millisecond }
 
 // The sound begins at `starts`, counted from the start of the schedule's period, and loops for as
 // long as the program lasts. A program may run on past the end of the period, as from 23:00 to
@@ -27,14 +27,14 @@ fn Program.listing(self) -> Listing {
 }
 
 // A program whose start and end have been rounded down to whole milliseconds.
-data Booking { start: Millis, length: Millis, content: Content }
+data Booking { start: Millis, length: Airtime, content: Content }
 
 internal type Source = sound(Sound) | playlist(Series)
 
 spec fn Source.plays(self, content: Content) -> Bool {
   match self {
     :sound(sound) => identical(content, :sound(sound))
-    :playlist(series) => content is :playlist(playlist) and series.playlist() == playlist
+    :playlist(series) => identical(content, :playlist(series.playlist()))
   }
 }
 
@@ -137,12 +137,24 @@ pub fn Schedule.nonstop(sound: Sound) -> Schedule {
 
 // A station that's always on the air. Its playlist began when the clock was at zero.
 pub fn Schedule.nonstop_playlist(playlist: Playlist) -> Schedule {
+  claim every now: Int { result.is_on_air(now) }
+  claim every slot in result.slots { slot.source.plays(:playlist(playlist)) }
+  claim every slot in result.slots {
+    every now in 0..last_millisecond {
+      result.since_start(slot, now) == now
+        and slot.source is :playlist(series)
+        and series.player(result.round(now, now), now) == playlist.player(0, now)
+    }
+  }
+
   rotation = Frozen.of(Rotation(playlist, [last_millisecond], none))
   Schedule.endless(:playlist(Series { rotation, airing: 0 }))
 }
 
 // One airing, which lasts until the clock runs out.
 fn Schedule.endless(take source: Source) -> Schedule {
+  proved require if source is :playlist(series) { series.length() == last_millisecond }
+
   Schedule {
     period: last_millisecond,
     slots: [Slot { start: 0, length: last_millisecond, source }],
@@ -266,6 +278,8 @@ internal fn Schedule.cue(self, now: Int) -> Cue? {
 // The number of the period in which a program began, if it has been on for `elapsed` at `now`. It's
 // -1 for one that was already on at the clock's zero.
 internal fn Schedule.round(self, elapsed: Millis, now: Millis) -> Int {
+  claim result * @period <= now - elapsed < (result + 1) * @period
+
   (now - elapsed).floor_div(@period)
 }
 

@@ -9,8 +9,16 @@ internal data Series { rotation: Frozen<Rotation>, airing: Size }
 
 internal fn Series.playlist(self) -> read Playlist { @rotation.playlist }
 
-// Where the playlist is, `elapsed` milliseconds into the program's airing in `round`.
+// Where a player is that has played every airing since the first, and `elapsed` milliseconds of the
+// program's airing in `round`.
+internal spec fn Series.player(self, round: Int, elapsed: Int) -> (Int, Int) {
+  @playlist().player(@rotation.carried_on_to(round, @airing), elapsed)
+}
+
 internal fn Series.spot(self, round: Int, elapsed: Millis) -> Spot {
+  claim (result.at, result.elapsed) == @player(round, elapsed)
+  claim result.at < @playlist().recordings.size and @remaining(result) > 0
+
   @playlist().spot(@rotation.opening(round, @airing), elapsed)
 }
 
@@ -33,7 +41,7 @@ internal fn Series.remaining(self, spot: Spot) -> Int {
 // Whether `heard` is what's sent next by a player that has played the airing from its start. If the
 // recording will be cut off, it's scaled in the last two seconds by the share of them that's left.
 internal spec fn Series.continues_with(self, round: Int, elapsed: Int, heard: [i16]) -> Bool {
-  (at, played) = @playlist().player(@rotation.opening(round, @airing), elapsed)
+  (at, played) = @player(round, elapsed)
   recording = @playlist().recordings.get(at) else return false
   is_cut_off = elapsed - played + recording.length() > @length()
   every i in 0..heard.size {

@@ -14,6 +14,9 @@ claim frame_size * 1000 == sample_rate
 pub type Millis = Int where 0 <= it <= last_millisecond
 pub const last_millisecond = (1 << 61) / 1000
 
+// How long a program lasts, in milliseconds.
+pub type Airtime = Millis where it > 0
+
 // A time that the broadcast clock can be set to.
 pub type ClockTime = Duration where it >= 0s
 
