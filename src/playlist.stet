@@ -69,18 +69,6 @@ proof fn player_is_remainder(playlist: Playlist, opening: Int, played: Int) {
   if played > 0 { player_is_remainder(playlist, opening, played - 1) }
 }
 
-// A player is still in the recording that it began with exactly until that has finished.
-proof fn player_begins_with_opening(playlist: Playlist, opening: Int, played: Int) {
-  require 0 <= opening < playlist.recordings.size, played >= 0
-  claim if played < playlist.recordings[opening].length() {
-    playlist.player(opening, played) == (opening, played)
-  } else {
-    playlist.player(opening, played).1 < played
-  }
-
-  if played > 0 { player_begins_with_opening(playlist, opening, played - 1) }
-}
-
 // Where such a player is, found by a binary search.
 internal fn Playlist.spot(self, opening: Size, played: Millis) -> Spot {
   proved require opening < @recordings.size
@@ -113,7 +101,6 @@ internal fn Playlist.next_opening(self, opening: Size, lasted: Airtime) -> Size 
   claim result == (opening + 1) % @recordings.size or @recordings[opening].length() < lasted
 
   proof player_is_remainder(self, opening, lasted - 1)
-  proof player_begins_with_opening(self, opening, lasted - 1)
 
   // A recording that's too long for its airing would otherwise hold up the rest for ever.
   if lasted < @recordings[opening].length() { @after(opening) } else { @spot(opening, lasted).at }

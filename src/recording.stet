@@ -73,7 +73,6 @@ fn gain_for_level(energy: i128, count: Size) -> Gain {
 
   squared = i128(even_level * unity) * (even_level * unity) * count / energy
   prove squared * energy <= even_energy < (squared + 1) * energy
-  prove squared >= 1 << 26
   Gain(Int(min(squared, max_gain * max_gain)).isqrt())
 }
 

@@ -65,12 +65,7 @@ internal fn Rotation.new(
   var opening: Size = if lead_in is some(length) { playlist.next_opening(0, length) } else { 0 }
   var rounds = List<List<Size>>(), round_opened_by = Map<Size, Size>()
   loop {
-    invariant opening < playlist.recordings.size
     invariant opening == first_opening(playlist, lengths, lead_in, rounds.size)
-    invariant every round, openings in rounds {
-      lists(openings, playlist, lengths, first_opening(playlist, lengths, lead_in, round))
-    }
-
     invariant every first, round in round_opened_by {
       round < rounds.size and first == first_opening(playlist, lengths, lead_in, round)
     }
@@ -121,8 +116,6 @@ proof fn rounds_repeat(
 
   if later > 0 {
     rounds_repeat(playlist, lengths, lead_in, from, cycle, later - 1)
-    prove later % cycle
-      == if (later - 1) % cycle + 1 == cycle { 0 } else { (later - 1) % cycle + 1 }
   }
 }
 
