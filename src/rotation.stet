@@ -61,16 +61,25 @@ internal fn Rotation.new(
 ) -> Rotation {
   claim identical(result.playlist, old playlist)
   claim result.lengths == old lengths and result.lead_in == lead_in
+  claim result.rounds.size <= result.playlist.recordings.size
+  claim terminates
 
   var opening: Size = if lead_in is some(length) { playlist.next_opening(0, length) } else { 0 }
-  var rounds = List<List<Size>>(), round_opened_by = Map<Size, Size>()
+  var rounds = List<List<Size>>()
+  var round_opened_by = List<Size?>.filled(playlist.recordings.size, none)
   loop {
     invariant opening == first_opening(playlist, lengths, lead_in, rounds.size)
-    invariant every first, round in round_opened_by {
-      round < rounds.size and first == first_opening(playlist, lengths, lead_in, round)
+    invariant every first, seen in round_opened_by {
+      if seen is some(round) {
+        round < rounds.size and first == first_opening(playlist, lengths, lead_in, round)
+      }
     }
 
-    if round_opened_by.get(opening) is some(repeats_from) {
+    invariant round_opened_by.size == playlist.recordings.size
+    invariant rounds.size + round_opened_by.count(seen => seen is none) == playlist.recordings.size
+    decreases playlist.recordings.size - rounds.size
+
+    if round_opened_by[opening] is some(repeats_from) {
       return Rotation { playlist, lengths, lead_in, rounds, repeats_from }
     }
 
