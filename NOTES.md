@@ -43,12 +43,12 @@
 - A file that isn't at 48 kHz is converted as a loop. It keeps its pitches up to three eighths of its own rate or the radio's, whichever is lower, and loses those from a half.
 
 ### Playlists
-- A playlist with no recordings is refused. Names and titles can be any text, and a recording can be listed more than once.
-- Two playlists are the same if their names, titles and samples are all the same, in the same order, even if they were made separately. Programs in one schedule that use the same playlist share one place in it. Each schedule keeps its own place, and is refused if it has two different playlists of one name.
+- Names and titles can be any text, and a recording can be listed more than once.
+- Two playlists are the same if their names, titles and samples are all the same, in the same order, even if they were made separately. Each schedule keeps its own place in a playlist.
 - Each recording is padded with silence to a whole millisecond. The padding counts as part of it for timing and for its title, but not for its loudness.
-- An airing is one run of a program, even if another follows at once, and it opens at the beginning of a recording. The first airing, which opens with the first recording, is the one that's on at the clock's zero, counted from its own start, or else the first to start after that.
-- A later airing opens with the recording that the one before cut off. It opens with the next instead if that one ended exactly with a recording, or if the recording filled the whole airing without finishing. All of this goes by the clock alone.
-- A recording is sent at one steady gain, right to within 1%, that brings its root mean square to 4,096. The gain is at most 16, and never takes a sample beyond 32,767 either way.
-- A recording that will be cut off is scaled, in the airing's last two seconds, by the time left divided by two seconds. One that finishes isn't faded, and a nonstop playlist is never cut off.
+- An airing is one run of a program, even if another follows at once. The first airing, which opens with the first recording, is the one that's on at the clock's zero, counted from its own start, or else the first to start after that.
+- If an airing ends exactly with a recording, the next airing opens with the next one.
+- A recording's gain is steady, and right to within 1%. It never takes a sample beyond 32,767 either way, and silence stays silent.
+- A recording that will be cut off is scaled, in the airing's last two seconds, by the time left divided by two seconds, so one that starts within them starts partway down. One that finishes isn't faded, and a nonstop playlist is never cut off.
 - The radio's title is what the named station was playing in the latest millisecond rendered. There's none for a plain sound, or if no station is named.
 - The running order rounds its time down to a millisecond. The next recording is the first to start strictly after that, even if it's the same one again. There's none if it would start after the latest time that the clock can be set to, which is about 36,500 years.
