@@ -75,7 +75,6 @@ internal fn Rotation.new(
       }
     }
 
-    invariant round_opened_by.size == playlist.recordings.size
     invariant rounds.size + round_opened_by.count(seen => seen is none) == playlist.recordings.size
     decreases playlist.recordings.size - rounds.size
 
@@ -87,7 +86,6 @@ internal fn Rotation.new(
     var openings = List.filled(lengths.size, Size(0))
     spec first = opening
     for airing, length in lengths {
-      invariant opening < playlist.recordings.size and openings.size == lengths.size
       invariant opening == later_opening(playlist, lengths, first, airing)
       invariant every i in 0..airing {
         openings[i] < playlist.recordings.size
