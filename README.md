@@ -121,7 +121,7 @@ Only the stations within reach are processed, with integers, a millisecond at a 
 
 A knob that never stops moving near stations takes up to about 60% longer.
 
-A playlist of 1,000 short recordings and a week of 50 programs that use it are made in about 0.15 s, nearly all of which is measuring loudness. The schedule keeps a table of what opens each airing, which at worst has 8 bytes for each pair of a recording and a program. With that, listening and asking take as long at 30,000 years as at zero.
+A playlist of 1,000 short recordings and a week of 50 programs that use it are made in about 0.2 s, nearly all of which is measuring loudness. The schedule keeps a table of what opens each airing, which at worst has 8 bytes for each pair of a recording and a program. With that, listening and asking take as long at 30,000 years as at zero.
 
 Reading an hour of WAV takes about 1 s at 48 kHz, and 13 s at 44.1 kHz, which has to be converted.
 
