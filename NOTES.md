@@ -1,7 +1,7 @@
 # Notes
 
 ## Open questions
-- **Should a long recording that no airing has room for ever be heard to its end?** As the ticket asks, one that fills a whole airing gives way to the next, so its end is never reached. If a playlist has both short and long programs, a recording that a long one would have had room for can lose its end in a short one.
+- **If a favorite shares its frequency with a station that's listed before it, and both are on the air, which is named?** The ticket says that the radio names a favorite, and the older rule says the one that's listed first. Both are heard, so the older rule stands, and staff can list the favorite first.
 
 ## Rules that must always hold
 1. When I come back to a station, it's at exactly the sample that it would have reached if I'd never left.
@@ -15,6 +15,8 @@
 9. Every recording in a playlist gets its turn, in order. None is skipped, and none holds up the rest.
 10. Whenever I tune in, I hear the recording that the running order gives, at the sample it would have reached if I'd never left.
 11. Evening out a recording never clips it.
+12. I can always turn away from a favorite. Once the needle is past its range, it has no pull on me.
+13. A radio with no favorites gives the same samples and the same display as it did before there were favorites, as fast.
 
 ## Other rules
 - Rule 1 is about a station's place in its program. What's heard also has that moment's static, and the automatic volume takes up to a second to recover from a stronger station.
@@ -34,7 +36,7 @@
 - With `static` above 40, a crackle can now and then flicker the indicator by a few percent.
 - More than about 40 strong stations on one spot overload the receiver, and 200 silence it.
 - The needle, the indicator, the station's name and the title only change as sound is rendered, even after `set_clock`.
-- Tuning help takes a second and a half to reach its full pull, and as long to relax once the needle is past its range. It lets go at once when the nearest station changes or signs off, unless the new nearest is on the same frequency. So a hand that shakes across the midpoint of two close stations gets little help with either.
+- Tuning help takes a second and a half to reach its full pull, and as long to relax once the needle is past its range. It lets go at once when the nearest station changes or signs off, unless the new nearest is on the same frequency. It also starts again once the needle has left the station's reach, or three times that for a favorite. A hand that shakes across the midpoint of two close stations gets little help with either.
 - If two stations are equally near, the help picks the lower frequency. A station's strength makes no difference to it.
 - The automatic volume evens out the stations' strengths, and not the loudness of what they send. But bass that's near full scale turns a station down by up to a quarter.
 - WAV files can be 8, 16, 24 or 32-bit PCM or 32-bit float, at 4 to 768 kHz, with any number of channels. A file that's cut short is refused.
@@ -42,11 +44,19 @@
 - Only the size 0xffffffff means "to the end of the file", for a recorder that writes to a pipe. Any other size is taken at its word.
 - A file that isn't at 48 kHz is converted as a loop. It keeps its pitches up to three eighths of its own rate or the radio's, whichever is lower, and loses those from a half.
 
+### Favorites
+- Any number of stations can be favorites, and staff mark them when they set up the radio. That doesn't change a station's strength, its reach or what it sends.
+- The help's range is three times as wide for a favorite, at any setting. The time to take hold, and the taper over the last third of the range, are the same.
+- Rule 2 comes first. A favorite has no pull while another station that's on the air is nearer to the needle, even one that's too far off to be heard or to pull. It doesn't win a tie either.
+- A frequency has the wider range just while a favorite is on the air on it, whatever else shares it.
+- A favorite is named, with its title, whenever it's the nearest to the needle and the tuned frequency is within its reach.
+
 ### Playlists
 - Names and titles can be any text, and a recording can be listed more than once.
 - Two playlists are the same if their names, titles and samples are all the same, in the same order, even if they were made separately. Each schedule keeps its own place in a playlist.
 - Each recording is padded with silence to a whole millisecond. The padding counts as part of it for timing and for its title, but not for its loudness.
 - An airing is one run of a program, even if another follows at once. The first airing, which opens with the first recording, is the one that's on at the clock's zero, counted from its own start, or else the first to start after that.
+- A recording that fills a whole airing loses its end, even if another program had room for it.
 - If an airing ends exactly with a recording, the next airing opens with the next one.
 - A recording's gain is steady, and right to within 1%. It never takes a sample beyond 32,767 either way, and silence stays silent.
 - A recording that will be cut off is scaled, in the airing's last two seconds, by the time left divided by two seconds, so one that starts within them starts partway down. One that finishes isn't faded, and a nonstop playlist is never cut off.
