@@ -1,5 +1,7 @@
-// A host that only uses plain or joined sounds has to go on compiling, and hearing the same.
+// A host that uses no playlists or favorites has to go on compiling, and hearing the same.
+import crc
 import radio_dial { BadSchedule, Program, Radio, Schedule, Settings, Sound, Station }
+import random
 import ./listening { listen, tone }
 
 // A new kind of refusal from `daily`, or a new field in a Program, would break this.
@@ -43,4 +45,33 @@ test "plain and joined sounds give the samples that they did before there were p
   var checksum: u32 = 0
   for sample in listen(edit radio, 3s) { checksum = checksum *% 31 +% u32.wrap(sample) }
   expect checksum == 1_926_865_317
+}
+
+// A new field in a Station would break this.
+test "a host can take a station apart" {
+  station = Station { name: "Home", frequency: 900_000, schedule: Schedule.daily([]) }
+  Station { name, frequency, schedule: _, strength, fading } = station
+  expect "{name} {frequency} {strength} {fading}" == "Home 900000 100 0"
+}
+
+test "the samples and the display are what they were before there were favorites" {
+  // Some share a frequency, and the gaps between the rest are from one reach to five.
+  places = [600_000, 640_000, 640_000, 640_000, 730_000, 930_000]
+  stations = List.filled_by(places.size, i => {
+    program = Program { starts: 300ms * i, lasts: 2s, sound: tone(400 + 100 * i) }
+    Station { name: "{i}", frequency: places[i], schedule: Schedule.repeating(3s, [program]) }
+  })
+
+  var radio = Radio(stations, Settings { volume_limit: 80 }), rng = random.new(17)
+  var heard = List<i16>(), display = ""
+  for _ in 0..60 {
+    radio.turn_to(10_000 * rng.between(55, 100))
+    for _ in 0..40 {
+      heard.append(listen(edit radio, 10ms))
+      display.add("{radio.needle()} {radio.tuned()} {radio.station_name() else ""} {radio.glow()};")
+    }
+  }
+
+  expect crc.crc32(0, radio_dial.write_wav(heard)) == 1_199_159_286
+  expect crc.crc32(0, display) == 926_741_095
 }
