@@ -79,7 +79,8 @@ internal spec fn Band.is_nearest_on_air(self, at: Int, place: Frequency, now: In
   }
 }
 
-// The nearest station that's on the air and within reach. A tie goes to the lower frequency.
+// The nearest station that's on the air and within reach. A tie goes to the lower frequency, and
+// then to the one that was listed first. It searches outward, so those beyond it cost nothing.
 internal fn Band.nearest_on_air(self, place: Frequency, reach: Frequency, now: Millis) -> Size? {
   require reach > 0
   claim if result is some(at) {
@@ -91,25 +92,41 @@ internal fn Band.nearest_on_air(self, place: Frequency, reach: Frequency, now: M
   }
 
   (from, to) = @near(place, reach)
-  var nearest: Size? = none, shortest = reach
-  for at in from..to {
-    invariant if nearest is some(best) {
-      best < at
-        and @stations[best].schedule.is_on_air(now)
-        and @stations[best].distance(place) == shortest < reach
+  middle = from + @stations[from..to].partition_point(station => station.frequency < place)
+  var below = middle, above = middle
+  while below > from or above < to {
+    invariant from <= below <= middle <= above <= to
+    invariant every seen in below..above { not @stations[seen].schedule.is_on_air(now) }
+    decreases (below - from) + (to - above)
+
+    if above == to
+        or (below > from
+          and @stations[below - 1].distance(place) <= @stations[above].distance(place)) {
+      below -= 1
+      if @stations[below].schedule.cue(now) is not none { return @first_sharing(below, now) }
     } else {
-      shortest == reach
-    }
-
-    invariant every seen in from..at {
-      if @stations[seen].schedule.is_on_air(now) { shortest <= @stations[seen].distance(place) }
-    }
-
-    distance = @stations[at].distance(place)
-    if distance < shortest and @stations[at].schedule.cue(now) is not none {
-      (nearest, shortest) = (at, distance)
+      if @stations[above].schedule.cue(now) is not none { return above }
+      above += 1
     }
   }
 
-  nearest
+  none
+}
+
+// The first station that's on the air on the same frequency as the one at `at`, which is.
+fn Band.first_sharing(self, at: Size, now: Millis) -> Size {
+  proved require at < @stations.size and @stations[at].schedule.is_on_air(now)
+  claim result <= at and @stations[result].frequency == @stations[at].frequency
+  claim @stations[result].schedule.is_on_air(now)
+
+  // Most stations have a frequency to themselves, which saves a search.
+  frequency = @stations[at].frequency
+  if at == 0 or @stations[at - 1].frequency < frequency { return at }
+
+  first = @stations.partition_point(station => station.frequency < frequency)
+  for other in first..at {
+    if @stations[other].schedule.cue(now) is not none { return other }
+  }
+
+  at
 }

@@ -33,6 +33,24 @@ test "only stations within reach are found" {
   expect nearest(Band([]), 100, 0s) is none
 }
 
+// A few places either side of 100, so that stations often tie or share a frequency.
+type Step = Int where -3 <= it <= 3
+
+test "the search outward finds the station that a look at every one would" (
+  lineup: List<(Step, Bool)>,
+  needle: Step,
+) {
+  stations = List.filled_by(lineup.size, i => {
+    (name, frequency) = ("{i}", 100 + 20 * lineup[i].0)
+    if lineup[i].1 { nonstop(name, frequency) } else { mornings(name, frequency) }
+  })
+
+  place = 100 + 10 * needle
+  heard = stations.filter(one => one.schedule.cue(0) is not none and one.distance(place) < 50)
+  best = heard.min_by(station => (station.distance(place), station.frequency))
+  expect nearest(Band(stations), place, 0s) == best?.name
+}
+
 test "a station sends its program from wherever the clock has reached" {
   var out = [i16(0); 3]
   station = mornings("counting", 100)
