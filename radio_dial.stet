@@ -33,6 +33,7 @@ pub type Station = band.Station
 pub type Frequency = units.Frequency
 
 pub type Radio = radio.Radio
+pub type Preset = radio.Preset
 pub type Settings = radio.Settings
 pub type BadSetup = radio.BadSetup
 pub type ClockTime = units.ClockTime

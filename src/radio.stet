@@ -22,6 +22,10 @@ pub data Settings {
   tuning_help: Percent = 75,
 }
 
+// A station, and whether tuning help should catch it from three times as far. That isn't a field of
+// Station, since a new one would break a host that takes a Station apart.
+pub data Preset { station: Station, is_favorite: Bool = false }
+
 // `off_the_dial` has the station's name.
 pub type BadSetup = dial_is_backward | off_the_dial(Text)
 
@@ -36,6 +40,8 @@ BadSetup is Shown {
 
 pub type Radio {
   band: Band,
+  // The favorites again, on their own, so that the help can find them among any number of others.
+  favorites: Band,
   tuner: Tuner,
   receiver: Receiver,
   pub readonly settings: Settings,
@@ -56,8 +62,10 @@ pub type Radio {
   claim @receiver.reach == @settings.reach
   claim if @tuner.nearest is some(at) { at < @band.stations.size }
 
-  // Nothing that's done to a radio can change its stations.
-  claim every pub method { identical(@band, old @band) }
+  // Nothing that's done to a radio can change its stations, or which are favorites.
+  claim every pub method {
+    identical(@band, old @band) and identical(@favorites, old @favorites)
+  }
 
 // The clock starts at zero, and the knob at the bottom of the dial.
 pub fn Radio.new(stations: [Station], settings: Settings) -> Radio fails BadSetup {
@@ -67,6 +75,7 @@ pub fn Radio.new(stations: [Station], settings: Settings) -> Radio fails BadSetu
 
   // It has just the stations that it was given, each as it was given.
   claim if succeeds { is_permutation(result.band.stations, stations) }
+  claim if succeeds { result.favorites.stations.is_empty() }
   claim if succeeds { result.settings == settings and result.clock() == 0 }
 
   if settings.lowest > settings.highest { fail :dial_is_backward }
@@ -78,11 +87,33 @@ pub fn Radio.new(stations: [Station], settings: Settings) -> Radio fails BadSetu
 
   Radio {
     band: Band(stations),
+    favorites: Band([]),
     tuner: Tuner(settings.lowest),
     receiver: Receiver(settings.reach, settings.static, settings.whistles),
     settings,
     knob: settings.lowest,
   }
+}
+
+// Like `new`, for stations of which some are favorites.
+pub fn Radio.from_presets(presets: [Preset], settings: Settings) -> Radio fails BadSetup {
+  spec marked = presets.filter(preset => preset.is_favorite).map(preset => preset.station)
+
+  claim succeeds
+    == (settings.lowest <= settings.highest and every preset in presets {
+      settings.lowest <= preset.station.frequency <= settings.highest
+    })
+
+  claim if succeeds {
+    is_permutation(result.band.stations, presets.map(preset => preset.station))
+  }
+
+  claim if succeeds { is_permutation(result.favorites.stations, marked) }
+  claim if succeeds { result.settings == settings and result.clock() == 0 }
+
+  var radio = Radio(presets.map(preset => preset.station), settings)
+  radio.favorites = Band(presets.filter(preset => preset.is_favorite).map(preset => preset.station))
+  radio
 }
 
 // The broadcast clock, as the number of the next sample that `render` will return.
@@ -149,13 +180,17 @@ pub fn Radio.needle(self) -> Frequency { @tuner.needle }
 // The frequency that's being heard, which is the needle's plus the pull of tuning help.
 pub fn Radio.tuned(self) -> Frequency { @tuner.tuned }
 
-// The name of the station that's nearest to the needle, if one is on the air and within reach.
-pub fn Radio.station_name(self) -> Str? { @band.stations[try @tuner.nearest].name }
+// The name of the station that's nearest to the needle and on the air, if it's within reach of the
+// tuned frequency.
+pub fn Radio.station_name(self) -> Str? { (try @named_station()).name }
 
 // The title of the recording that the named station was playing in the latest millisecond rendered.
 // There's none for a plain sound.
-pub fn Radio.title(self) -> Str? {
-  @band.stations[try @tuner.nearest].schedule.title(@latest_frame)
+pub fn Radio.title(self) -> Str? { (try @named_station()).schedule.title(@latest_frame) }
+
+fn Radio.named_station(self) -> read Station? {
+  station = @band.stations[try @tuner.nearest]
+  if station.distance(@tuned()) < @settings.reach { station } else { none }
 }
 
 // How brightly the signal indicator glows. It's 100 on the strongest station, and 0 between
@@ -169,9 +204,15 @@ pub fn Radio.render(edit self, edit block: [i16]) {
   claim @clock() == (old self).clock() + block.size
   claim @settings == old @settings and @knob == old @knob and @volume == old @volume
 
-  // It never asks a station that's out of reach for its distance. This doesn't cover the one look
-  // that softening takes at a station in the millisecond when it goes out of reach.
-  claim before Station.distance(station, place) { station.distance(place) < old @settings.reach }
+  // It never asks a station that's out of reach for its distance, unless both it and a favorite are
+  // within three times that. This doesn't cover the one look that softening takes at a station in
+  // the millisecond when it goes out of reach.
+  claim before Station.distance(station, place) {
+    wide = 3 * old @settings.reach
+    station.distance(place) < old @settings.reach
+      or (station.distance(place) < wide
+        and any favorite in old @favorites.stations { favorite.distance(place) < wide })
+  }
 
   // It can't panic until the clock has run out.
   claim never panics except [clock_has_run_out]
@@ -236,8 +277,12 @@ fn Radio.make_frame(edit self) {
   claim before Receiver.receive(_, band, tuner, now) {
     identical(band, old @band)
       and now * frame_size == (old self).clock()
-      and 100 * (tuner.tuned - tuner.needle).abs()
-        <= old @settings.reach * old @settings.tuning_help
+      and tuner.pull_is_within(
+        old @settings.reach * old @settings.tuning_help,
+        band,
+        old @favorites,
+        now,
+      )
   }
 
   // The needle follows the listener's knob, and the display shows the tuning that was heard.
@@ -252,7 +297,7 @@ fn Radio.make_frame(edit self) {
 
   claim (@volume - @eased_volume).abs() == max((@volume - old @eased_volume).abs() - 1, 0)
 
-  @tuner.advance(@knob, @band, @settings.reach, @settings.tuning_help, @next_frame)
+  @tuner.advance(@knob, @band, @favorites, @settings.reach, @settings.tuning_help, @next_frame)
   var received = [i16(0); frame_size]
   @receiver.receive(@band, @tuner, @next_frame, edit received)
 

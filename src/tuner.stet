@@ -7,12 +7,16 @@ import ./units { Frequency, Millis, Percent, Reach }
 // settles a hand that lingers, and hardly touches one that's passing by.
 const settling_time = 1500
 
+// The help catches a favorite from this many times as far as another station.
+const favorite_factor = 3
+
 type Grip = Int where 0 <= it <= settling_time
 
 internal type Tuner {
   internal readonly needle: Frequency,
   internal readonly tuned: Frequency,
-  // The place in the band of the station that's nearest to the needle, on the air and within reach.
+  // The place in the band of the station that's nearest to the needle and on the air, if it's
+  // within its span.
   internal readonly nearest: Size? = none,
   // The help's hold on the frequency `gripped`, which is the nearest station's.
   grip: Grip = 0,
@@ -31,18 +35,47 @@ internal spec fn Tuner.pulls_only_to_nearest(self, band: Band, now: Int) -> Bool
       and is_between(@tuned, @needle, band.stations[at].frequency))
 }
 
-// Moves on to the millisecond `now`. The help acts over the share `help` of a station's reach.
+// Stations that share a frequency are helped as one, so it's a favorite while any favorite is on
+// it.
+spec fn times_as_far(favorites: Band, frequency: Int, now: Int) -> Int {
+  is_favorite = any favorite in favorites.stations {
+    favorite.frequency == frequency and favorite.schedule.is_on_air(now)
+  }
+
+  if is_favorite { 3 } else { 1 }
+}
+
+// If there's a pull, the needle is inside the help's range. `usual` is 100 times the range for a
+// station that isn't a favorite.
+internal spec fn Tuner.pull_is_within(
+  self,
+  usual: Int,
+  band: Band,
+  favorites: Band,
+  now: Int,
+) -> Bool {
+  @tuned == @needle
+    or (@nearest is some(at)
+      and at < band.stations.size
+      and 100 * band.stations[at].distance(@needle)
+        < usual * times_as_far(favorites, band.stations[at].frequency, now))
+}
+
+// Moves on to the millisecond `now`. The help acts over the share `help` of a station's span.
 internal fn Tuner.advance(
   edit self,
   knob: Frequency,
   band: Band,
+  favorites: Band,
   reach: Reach,
   help: Percent,
   now: Millis,
 ) {
   claim @pulls_only_to_nearest(band, now)
   claim if @nearest is some(at) {
-    band.is_nearest_on_air(at, @needle, now) and band.stations[at].distance(@needle) < reach
+    band.is_nearest_on_air(at, @needle, now)
+      and band.stations[at].distance(@needle)
+        < reach * times_as_far(favorites, band.stations[at].frequency, now)
   } else {
     every station in band.stations {
       if station.schedule.is_on_air(now) { station.distance(@needle) >= reach }
@@ -52,24 +85,53 @@ internal fn Tuner.advance(
   // Nobody is trapped on a station: the needle only ever follows the hand, and what's heard stays
   // close to the needle. With the help off, it's exactly there.
   claim is_between(@needle, old @needle, knob) and (@needle != old @needle or @needle == knob)
-  claim 100 * (@tuned - @needle).abs() <= reach * help
+  claim @pull_is_within(reach * help, band, favorites, now)
 
   @needle = glide(@needle, knob)
   @tuned = @needle
 
-  @nearest = band.nearest_on_air(@needle, reach, now)
+  found = nearest_in_span(band, favorites, @needle, reach, now)
+  @nearest = found?.at
 
   // A grip only passes from one station to another if they share a frequency.
   frequency = @nearest.map(at => band.stations[at].frequency)
   if frequency != @gripped { (@gripped, @grip) = (frequency, 0) }
-  station = band.stations[@nearest else return]
+  Found { at, span } = found else return
+  station = band.stations[at]
 
-  range = reach * help / 100
+  range = span * help / 100
   distance = station.distance(@needle)
   @grip = if distance < range { min(@grip + 1, settling_time) } else { max(@grip - 1, 0) }
 
   amount = pull(distance, range, @grip)
   @tuned = if station.frequency < @needle { @needle - amount } else { @needle + amount }
+}
+
+// A station's place in the band, and its span, which is how far the help would act at 100%. That's
+// the reach, or more for a favorite.
+data Found { at: Size, span: Frequency }
+
+// The station that's nearest to the needle and on the air, if the needle is within its span.
+fn nearest_in_span(
+  band: Band,
+  favorites: Band,
+  needle: Frequency,
+  reach: Reach,
+  now: Millis,
+) -> Found? {
+  // Only a favorite is worth searching beyond the reach for, but a nearer station still comes
+  // first.
+  wide = favorite_factor * reach
+  var nearest = band.nearest_on_air(needle, reach, now)
+  if nearest is none and favorites.nearest_on_air(needle, wide, now) is not none {
+    nearest = band.nearest_on_air(needle, wide, now)
+  }
+
+  at = try nearest
+  station = band.stations[at]
+  is_favorite = favorites.nearest_on_air(station.frequency, 1, now) is not none
+  span = if is_favorite { wide } else { reach }
+  if station.distance(needle) < span { Found { at, span } } else { none }
 }
 
 // A host reports the knob in jumps. Closing a sixteenth of the gap in each millisecond turns those

@@ -26,13 +26,17 @@ pub fn sweep(edit radio: Radio, hertz: Int, time: Duration) -> List<i16> {
   heard
 }
 
-// Shakes the knob by `hertz` to either side, five times a second, and returns what's heard.
+// Where a hand is at this report, if it shakes by `hertz` to either side, five times a second.
+pub fn tremor(hertz: Int, report: Int) -> Int {
+  (F64(hertz) * (tau * F64(report) / 20.0).sin()).round().to_int() else panic("it's finite")
+}
+
+// Shakes the knob in that way, and returns what's heard.
 pub fn shake(edit radio: Radio, hertz: Int, time: Duration) -> List<i16> {
   middle = radio.knob
   var heard = List<i16>()
   for report in 1..=time / 10ms {
-    offset = F64(hertz) * (tau * F64(report) / 20.0).sin()
-    radio.turn_to(middle + (offset.round().to_int() else panic("it's finite")))
+    radio.turn_to(middle + tremor(hertz, report))
     heard.append(listen(edit radio, 10ms))
   }
 
