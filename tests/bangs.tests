@@ -1,5 +1,7 @@
 // With silent programs, and no static or whistles, whatever is heard is the radio's own doing.
-import radio_dial { ClockTime, Percent, Program, Radio, Reach, Schedule, Settings, Sound, Station }
+import radio_dial {
+  ClockTime, Percent, Preset, Program, Radio, Reach, Schedule, Settings, Sound, Station,
+}
 import ./hand { hushed, resting_at, shake, sweep }
 import ./listening { listen, nonstop, peak }
 
@@ -49,13 +51,13 @@ test "a hand that shakes right across a station is quiet" {
   expect peak(listen(edit radio, 2s)) <= quiet
 }
 
-// This leaves room on the dial for the widest reach.
-const middle = 20_000_000
+// This leaves room on the dial for a favorite's range at the widest reach.
+const middle = 50_000_000
 
 // A place on the dial, as a percentage of the reach from its middle.
 type Place = Int where -150 <= it <= 150
 
-fn hertz_at(place: Place, reach: Reach) -> Int { middle + reach * place / 100 }
+fn hertz_at(place: Place, reach: Int) -> Int { middle + reach * place / 100 }
 
 fn wide_dial(reach: Reach) -> Settings { Settings { ..hushed, reach, highest: 2 * middle } }
 
@@ -136,6 +138,16 @@ test "the help lets go quietly, and at once, when staff turn it off" {
 // Everything that can make the help let go or change its pull.
 type Upset = turn_to(Place) | set_help(Percent) | sign_on | sign_off | set_clock(ClockTime)
 
+// Signing on and off are left to the schedules.
+fn cause(upset: Upset, edit radio: Radio, reach: Int) {
+  match upset {
+    :turn_to(place) => radio.turn_to(hertz_at(place, reach))
+    :set_help(help) => radio.set_tuning_help(help)
+    :set_clock(to) => radio.set_clock(to)
+    :sign_on | :sign_off => {}
+  }
+}
+
 // How long the help has had to take hold, in tenths of a second.
 type Hold = Int where 3 <= it <= 18
 
@@ -163,16 +175,56 @@ test "whatever changes the help's pull is quiet, at any reach and strength" (
   _ = listen(edit radio, 250ms)
   expect peak(listen(edit radio, time - 250ms)) <= quiet
 
-  match upset {
-    :turn_to(place) => radio.turn_to(hertz_at(place, reach))
-    :set_help(help) => radio.set_tuning_help(help)
-    :set_clock(to) => radio.set_clock(to)
-    :sign_on | :sign_off => {}
-  }
-
+  cause(upset, edit radio, reach)
   expect peak(listen(edit radio, 150ms)) <= quiet
 
   // If the help was only turned down, it still has most of its grip, and snatches the tuning back.
   radio.set_tuning_help(100)
   expect peak(listen(edit radio, 50ms)) <= quiet
+}
+
+fn favorite(station: Station) -> Preset { Preset { station, is_favorite: true } }
+
+// The help can move the tuning by two reaches at once, from where a favorite can't be heard at all.
+test "the help snatches and lets go of a far favorite quietly" {
+  station = silent(700_000, strength: each(10, 100))
+  var radio = Radio.from_presets([favorite(station)], Settings { ..hushed, tuning_help: 100 })
+  radio.turn_to(each(750_000, 780_000, 795_000))
+  _ = listen(edit radio, 250ms)
+  expect peak(listen(edit radio, 1500ms)) <= quiet
+  for help in [0, 100] {
+    radio.set_tuning_help(help)
+    expect peak(listen(edit radio, 500ms)) <= quiet
+  }
+}
+
+type WideQuarters = Int where 3 <= it <= 18
+type Upsets = List<(Upset, Reports)> where it.size <= 4
+
+test "whatever changes a favorite's pull is quiet, at any reach and strength" (
+  reach: Reach,
+  gap: WideQuarters,
+  weakness: (Percent, Percent),
+  are_both_favorites: Bool,
+  hand: Percent,
+  hold: Hold,
+  upsets: Upsets,
+) {
+  set_time_limit(120s)
+  time = 100ms * hold
+  var lower = silent(middle, 100 - weakness.0)
+  var upper = silent(middle + (gap * reach).ceil_div(4), 100 - weakness.1)
+  if upsets.any(upset => upset.0 is :sign_off) { lower = part_time(lower, 0s, lasts: time) }
+  if upsets.any(upset => upset.0 is :sign_on) { upper = part_time(upper, time, lasts: 1h) }
+
+  presets = [favorite(lower), Preset { station: upper, is_favorite: are_both_favorites }]
+  var radio = Radio.from_presets(presets, Settings { ..wide_dial(reach), tuning_help: 100 })
+  radio.turn_to(hertz_at(hand, 3 * reach))
+  _ = listen(edit radio, 250ms)
+  expect peak(listen(edit radio, time - 250ms)) <= quiet
+
+  for (upset, reports) in upsets {
+    cause(upset, edit radio, 3 * reach)
+    expect peak(listen(edit radio, 10ms * reports)) <= quiet
+  }
 }

@@ -1,6 +1,6 @@
 import radio_dial { Playlist, Preset, Radio, Schedule, Settings, Station }
 import ./dance { song }
-import ./hand { tremor }
+import ./hand { shake, tremor }
 import ./listening { listen, nonstop, tone }
 
 const usual = Settings { volume_limit: 100 }
@@ -72,6 +72,12 @@ test "a hand that shakes by 45 kHz is held on a favorite" {
       }
     }
   }
+}
+
+test "nothing is softened for that hand" {
+  var steady = settled_at(900)
+  var shaky = copy steady
+  expect shake(edit shaky, 45_000, 1s) == listen(edit steady, 1s)
 }
 
 test "a favorite's range follows the help's setting" {
