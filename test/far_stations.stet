@@ -1,6 +1,6 @@
 // Checks that far stations don't slow the radio down, by timing the same listening on a band with
 // ten of them and on one with 100,000. Even a glance at each would make it a hundred times slower.
-import radio_dial { Radio, Schedule, Settings, Sound, Station }
+import radio_dial { Preset, Radio, Schedule, Settings, Sound, Station }
 
 const middle = 1_000_000
 
@@ -17,18 +17,35 @@ fn radio_among(far: Size) -> Radio {
     stations.push(Station { name: "far", frequency, schedule: playing, fading: 50 })
   }
 
-  var radio = Radio(stations, Settings { volume_limit: 80 })
+  warmed_up(Radio(stations, Settings { volume_limit: 80 }))
+}
+
+// A favorite in the middle, and `far` others that are out of reach but inside its wider search.
+// They are of every kind: on or off the air, and favorites or not.
+fn favorite_among(far: Size) -> Radio {
+  playing = Schedule.nonstop(Sound([1000, -1000, 0]))
+  near = Station { name: "near", frequency: middle, schedule: playing }
+  var presets: List<Preset> = [Preset { station: near, is_favorite: true }]
+  for i in 0..far {
+    schedule = if i % 2 == 0 { playing } else { Schedule.daily([]) }
+    station = Station { name: "far", frequency: middle - 50_000 - i / 10, schedule }
+    presets.push(Preset { station, is_favorite: i % 3 == 0 })
+  }
+
+  warmed_up(Radio.from_presets(presets, Settings { volume_limit: 80 }))
+}
+
+fn warmed_up(take radio: Radio) -> Radio {
   radio.turn_to(middle)
   var block = [i16(0); 24_000]
   radio.render(edit block)
   radio
 }
 
-// Listens to the one station, to the closed one, and to a place where there's none.
-fn time_listening(edit radio: Radio) -> Duration {
+fn time_listening(edit radio: Radio, places: [Int]) -> Duration {
   var block = [i16(0); 480]
   start = Clock.monotonic()
-  for place in [middle, middle + 100_000, middle - 100_000] {
+  for place in places {
     radio.set_clock(9h)
     for shake in 0..50 {
       radio.turn_to(place + 100 * shake)
@@ -39,16 +56,26 @@ fn time_listening(edit radio: Radio) -> Duration {
   Clock.monotonic() - start
 }
 
-fn main() -> u8 {
-  var sparse = radio_among(10), crowded = radio_among(100_000)
-
+fn keeps_up(take sparse: Radio, take crowded: Radio, places: [Int]) -> Bool {
   // The two take turns, and each one's best time counts, so a busy machine can't fail the test.
   var (few, many) = (1h, 1h)
   for _ in 0..30 {
-    few = min(few, time_listening(edit sparse))
-    many = min(many, time_listening(edit crowded))
+    few = min(few, time_listening(edit sparse, places))
+    many = min(many, time_listening(edit crowded, places))
   }
 
   Console.print("{few} with 10 far stations, and {many} with 100,000")
-  if many < few * 4 { 0 } else { 1 }
+  many < few * 4
+}
+
+fn main() -> u8 {
+  // The one station, the closed one, and a place where there's none.
+  places = [middle, middle + 100_000, middle - 100_000]
+  is_quick = keeps_up(radio_among(10), radio_among(100_000), places)
+
+  // On the favorite, and where only the help can bring it within reach.
+  is_quick_with_favorites =
+    keeps_up(favorite_among(10), favorite_among(100_000), [middle, middle + 50_000])
+
+  if is_quick and is_quick_with_favorites { 0 } else { 1 }
 }
