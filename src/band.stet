@@ -1,6 +1,6 @@
 // The stations, in their order along the dial.
 import ./schedule { Cue, Schedule }
-import ./units { Frequency, Millis, Percent, frame_size }
+import ./units { Frequency, Millis, Percent, frame_size, last_millisecond }
 
 // Stations may share a frequency, as a day service and a night service would.
 pub data Station {
@@ -79,10 +79,29 @@ internal spec fn Band.is_nearest_on_air(self, at: Int, place: Frequency, now: In
   }
 }
 
-// The nearest station that's on the air and within reach. A tie goes to the lower frequency, and
-// then to the one that was listed first. It searches outward, so those beyond it cost nothing.
-internal fn Band.nearest_on_air(self, place: Frequency, reach: Frequency, now: Millis) -> Size? {
+// What a search remembers: the stations in `from..to` are off the air from `since` until `until`.
+internal type Lull { from: Size = 0, to: Size = 0, since: Millis = 0, until: Int = 0 }
+
+internal fn Lull.new() -> Lull { Lull {} }
+
+internal spec fn Band.has_lull(self, lull: Lull) -> Bool {
+  lull.from <= lull.to <= @stations.size
+    and every at in lull.from..lull.to { @stations[at].schedule.stays_off(lull.since, lull.until) }
+}
+
+// The nearest station that's on the air and within reach. A tie goes to the lower frequency. It
+// searches outward from the last search's `lull`, so it never visits the stations beyond the one
+// that it finds, and doesn't keep visiting those that are off the air.
+internal fn Band.nearest_on_air(
+  self,
+  place: Frequency,
+  reach: Frequency,
+  now: Millis,
+  edit lull: Lull,
+) -> Size? {
   require reach > 0
+  proved require @has_lull(lull)
+  claim @has_lull(lull)
   claim if result is some(at) {
     @is_nearest_on_air(at, place, now) and @stations[at].distance(place) < reach
   } else {
@@ -93,40 +112,33 @@ internal fn Band.nearest_on_air(self, place: Frequency, reach: Frequency, now: M
 
   (from, to) = @near(place, reach)
   middle = from + @stations[from..to].partition_point(station => station.frequency < place)
-  var below = middle, above = middle
-  while below > from or above < to {
-    invariant from <= below <= middle <= above <= to
-    invariant every seen in below..above { not @stations[seen].schedule.is_on_air(now) }
-    decreases (below - from) + (to - above)
+  if not (lull.from <= middle <= lull.to and lull.since <= now < lull.until) {
+    (lull.from, lull.to, lull.until) = (middle, middle, last_millisecond + 1)
+  }
 
-    if above == to
-        or (below > from
-          and @stations[below - 1].distance(place) <= @stations[above].distance(place)) {
-      below -= 1
-      if @stations[below].schedule.cue(now) is not none { return @first_sharing(below, now) }
-    } else {
-      if @stations[above].schedule.cue(now) is not none { return above }
-      above += 1
-    }
+  lull.since = now
+  while lull.from > from or lull.to < to {
+    invariant lull.from <= middle <= lull.to and lull.since == now and now < lull.until
+    invariant @has_lull(lull)
+    decreases lull.from + (@stations.size - lull.to)
+
+    is_below = lull.to >= to
+      or (lull.from > from
+        and @stations[lull.from - 1].distance(place) <= @stations[lull.to].distance(place))
+
+    at = if is_below { lull.from - 1 } else { lull.to }
+    schedule = @stations[at].schedule
+    if schedule.cue(now) is not none { return at }
+
+    if is_below { lull.from -= 1 } else { lull.to += 1 }
+    lull.until = min(lull.until, schedule.next_sign_on(now))
   }
 
   none
 }
 
-// The first station that's on the air on the same frequency as the one at `at`, which is.
-fn Band.first_sharing(self, at: Size, now: Millis) -> Size {
-  proved require at < @stations.size and @stations[at].schedule.is_on_air(now)
-  claim result <= at and @stations[result].frequency == @stations[at].frequency
-  claim @stations[result].schedule.is_on_air(now)
-
-  // Most stations have a frequency to themselves, which saves a search.
-  frequency = @stations[at].frequency
-  if at == 0 or @stations[at - 1].frequency < frequency { return at }
-
-  first = @stations.partition_point(station => station.frequency < frequency)
-  for other in first..at {
-    if @stations[other].schedule.cue(now) is not none { return other }
-  }
-
-  at
+// Of the stations that are on the air on a frequency, the one that was listed first.
+internal fn Band.first_on_air(self, frequency: Frequency, now: Millis) -> read Station? {
+  (from, to) = @near(frequency, 1)
+  @stations[from..to].first_where(station => station.schedule.cue(now) is not none)
 }

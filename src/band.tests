@@ -12,7 +12,13 @@ fn mornings(name: Str, frequency: Frequency) -> Station {
 }
 
 fn nearest(band: Band, place: Frequency, now: Duration) -> Text? {
-  band.stations[try band.nearest_on_air(place, 50, now.ms())].name
+  var lull = Lull()
+  nearest_after(edit lull, band, place, now)
+}
+
+fn nearest_after(edit lull: Lull, band: Band, place: Frequency, now: Duration) -> Text? {
+  at = try band.nearest_on_air(place, 50, now.ms(), edit lull)
+  band.first_on_air(band.stations[at].frequency, now.ms())?.name
 }
 
 test "a station that's off the air is passed over" {
@@ -36,19 +42,34 @@ test "only stations within reach are found" {
 // A few places either side of 100, so that stations often tie or share a frequency.
 type Step = Int where -3 <= it <= 3
 
-test "the search outward finds the station that a look at every one would" (
-  lineup: List<(Step, Bool)>,
-  needle: Step,
+// A millisecond of a schedule that repeats every ten.
+type Tick = Int where 0 <= it < 10
+type Time = Int where 0 <= it < 30
+
+test "the search outward finds the station that a look at every one would, whatever it remembers" (
+  lineup: List<(Step, Set<Tick>)>,
+  searches: List<(Step, Time)>,
 ) {
   stations = List.filled_by(lineup.size, i => {
-    (name, frequency) = ("{i}", 100 + 20 * lineup[i].0)
-    if lineup[i].1 { nonstop(name, frequency) } else { mornings(name, frequency) }
+    (step, ticks) = lineup[i]
+    programs = ticks.map(tick => Program { starts: 1ms * tick, lasts: 1ms, sound: Sound([0]) })
+    Station {
+      name: "{i}",
+      frequency: 100 + 20 * step,
+      schedule: Schedule.repeating(10ms, programs),
+    }
   })
 
-  place = 100 + 10 * needle
-  heard = stations.filter(one => one.schedule.cue(0) is not none and one.distance(place) < 50)
-  best = heard.min_by(station => (station.distance(place), station.frequency))
-  expect nearest(Band(stations), place, 0s) == best?.name
+  band = Band(stations)
+  var lull = Lull()
+  for (step, start) in searches {
+    place = 100 + 10 * step
+    for now in start..start + 3 {
+      heard = stations.filter(one => one.schedule.cue(now) is not none and one.distance(place) < 50)
+      best = heard.min_by(station => (station.distance(place), station.frequency))
+      expect nearest_after(edit lull, band, place, 1ms * now) == best?.name
+    }
+  }
 }
 
 test "a station sends its program from wherever the clock has reached" {

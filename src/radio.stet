@@ -61,6 +61,7 @@ pub type Radio {
 } where unheard <= frame_size and settings.lowest <= settings.highest
   claim @receiver.reach == @settings.reach
   claim if @tuner.nearest is some(at) { at < @band.stations.size }
+  claim @tuner.remembers_truly(@band, @favorites)
 
   // Nothing that's done to a radio can change its stations, or which are favorites.
   claim every pub method {
@@ -189,8 +190,9 @@ pub fn Radio.station_name(self) -> Str? { (try @named_station()).name }
 pub fn Radio.title(self) -> Str? { (try @named_station()).schedule.title(@latest_frame) }
 
 fn Radio.named_station(self) -> read Station? {
-  station = @band.stations[try @tuner.nearest]
-  if station.distance(@tuned()) < @settings.reach { station } else { none }
+  nearest = @band.stations[try @tuner.nearest]
+  if nearest.distance(@tuned()) >= @settings.reach { return none }
+  @band.first_on_air(nearest.frequency, @latest_frame)
 }
 
 // How brightly the signal indicator glows. It's 100 on the strongest station, and 0 between

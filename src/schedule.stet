@@ -275,6 +275,25 @@ internal fn Schedule.cue(self, now: Int) -> Cue? {
   if elapsed < @slots[slot].length { Cue { slot, elapsed } } else { none }
 }
 
+// Whether no program is on at `since`, and none starts between then and `until`.
+internal spec fn Schedule.stays_off(self, since: Int, until: Int) -> Bool {
+  every slot in @slots {
+    slot.length <= @since_start(slot, since) <= @period - (until - since)
+  }
+}
+
+// When a station that's off the air at `now` comes back on. If it never does, that's after the
+// clock has run out.
+internal fn Schedule.next_sign_on(self, now: Millis) -> Int {
+  claim result > now
+  claim if not @is_on_air(now) { @stays_off(now, result) }
+
+  first = @slots.first() else return last_millisecond + 1
+  in_period = now % @period
+  next = @slots.get(@slots.partition_point(each => each.start <= in_period))
+  now - in_period + (next?.start else first.start + @period)
+}
+
 // The number of the period in which a program began, if it has been on for `elapsed` at `now`. It's
 // -1 for one that was already on at the clock's zero.
 internal fn Schedule.round(self, elapsed: Millis, now: Millis) -> Int {

@@ -23,6 +23,12 @@ test "a day's programs come round again, and one can run past midnight" {
   expect whats_on(schedule, day + 23h) == (3, 0s)
 }
 
+test "a station that's off the air signs on with its next program, today or tomorrow" {
+  schedule = Schedule.daily([program(9h, 1h), program(15h, 1h)])
+  (now, next) = each((0s, 9h), (9h - 1ms, 9h), (10h, 15h), (16h, 33h), (34h, 39h))
+  expect schedule.next_sign_on(now.ms()) == next.ms()
+}
+
 test "a nonstop station doesn't start again at midnight" {
   now = each(0s, 24h, 24h * 1_000_000)
   expect whats_on(Schedule.nonstop(Sound([5])), now) == (5, now)

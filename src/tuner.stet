@@ -1,6 +1,6 @@
 // From the listener's hand to the frequency that's heard. The needle follows the knob, and tuning
 // help leans from the needle toward a station.
-import ./band { Band }
+import ./band { Band, Lull }
 import ./units { Frequency, Millis, Percent, Reach }
 
 // The help takes this many milliseconds to reach its full strength, and as many to relax. So it
@@ -21,9 +21,16 @@ internal type Tuner {
   // The help's hold on the frequency `gripped`, which is the nearest station's.
   grip: Grip = 0,
   gripped: Frequency? = none,
+  // The stations around the needle that are known to be off the air.
+  band_lull: Lull = Lull(),
+  favorites_lull: Lull = Lull(),
 }
 
 internal fn Tuner.new(start: Frequency) -> Tuner { Tuner { needle: start, tuned: start } }
+
+internal spec fn Tuner.remembers_truly(self, band: Band, favorites: Band) -> Bool {
+  band.has_lull(@band_lull) and favorites.has_lull(@favorites_lull)
+}
 
 spec fn is_between(x: Int, a: Int, b: Int) -> Bool { min(a, b) <= x <= max(a, b) }
 
@@ -71,6 +78,8 @@ internal fn Tuner.advance(
   help: Percent,
   now: Millis,
 ) {
+  proved require @remembers_truly(band, favorites)
+  claim @remembers_truly(band, favorites)
   claim @pulls_only_to_nearest(band, now)
   claim if @nearest is some(at) {
     band.is_nearest_on_air(at, @needle, now)
@@ -90,7 +99,7 @@ internal fn Tuner.advance(
   @needle = glide(@needle, knob)
   @tuned = @needle
 
-  found = nearest_in_span(band, favorites, @needle, reach, now)
+  found = @nearest_in_span(band, favorites, reach, now)
   @nearest = found?.at
 
   // A grip only passes from one station to another if they share a frequency.
@@ -112,26 +121,25 @@ internal fn Tuner.advance(
 data Found { at: Size, span: Frequency }
 
 // The station that's nearest to the needle and on the air, if the needle is within its span.
-fn nearest_in_span(
+fn Tuner.nearest_in_span(
+  edit self,
   band: Band,
   favorites: Band,
-  needle: Frequency,
   reach: Reach,
   now: Millis,
 ) -> Found? {
-  // Only a favorite is worth searching beyond the reach for, but a nearer station still comes
-  // first.
-  wide = favorite_factor * reach
-  var nearest = band.nearest_on_air(needle, reach, now)
-  if nearest is none and favorites.nearest_on_air(needle, wide, now) is not none {
-    nearest = band.nearest_on_air(needle, wide, now)
-  }
+  proved require @remembers_truly(band, favorites)
 
-  at = try nearest
+  // Only a favorite is worth searching beyond the reach for, but a nearer station comes first.
+  wide = favorite_factor * reach
+  favorite = favorites.nearest_on_air(@needle, wide, now, edit @favorites_lull)
+  search = if favorite is none { reach } else { wide }
+  at = try band.nearest_on_air(@needle, search, now, edit @band_lull)
+
   station = band.stations[at]
-  is_favorite = favorites.nearest_on_air(station.frequency, 1, now) is not none
+  is_favorite = favorite is some(found) and favorites.stations[found].frequency == station.frequency
   span = if is_favorite { wide } else { reach }
-  if station.distance(needle) < span { Found { at, span } } else { none }
+  if station.distance(@needle) < span { Found { at, span } } else { none }
 }
 
 // A host reports the knob in jumps. Closing a sixteenth of the gap in each millisecond turns those
