@@ -190,6 +190,11 @@ pub fn Radio.station_name(self) -> Str? { (try @named_station()).name }
 pub fn Radio.title(self) -> Str? { (try @named_station()).schedule.title(@latest_frame) }
 
 fn Radio.named_station(self) -> read Station? {
+  // It never names a station that can't be heard.
+  claim if result is some(station) {
+    station.distance(@tuned()) < @settings.reach and station.schedule.is_on_air(@latest_frame)
+  }
+
   nearest = @band.stations[try @tuner.nearest]
   if nearest.distance(@tuned()) >= @settings.reach { return none }
   @band.first_on_air(nearest.frequency, @latest_frame)
@@ -285,6 +290,14 @@ fn Radio.make_frame(edit self) {
         old @favorites,
         now,
       )
+  }
+
+  // The help takes one step, with the radio's own favorites and settings.
+  claim Tuner.advance.calls.size == 1
+  claim before Tuner.advance(favorites: favorites, reach: reach, help: help) {
+    identical(favorites, old @favorites)
+      and reach == old @settings.reach
+      and help == old @settings.tuning_help
   }
 
   // The needle follows the listener's knob, and the display shows the tuning that was heard.

@@ -290,8 +290,9 @@ internal fn Schedule.next_sign_on(self, now: Millis) -> Int {
 
   first = @slots.first() else return last_millisecond + 1
   in_period = now % @period
-  next = @slots.get(@slots.partition_point(each => each.start <= in_period))
-  now - in_period + (next?.start else first.start + @period)
+  next = @slots.partition_point(each => each.start <= in_period)
+  start = if next < @slots.size { @slots[next].start } else { first.start + @period }
+  now - in_period + start
 }
 
 // The number of the period in which a program began, if it has been on for `elapsed` at `now`. It's

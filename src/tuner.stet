@@ -1,6 +1,6 @@
 // From the listener's hand to the frequency that's heard. The needle follows the knob, and tuning
 // help leans from the needle toward a station.
-import ./band { Band, Lull }
+import ./band { Band, Lull, Station }
 import ./units { Frequency, Millis, Percent, Reach }
 
 // The help takes this many milliseconds to reach its full strength, and as many to relax. So it
@@ -68,6 +68,15 @@ internal spec fn Tuner.pull_is_within(
         < usual * times_as_far(favorites, band.stations[at].frequency, now))
 }
 
+// Whether it's on the air, and every station that's on the air on another frequency is farther off.
+spec fn is_clearly_nearest(station: Station, band: Band, needle: Frequency, now: Int) -> Bool {
+  station.schedule.is_on_air(now) and every other in band.stations {
+    if other.schedule.is_on_air(now) and other.frequency != station.frequency {
+      station.distance(needle) < other.distance(needle)
+    }
+  }
+}
+
 // Moves on to the millisecond `now`. The help acts over the share `help` of a station's span.
 internal fn Tuner.advance(
   edit self,
@@ -95,6 +104,20 @@ internal fn Tuner.advance(
   // close to the needle. With the help off, it's exactly there.
   claim is_between(@needle, old @needle, knob) and (@needle != old @needle or @needle == knob)
   claim @pull_is_within(reach * help, band, favorites, now)
+
+  // In the inner two thirds of the range of a favorite that has no rival, the grip grows by a step,
+  // and at full grip the tuning is right on it.
+  claim every favorite in favorites.stations {
+    if band.stations.has(favorite)
+        and is_clearly_nearest(favorite, band, @needle, now)
+        and is_clearly_nearest(favorite, favorites, @needle, now)
+        and 0 < 3 * favorite.distance(@needle) <= 2 * (3 * reach * help / 100) {
+      kept = if old @gripped == favorite.frequency { old @grip } else { 0 }
+      @gripped == favorite.frequency
+        and @grip == min(kept + 1, 1500)
+        and (@grip < 1500 or @tuned == favorite.frequency)
+    }
+  }
 
   @needle = glide(@needle, knob)
   @tuned = @needle
