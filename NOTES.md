@@ -45,12 +45,10 @@
 - A file that isn't at 48 kHz is converted as a loop. It keeps its pitches up to three eighths of its own rate or the radio's, whichever is lower, and loses those from a half.
 
 ### Favorites
-- Any number of stations can be favorites, and staff mark them when they set up the radio. That doesn't change a station's strength, its reach or what it sends.
 - The help's range is three times as wide for a favorite, at any setting. The time to take hold, and the taper over the last third of the range, are the same.
 - Rule 2 comes first. A favorite has no pull while another station that's on the air is nearer to the needle, even one that's too far off to be heard or to pull. It doesn't win a tie either.
 - A frequency has the wider range just while a favorite is on the air on it, whatever else shares it.
-- To keep rule 2, the help has to know that the stations nearer to the needle than a favorite are off the air, even those out of reach. It looks at each once, and again only when one of them signs on, the clock is set back or the needle moves to another gap between stations.
-- A favorite is named, with its title, whenever it's the nearest to the needle and the tuned frequency is within its reach.
+- A favorite is named, with its title, whenever it's the nearest to the needle and the tuned frequency is within its reach, unless one that's listed before it is on the air on the same frequency.
 
 ### Playlists
 - Names and titles can be any text, and a recording can be listed more than once.

@@ -42,6 +42,7 @@ fn main() {
 | Schedules | `Schedule.nonstop(sound)`, `Schedule.daily(programs)`, or `Schedule.repeating(24h * 7, programs)` for a week. A sound loops until its program ends, and a station is off the air between programs |
 | Playlists | `Recording(title, sound)`, `Playlist(name, recordings)`, and then `Schedule.from_listings(period, listings)` or `Schedule.nonstop_playlist(playlist)` |
 | The running order | `schedule.playing_at(time)` and `schedule.next_after(time)` |
+| Favorites | `Radio.from_presets(presets, settings)`, in place of `Radio(stations, settings)` |
 | The listener | `turn_to(hertz)`, `turn_by(hertz)` and `set_volume(percent)`, which is a share of the limit |
 | The staff | `set_volume_limit(percent)`, `set_tuning_help(percent)` and `set_clock(time)` |
 | The display | `needle()`, `glow()` from 0 to 100, `station_name()`, the `title()` of what that station is playing, and `tuned()`, which includes the help's pull |
@@ -52,11 +53,39 @@ fn main() {
 | `lowest`, `highest` | 530,000 and 1,600,000 | The ends of the dial, in hertz |
 | `reach` | 40,000 | How far along the dial a station can be heard. Stations that are closer together than this can interfere |
 | `static`, `whistles` | 25 and 40 | From 0, for none, to 100 |
-| `tuning_help` | 75 | The percentage of the reach in which the help pulls. 0 turns it off |
+| `tuning_help` | 75 | The percentage of the reach in which the help pulls, or of three times the reach for a favorite. 0 turns it off |
 
 Only `render` makes the clock run, so call `set_clock` when the radio is switched back on. The sound then fades in over a tenth of a second, so don't call it for every block. Every schedule counts from the clock's zero, so for a weekly one, count from the start of a week. If you have playlists, always count from the same midnight, as below. Sounds are kept in memory, at 346 MB an hour, and programs that use the same Sound share it.
 
 You can report the knob as it is, however wildly it moves. When a quick turn would make a bang, or the help letting go would, the radio turns its sound down for a moment.
+
+## Favorites
+The help catches a favorite from three times as far, which by default is 90 kHz and not 30. To mark one, put each station in a `Preset`. This needs `may read songs.wav, news.wav`:
+
+```stet
+import clinic/radio_dial { Preset, Radio, Schedule, Settings, Station }
+import io
+
+fn main() {
+  songs = Schedule.nonstop(radio_dial.read_wav(io.read("songs.wav")))
+  news = Schedule.nonstop(radio_dial.read_wav(io.read("news.wav")))
+  dance_hall = Station { name: "Dance Hall", frequency: 900_000, schedule: songs }
+  presets = [
+    Preset { station: dance_hall, is_favorite: true },
+    Preset { station: Station { name: "News", frequency: 600_000, schedule: news } },
+  ]
+
+  var radio = Radio.from_presets(presets, Settings { volume_limit: 60 })
+  radio.turn_to(850_000)
+  var block = [i16(0); 480]
+  for _ in 0..300 { radio.render(edit block) }
+  Console.print("{radio.station_name() else "static"} at {radio.tuned()} Hz")  // Dance Hall at 900000 Hz
+}
+```
+
+- **Leave room around a favorite.** The help only pulls toward the nearest station that's on the air, so a favorite's range ends halfway to its neighbor. For the whole 90 kHz, keep other stations 180 kHz away.
+- The radio names a favorite, and gives its title, once the help has brought the tuning within its reach. If it shares its frequency, list it first to have it named.
+- Any number of stations can be favorites. Their strength, reach and sound stay the same.
 
 ## Playlists
 A playlist plays its recordings in order, and each airing carries on from the one before. A `Listing` is a program that has either a playlist or a plain sound. This needs `may read waltz.wav, tango.wav, news.wav`:
@@ -98,6 +127,7 @@ fn main() {
 
 - **Set the clock to the time since one fixed midnight in the past,** and not since the latest one. A playlist's place comes from the clock alone, so nothing has to be saved, but a clock that goes back to zero every night plays day 0 for ever. For a weekly schedule, use the midnight that starts a week. During summer time, add its hour.
 - **An airing opens at the beginning of a recording.** One that was cut off opens the next airing, unless it filled the whole of its own, and then the next one does. Programs in one schedule that use the same playlist share one place in it. Since the place is worked out from zero, changing a playlist or its programs moves it.
+- **Give long recordings a playlist of their own,** with programs that are long enough for them. One that fills a whole airing loses its end, even if another program had room for it.
 - **Recordings are sent equally loud,** at a root mean square of 4,096. The gain is at most 16, and never clips a sample, so one loud scratch can keep a whole recording quiet. Edit the scratch out to mend that.
 - **A recording that will be cut off fades** in the airing's last two seconds.
 - An empty playlist fails with `EmptyPlaylist`, and a schedule that has two different playlists of one name fails with `PlaylistNameClash`.
@@ -119,6 +149,8 @@ Only the stations within reach are processed, with integers, a millisecond at a 
 | 100,000 | 1 | 1.8 s |
 | 120 | 9 | 4.6 s |
 
+The help has to rule out the stations that are nearer to the needle than a favorite, even those out of reach. It remembers which are off the air, and only looks again when one signs on, the clock is set back or the needle crosses to another gap between stations. A look at 100,000 takes a few milliseconds.
+
 A knob that never stops moving near stations takes up to about 60% longer.
 
 A playlist of 1,000 short recordings and a week of 50 programs that use it are made in about 0.2 s, nearly all of which is measuring loudness. The schedule keeps a table of what opens each airing, which at worst has 8 bytes for each pair of a recording and a program. With that, listening and asking take as long at 30,000 years as at zero.
@@ -130,11 +162,13 @@ Reading an hour of WAV takes about 1 s at 48 kHz, and 13 s at 44.1 kHz, which ha
 - **Every recording gets its turn.** An airing plays its playlist's recordings in order, and the next opens with the one that was on at its end or the one after, by the rule above. It moves on by one unless the opening recording was heard to its end. The table gives what going through every airing would, and a playlist's airings are those of just the programs that use it. Which of them is the first is only tested.
 - **The running order says what's sent.** `playing_at` gives the recording, and the time into it, of the same player that a station's samples are proved to come from. Of `next_after`, it's only proved that its answer is later than the time that you gave. That it's the very next, and the radio's `title()`, are only tested.
 - **Evening out never clips.** A recording's gain is the largest, in steps of under 0.02%, that's at most 16, leaves its root mean square at most 4,096 and takes no sample beyond 32,767. Each sample is sent at that gain, and is faded only if its recording will be cut off, by the share of the last two seconds that's left.
-- **Tuning help pulls only toward the station that's nearest to the needle and on the air,** and never past it. That holds for every millisecond of sound. The pull is never more than `tuning_help` allows, and the needle only ever moves toward the knob. That the help does settle a hand, and gently, is only tested.
+- **Tuning help pulls only toward the station that's nearest to the needle and on the air,** and never past it. That holds for every millisecond of sound. There's no pull once the needle is past the range that `tuning_help` gives, which is three times as wide only while a favorite is on the air on that frequency. The needle only ever moves toward the knob. That the help does settle a hand, and gently, is only tested.
+- **A favorite is caught.** While it's nearer than any other frequency that's on the air, and the needle is off it but in the inner two thirds of its range, the help's grip grows by a step each millisecond. At the full 1,500, the tuning is right on it. The taper beyond that is only tested.
+- **A named station is on the air and within reach of the tuned frequency,** as of the latest millisecond rendered. Which one is named, and that one is, are only tested.
 - **No sample exceeds the volume limit,** from the first one after it's set. If staff lower the limit and leave the radio playing, no sample is louder than it would have been.
 - **Softening only ever turns a sample down.** That it turns it down enough to stop a bang, and only when the tuning moves quickly, is only tested.
-- **The radio has what staff chose.** It has exactly the stations that it was given, a schedule has exactly the listed programs, with their sounds or playlists and their times to the millisecond, and a playlist or a joined sound has its parts in order. A station is on the air exactly when one of its programs covers the time. A schedule is refused only if its programs overlap or don't fit its period once their times are rounded down, if one is under a millisecond, or if it has two different playlists of one name. A playlist is refused only if it's empty, and a radio only if its dial is backward or a station is off it. Which reason a refusal gives is only tested.
-- **Each control changes only its own setting,** except that moving the clock also starts the fade-in. Nothing changes a radio's stations.
+- **The radio has what staff chose.** It has exactly the stations and the favorites that it was given, a schedule has exactly the listed programs, with their sounds or playlists and their times to the millisecond, and a playlist or a joined sound has its parts in order. A station is on the air exactly when one of its programs covers the time. A schedule is refused only if its programs overlap or don't fit its period once their times are rounded down, if one is under a millisecond, or if it has two different playlists of one name. A playlist is refused only if it's empty, and a radio only if its dial is backward or a station is off it. Which reason a refusal gives is only tested.
+- **Each control changes only its own setting,** except that moving the clock also starts the fade-in. Nothing changes a radio's stations, or which are favorites.
 - **A station that's out of reach gets no carrier.** Reach counts from the tuned frequency, which the help can pull away from the needle. That far stations take next to no time is only tested.
 - **The size of the blocks makes no difference.** `render` gives the samples that taking them one at a time would.
 - **`render` can't panic** until the clock runs out, which is at least 36,000 years after any time that it's set to. It never loops forever, and the compiler checks that it never allocates or frees memory, except in a JavaScript build.
@@ -149,11 +183,12 @@ Reading an hour of WAV takes about 1 s at 48 kHz, and 13 s at 44.1 kHz, which ha
 ## What's only tested
 - The whole radio is compared, sample by sample, with a plain floating-point one in which every station plays all the time. It starts from any time on the clock, and covers fading, the tuning filter, the detector, the automatic volume and softening. It takes the tuned frequency from the real radio.
 - Playlists are compared with a plain station that goes through every airing, in floats, on generated schedules. That covers the samples that are sent, what's on and what's next. What's heard of them, and the title, are tested on examples.
+- The tuned frequency and the name are compared, in every millisecond, with a plain help that looks at every station, on generated favorites, schedules and turns. A radio with no favorites gives the checksums of sound and display that it did before there were any.
 - Static, whistles and the indicator are tested by measuring what comes out.
-- With silent programs, and no static or whistles, neither turning the knob nor a change in the help's pull takes a sample past an eighth of the limit. That's tried on generated turns, reaches, strengths and reasons to let go.
+- With silent programs, and no static or whistles, neither turning the knob nor a change in the help's pull takes a sample past an eighth of the limit. That's tried on generated turns, reaches, strengths and reasons to let go, with favorites and without.
 - A sweep gives a snatch of each station, a trembling hand still hears its station, and one that's landed on is in full within a quarter of a second. A listener who stays on a station, or whom the help holds there, hears nothing softened.
 - Setting the clock makes no thump, and the help treats stations that share a frequency as one.
 - A transmitter's power rises and falls with the distance to the nearest gap in its schedule.
-- test/far_stations.stet fails if 100,000 far stations make the radio four times as slow as ten do.
+- test/far_stations.stet fails if 100,000 far stations make the radio four times as slow as ten do, with favorites or without.
 - test/large_playlist.stet fails if that week of programs takes a second to make, or if listening or asking takes twice as long at 30,000 years. Memory was measured by hand: ten playlists over the same 3,600 recordings, an hour in all, added 0.2%.
 - WAV files are decoded correctly, a rate outside 4 to 768 kHz is refused, and a tone of any pitch and rate is converted to that tone and no other.
