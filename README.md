@@ -158,21 +158,32 @@ A playlist of 1,000 short recordings and a week of 50 programs that use it are m
 Reading an hour of WAV takes about 1 s at 48 kHz, and 13 s at 44.1 kHz, which has to be converted.
 
 ## What's proved
-- **Stations keep their place.** Each millisecond of sound is made at the time on the radio's clock, which moves on by one for each sample returned. Every station that's on the air and within reach of the tuned frequency then gets a carrier, and is given just the samples that a player would have reached by playing one after another since the program began, or for a playlist, since its first airing. The proof stops there, and starts again at the receiver's output. The circuits in between are only tested.
-- **Every recording gets its turn.** An airing plays its playlist's recordings in order, and the next opens with the one that was on at its end or the one after, by the rule above. It moves on by one unless the opening recording was heard to its end. The table gives what going through every airing would, and a playlist's airings are those of just the programs that use it. Which of them is the first is only tested.
-- **The running order says what's sent.** `playing_at` gives the recording, and the time into it, of the same player that a station's samples are proved to come from. Of `next_after`, it's only proved that its answer is later than the time that you gave. That it's the very next, and the radio's `title()`, are only tested.
-- **Evening out never clips.** A recording's gain is the largest, in steps of under 0.02%, that's at most 16, leaves its root mean square at most 4,096 and takes no sample beyond 32,767. Each sample is sent at that gain, and is faded only if its recording will be cut off, by the share of the last two seconds that's left.
-- **Tuning help pulls only toward the station that's nearest to the needle and on the air,** and never past it. That holds for every millisecond of sound. There's no pull once the needle is past the range that `tuning_help` gives, which is three times as wide only while a favorite is on the air on that frequency. The needle only ever moves toward the knob. That the help does settle a hand, and gently, is only tested.
-- **A favorite is caught.** While it's nearer than any other frequency that's on the air, and the needle is off it but in the inner two thirds of its range, the help's grip grows by a step each millisecond. At the full 1,500, the tuning is right on it. The taper beyond that is only tested.
-- **A named station is on the air and within reach of the tuned frequency,** as of the latest millisecond rendered. Which one is named, and that one is, are only tested.
+The proofs cover what each station sends, and what's done to the sound once it leaves the receiver. The receiver's circuits in between are only tested, so it isn't proved that what's sent is what's heard.
+
+**Stations and playlists**
+- **Stations keep their place.** The clock moves on by one sample for each sample returned. Each station that's on the air and within reach of the tuned frequency sends just the samples that it would have reached by playing without a break.
+- **Stations that are out of reach aren't mixed in.** Reach counts from the tuned frequency, and not from the needle. That they take next to no time is only tested.
+- **Every recording gets its turn.** An airing plays its recordings in order, and the next airing of that playlist carries on as "Playlists" says above. None is skipped or holds up the rest, but one that fills a whole airing can lose its end. Which airing counts as the first is only tested.
+- **The running order says what's sent.** `playing_at` gives the recording that the station is sending, and the time into it. `next_after` gives a later time than the one that you asked about. That it finds the very next recording, and that the radio's `title()` is right, are only tested.
+- **Evening out never clips.** A recording is sent at one steady gain. To within 0.02%, that's the largest that is at most 16, keeps the root mean square at most 4,096 and takes no sample beyond 32,767. It's faded only if it will be cut off, and then evenly over the airing's last two seconds.
+
+**Tuning**
+- **The help pulls only toward the station that's nearest to the needle and on the air,** and never past it.
+- **You can always turn away.** The needle only ever moves toward the knob, and there's no pull once it's past the help's range. That range is three times as wide only while a favorite is on the air on that frequency.
+- **That the help settles a hand is only tested, for favorites too.** What's proved is a single step of the help. If a favorite is the nearest station on the air, and the needle is beside it in the inner two thirds of its range, the step strengthens the pull, and a full pull tunes right onto it. That the radio adds those steps up, and that the pull tapers off farther out, aren't proved.
+- **A named station is on the air and within reach of the tuned frequency,** as of the latest millisecond rendered. That the radio names a station when it should, and the right one, is only tested.
+
+**Volume**
 - **No sample exceeds the volume limit,** from the first one after it's set. If staff lower the limit and leave the radio playing, no sample is louder than it would have been.
-- **Softening only ever turns a sample down.** That it turns it down enough to stop a bang, and only when the tuning moves quickly, is only tested.
-- **The radio has what staff chose.** It has exactly the stations and the favorites that it was given, a schedule has exactly the listed programs, with their sounds or playlists and their times to the millisecond, and a playlist or a joined sound has its parts in order. A station is on the air exactly when one of its programs covers the time. A schedule is refused only if its programs overlap or don't fit its period once their times are rounded down, if one is under a millisecond, or if it has two different playlists of one name. A playlist is refused only if it's empty, and a radio only if its dial is backward or a station is off it. Which reason a refusal gives is only tested.
+- **Softening only ever turns a sample down.** That it stops a bang, and only acts when the tuning moves quickly, is only tested.
+
+**Setting up and running**
+- **The radio has what staff chose.** It has exactly the stations and favorites that it was given. A schedule has exactly the listed programs, to the millisecond, and its station is on the air just when one of them is on. A playlist or a joined sound has its parts in order.
+- **Nothing is refused without cause.** A playlist is refused only if it's empty, and a radio only if its dial is backward or a station is off it. A schedule is refused only if its programs overlap or don't fit its period, if a program or the period is under a millisecond, or if two different playlists have one name. The reason that a refusal gives, and which WAV files are refused, are only tested.
 - **Each control changes only its own setting,** except that moving the clock also starts the fade-in. Nothing changes a radio's stations, or which are favorites.
-- **A station that's out of reach gets no carrier.** Reach counts from the tuned frequency, which the help can pull away from the needle. That far stations take next to no time is only tested.
-- **The size of the blocks makes no difference.** `render` gives the samples that taking them one at a time would.
+- **The size of the blocks makes no difference.** `render` gives the same samples as taking them one at a time would.
 - **`render` can't panic** until the clock runs out, which is at least 36,000 years after any time that it's set to. It never loops forever, and the compiler checks that it never allocates or frees memory, except in a JavaScript build.
-- Nothing else in the package can overflow or index out of range either, whatever is in a WAV file, and reading one always ends.
+- **Nothing else in the library can overflow or index out of range,** whatever is in a WAV file, and reading one always ends. The next section lists the panics that remain.
 
 ## What's checked at run time
 - A number that you pass as a `Percent`, a `Frequency`, a `Reach` or a `ClockTime` has to be in range, or your call panics. Test one that comes from outside first, as in `Percent.of(n)`.
