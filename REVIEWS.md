@@ -22,3 +22,27 @@ The owner has settled these already, and they behave as NOTES.md says:
 - Three stations that sign on together on one frequency thump at 5,246.
 - A 30-minute recording after a 3-minute one, in daily programs of 31 and 10 minutes, never reaches its end.
 - A WAV file from a pipe is refused as cut short if its size is 0x7ffff000 or 0x80000000, and not 0xffffffff.
+
+## 2027-01-08, a second look (bddf86a)
+**No bug found.** I looked where the review above didn't, from callers that aren't committed:
+- **No favorites, no change:** 20,000 random radios gave the same samples and display as the code from before favorites (e4c1848), with turns to the largest and smallest Int, and changes of clock, volume and help. The benchmark's times were the same, within this machine's noise.
+- **Other builds:** the first 100 of those radios gave the same again in JavaScript, in Wasm, without AVX-512 and in a development build. `stet release` accepts the package.
+- **Hosts:** a copied radio carries on as the original does. With the knob, the limit and the player in three tasks, the limit held and the clock lost no sample.
+- **The sound, with programs playing:** tones from 10 Hz to 8 kHz on tune, and two off tune, fading up to 100, tremors up to 130 kHz at three reaches, a handover between day and night favorites, and two hours of the indicator at each of five settings of static and whistles. A jump across a medium-wave, short-wave or FM dial is in full within 221 ms. Random turning took a tone to 1.5 times its level at most.
+- **Schedules:** 2,000 days of programs placed end to end by `Sound.duration()` were all accepted. 10,007 recordings in 8,760 programs take 0.1 s to schedule, or 6 s and 700 MB if all are equally long, which is README.md's worst case.
+- **Odd WAV files:** one sample, 65,535 channels, a million chunks, NaN and infinity, 24 bits in 32, tags after the sound, and the package's own output read back.
+
+### For the owner to decide
+These are new, and the most serious is first. As above, samples are at a volume limit of 100, where a playlist's evened-out tone peaks at 4,903.
+1. **A program that's exactly as long as its recordings cuts the last one off.** `Sound.duration()` doesn't count the padding to a whole millisecond, and nothing public gives a length that does. Take A, B and C, each of 480,024 samples, in a daily program that lasts the sum of their durations. C fades away over its last two seconds, and the next day's order is C, A, B. At 480,000 samples, C isn't faded and every day has A, B, C. A recording alone in a program of its own duration is faded too, so this can catch staff who follow the advice on long recordings. Should a playlist give its length, or README.md say to leave a second to spare?
+2. **The playlist example panics if the computer's clock is before `first_midnight`.** A player with no battery clock may start in 1970 after a power cut, and would then stop at `set_clock`. README.md says elsewhere to test a `ClockTime` that comes from outside, but hosts will copy the example. Should it use `ClockTime.of`?
+3. **Some recordings aren't heard equally loud,** though each is sent at the promised root mean square. Silence counts toward it, so a 10 s tone that's followed by 90 s of silence peaks at 15,499, and with 290 s at 26,846. A steady offset counts too, though it can't be heard, so a tone of 400 on an offset of 1,000 peaks at 1,208, and at 4,904 without. Should loudness leave those out?
+4. **A plain sound can be over five times as loud as the playlist before it.** One loud tone peaked at 4,903 in a playlist, and at 26,811 as the next program's plain sound. README.md's example puts plain news between two playlists. Should it advise a playlist of one for such a sound?
+5. **Some WAV files are read wrongly for a listener, with no warning.** Should any of these be refused?
+   - Stereo whose channels are opposite, as from a miswired record player, becomes silence.
+   - A float file that goes past full scale is clipped, and not turned down. At four times full scale, seven samples in eight were clipped.
+   - If a recorder died and left an early size in the header, the rest is dropped: 10 s of sound with a size of 9,600 gave 0.1 s.
+   - With the size 0xffffffff, a tag after the sound is played. A title gave a click of 28,519 in a recording whose peak was 1,000.
+6. **A hand that rests just outside the full pull hears a whistle that never stops.** At the default `whistles`, it peaks at 3,454 with the knob 22 kHz from a station, or 62 kHz from a favorite, and is still 1,750 at 25 or 65 kHz. The listener is steady and near, and may not know to turn further. Should it die away?
+
+One figure in NOTES.md is a little low. Bass near full scale turns a station down by 27% at 100 Hz and 29% at 20 Hz, where it says "up to a quarter". I don't count that as a bug, since the difference is under half a decibel.
