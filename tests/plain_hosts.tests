@@ -34,17 +34,18 @@ test "plain and joined sounds give the samples that they did before there were p
     Program { starts: 1700ms, lasts: 600ms, sound: tone(400) },
   ])
 
+  (static, expected) = each((0, 1_945_012_788), (25, 1_926_865_317))
   var radio = Radio(
     [
       Station { name: "part time", frequency: 530_000, schedule },
       Station { name: "nonstop", frequency: 555_000, schedule: Schedule.nonstop(joined) },
     ],
-    Settings { volume_limit: 80 },
+    Settings { volume_limit: 80, static },
   )
 
   var checksum: u32 = 0
   for sample in listen(edit radio, 3s) { checksum = checksum *% 31 +% u32.wrap(sample) }
-  expect checksum == 1_926_865_317
+  expect checksum == expected
 }
 
 // A new field in a Station would break this.
@@ -62,7 +63,9 @@ test "the samples and the display are what they were before there were favorites
     Station { name: "{i}", frequency: places[i], schedule: Schedule.repeating(3s, [program]) }
   })
 
-  var radio = Radio(stations, Settings { volume_limit: 80 }), rng = random.new(17)
+  (static, sound_checksum, display_checksum) =
+    each((0, 4_194_322_149, 472_022_548), (25, 1_199_159_286, 926_741_095))
+  var radio = Radio(stations, Settings { volume_limit: 80, static }), rng = random.new(17)
   var heard = List<i16>(), display = ""
   for _ in 0..60 {
     radio.turn_to(10_000 * rng.between(55, 100))
@@ -72,6 +75,6 @@ test "the samples and the display are what they were before there were favorites
     }
   }
 
-  expect crc.crc32(0, radio_dial.write_wav(heard)) == 1_199_159_286
-  expect crc.crc32(0, display) == 926_741_095
+  expect crc.crc32(0, radio_dial.write_wav(heard)) == sound_checksum
+  expect crc.crc32(0, display) == display_checksum
 }
