@@ -1,0 +1,62 @@
+// How loud the hiss and the crackles are. At the default static, they never pass three eighths of
+// the limit.
+import radio_dial { Radio, Settings, Sound, Station }
+import ./listening { listen, loudness, nonstop, peak }
+
+const no_whistles = Settings { volume_limit: 100, whistles: 0 }
+
+fn silent(strength: Int, fading: Int = 0) -> Station {
+  Station { ..nonstop(900_000, Sound([0]), strength), fading }
+}
+
+// From two seconds to five minutes, with the knob at 900 kHz.
+fn five_minutes_of(stations: [Station], settings: Settings) -> List<i16> {
+  var radio = Radio(stations, settings)
+  radio.turn_to(900_000)
+  _ = listen(edit radio, 2s)
+  listen(edit radio, 5m - 2s)
+}
+
+test "five minutes of static stay within three eighths of the limit" {
+  set_time_limit(120s)
+  stations: List<Station> = each([], [silent(each(1, 5, 10, 20, 100))], [silent(50, fading: 100)])
+  expect peak(five_minutes_of(stations, no_whistles)) <= 12_288
+}
+
+test "so they do at a lower limit" {
+  set_time_limit(120s)
+  stations: List<Station> = each([], [silent(10)])
+  expect peak(five_minutes_of(stations, Settings { ..no_whistles, volume_limit: 40 })) <= 4915
+}
+
+// The peak of each run of milliseconds that are over twice as loud as the static is as a whole.
+fn crackles_in(heard: [i16]) -> List<Int> {
+  usual = loudness(heard)
+  var peaks = List<Int>(), was_loud = false
+  for millisecond in heard.chunks(48) {
+    is_loud = loudness(millisecond) > 2.0 * usual
+    if is_loud and not was_loud { peaks.push(0) }
+    if is_loud {
+      peaks[peaks.size - 1] = max(peaks[peaks.size - 1], peak(millisecond))
+    }
+
+    was_loud = is_loud
+  }
+
+  peaks
+}
+
+test "crackles stand out from the hiss, about three times a second" {
+  set_time_limit(120s)
+  heard = five_minutes_of([], Settings { volume_limit: 100, whistles: each(0, 40) })
+  expect 1100.0 < loudness(heard) < 1400.0
+
+  crackles = crackles_in(heard)
+  expect 700 <= crackles.size <= 1100
+  expect 2 * crackles.count(crackle => crackle > 4800) >= crackles.size
+}
+
+test "with the static at 0, five minutes between stations are silent" {
+  set_time_limit(120s)
+  expect peak(five_minutes_of([], Settings { volume_limit: 100, static: 0 })) == 0
+}
