@@ -1,7 +1,7 @@
 // How loud the hiss and the crackles are. At the default static, they never pass three eighths of
 // the limit.
-import radio_dial { Radio, Settings, Sound, Station }
-import ./listening { listen, loudness, nonstop, peak }
+import radio_dial { ClockTime, Percent, Radio, Reach, Settings, Sound, Station }
+import ./listening { largest_difference, listen, loudness, nonstop, peak, tone }
 
 const no_whistles = Settings { volume_limit: 100, whistles: 0 }
 
@@ -59,4 +59,55 @@ test "crackles stand out from the hiss, about three times a second" {
 test "with the static at 0, five minutes between stations are silent" {
   set_time_limit(120s)
   expect peak(five_minutes_of([], Settings { volume_limit: 100, static: 0 })) == 0
+}
+
+// Static is loudest on a station of about 10, so those are drawn as often as all the others.
+type Weak = Int where 1 <= it <= 20
+type Strength = weak(Weak) | of(Percent)
+
+// A share of the reach, in thousandths. Beyond 1,000, the knob is between stations.
+type Offset = Int where -1200 <= it <= 1200
+
+// The loudest that static makes any sample differ by, over five seconds.
+fn peak_of_static(stations: [Station], settings: Settings, time: ClockTime) -> Int {
+  [noisy, clear] = [settings, Settings { ..settings, static: 0 }].map(chosen => {
+    var radio = Radio(stations, Settings { ..chosen, lowest: 0, highest: 30_000_000 })
+    radio.turn_to(15_000_000)
+    radio.set_clock(time)
+    _ = listen(edit radio, 500ms)
+    listen(edit radio, 5s)
+  }) else panic("there are two")
+
+  largest_difference(noisy, clear)
+}
+
+test "static adds at most three eighths of the limit to any lone station, at any time" (
+  strength: Strength,
+  fading: Percent,
+  is_playing: Bool,
+  offset: Offset,
+  reach: Reach,
+  volume_limit: Percent,
+  time: ClockTime,
+) {
+  set_time_limit(120s)
+  percent = match strength {
+    :weak(weak) => weak
+    :of(any_percent) => any_percent
+  }
+
+  sound = if is_playing { tone(1000, 5793.0) } else { Sound([0]) }
+  station = Station { ..nonstop(15_000_000 + reach * offset / 1000, sound, percent), fading }
+  settings = Settings { ..no_whistles, reach, volume_limit }
+  expect 100 * peak_of_static([station], settings, time) <= 12_288 * volume_limit
+}
+
+test "between stations it stays within that, however high the whistles are" (
+  whistles: Percent,
+  volume_limit: Percent,
+  time: ClockTime,
+) {
+  set_time_limit(120s)
+  expect 100 * peak_of_static([], Settings { volume_limit, whistles }, time)
+    <= 12_288 * volume_limit
 }
