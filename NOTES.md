@@ -16,7 +16,8 @@
 10. Whenever I tune in, I hear the recording that the running order gives, at the sample it would have reached if I'd never left.
 11. Evening out a recording never clips it.
 12. I can always turn away from a favorite. Once the needle is past its range, it has no pull on me.
-13. A radio with no favorites gives the same samples and the same display as it did before there were favorites, as fast.
+13. A radio with no favorites gives the same samples and the same display as it did before there were favorites, as fast. Only its crackles differ.
+14. At the default static, hiss and crackles never pass three eighths of the limit, between stations or on a lone station of any strength.
 
 ## Other rules
 - Rule 1 is about a station's place in its program. What's heard also has that moment's static, and the automatic volume takes up to a second to recover from a stronger station.
@@ -33,7 +34,8 @@
 - A station is heard in full within a quarter of a second of landing on it, apart from the automatic volume's recovery from a stronger one.
 - Nothing is softened for a listener who stays on a station, or whose shaking hand the help holds there, or where no station is on the air within reach. Crackles never set it off. It never affects the needle, the tuned frequency, the station's name or the indicator.
 - The volume comes up over a tenth of a second on a new radio, and whenever `set_clock` moves the clock.
-- With `static` above 40, a crackle can now and then flicker the indicator by a few percent.
+- Rule 14 is about what static adds to a sample. A program, a whistle or a station's thump as it signs on comes on top of that.
+- A crackle takes the place of the hiss for a millisecond. Between stations it's about three times as loud as the hiss, and it never lights the indicator.
 - More than about 40 strong stations on one spot overload the receiver, and 200 silence it.
 - The needle, the indicator, the station's name and the title only change as sound is rendered, even after `set_clock`.
 - Tuning help takes a second and a half to reach its full pull, and as long to relax once the needle is past its range. It lets go at once when the nearest station changes or signs off, unless the new nearest is on the same frequency. It also starts again once the needle has left the station's reach, or three times that for a favorite. A hand that shakes across the midpoint of two close stations gets little help with either.

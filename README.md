@@ -52,7 +52,7 @@ fn main() {
 | `volume_limit` | required | The largest sample, as a percentage of full scale |
 | `lowest`, `highest` | 530,000 and 1,600,000 | The ends of the dial, in hertz |
 | `reach` | 40,000 | How far along the dial a station can be heard. Stations that are closer together than this can interfere |
-| `static`, `whistles` | 25 and 40 | From 0, for none, to 100 |
+| `static`, `whistles` | 25 and 40 | From 0, for none, to 100. At the default `static`, hiss and crackles never pass three eighths of the limit. They grow with the setting, so more static can pass that |
 | `tuning_help` | 75 | The percentage of the reach in which the help pulls, or of three times the reach for a favorite. 0 turns it off |
 
 Only `render` makes the clock run, so call `set_clock` when the radio is switched back on. The sound then fades in over a tenth of a second, so don't call it for every block. Every schedule counts from the clock's zero, so for a weekly one, count from the start of a week. If you have playlists, always count from the same midnight, as below. Sounds are kept in memory, at 346 MB an hour, and programs that use the same Sound share it.
@@ -194,8 +194,9 @@ The proofs cover what each station sends, and what's done to the sound once it l
 ## What's only tested
 - The whole radio is compared, sample by sample, with a plain floating-point one in which every station plays all the time. It starts from any time on the clock, and covers fading, the tuning filter, the detector, the automatic volume and softening. It takes the tuned frequency from the real radio.
 - Playlists are compared with a plain station that goes through every airing, in floats, on generated schedules. That covers the samples that are sent, what's on and what's next. What's heard of them, and the title, are tested on examples.
-- The tuned frequency and the name are compared, in every millisecond, with a plain help that looks at every station, on generated favorites, schedules and turns. A radio with no favorites gives the checksums of sound and display that it did before there were any.
+- The tuned frequency and the name are compared, in every millisecond, with a plain help that looks at every station, on generated favorites, schedules and turns. With the static at 0, a radio with no favorites gives the checksums of sound and display that it did before there were any.
 - Static, whistles and the indicator are tested by measuring what comes out.
+- The default static stays within three eighths of the limit. That's tried between stations at any `whistles`, and on lone stations of generated strength, fading and tuning, at generated times.
 - With silent programs, and no static or whistles, neither turning the knob nor a change in the help's pull takes a sample past an eighth of the limit. That's tried on generated turns, reaches, strengths and reasons to let go, with favorites and without.
 - A sweep gives a snatch of each station, a trembling hand still hears its station, and one that's landed on is in full within a quarter of a second. A listener who stays on a station, or whom the help holds there, hears nothing softened.
 - Setting the clock makes no thump, and the help treats stations that share a frequency as one.

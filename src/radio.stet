@@ -14,7 +14,8 @@ pub data Settings {
   highest: Frequency = 1_600_000,
   // A real station is narrower than this default, and so harder to find.
   reach: Reach = 40_000,
-  // The amount of hiss and crackle. At 0, it's silent between stations.
+  // The amount of hiss and crackle. At 0, it's silent between stations. At the default, they never
+  // pass three eighths of the limit, but with more they can.
   static: Percent = 25,
   // The loudness of the whistle that slides down as the knob nears a station.
   whistles: Percent = 40,
@@ -201,7 +202,7 @@ fn Radio.named_station(self) -> read Station? {
 }
 
 // How brightly the signal indicator glows. It's 100 on the strongest station, and 0 between
-// stations, apart from a rare flicker if the static is high.
+// stations.
 pub fn Radio.glow(self) -> Percent { @receiver.automatic_volume.glow() }
 
 // Fills a block of any size with the next mono samples, and moves the clock on by as many.

@@ -1,6 +1,6 @@
 // What happens to a signal on its way to the aerial. It's all a function of the clock, so there's
 // no state to keep up for a station that nobody is listening to.
-import ./dsp { Fraction, Frame, cosine, one }
+import ./dsp { Fraction, Frame, cosine, one, sine }
 import ./units { Frequency, Millis, Percent, frame_size }
 
 // Wellons's "lowbias32" hash. Counting through it gives white noise, with no chain from one sample
@@ -19,15 +19,36 @@ internal inline fn fill_with_static(
   edit imaginary: Frame,
 ) {
   luck = scramble(~u32.wrap(now))
-  crackle: i32 = if luck % 320 == 0 { i32(luck >> 30) + 2 } else { 1 }
+  if luck % 320 == 0 {
+    fill_with_crackle(amount, luck, edit real, edit imaginary)
+    return
+  }
 
-  // A larger crackle would often be taken for a station, and light the indicator.
-  size = min(i32(amount) * 20 * crackle, 5000)
-
+  size = i32(amount) * 20
   for n in 0..frame_size {
     noise = i32.wrap(scramble(u32.wrap(now * frame_size) +% u32(n)))
     real[n] = ((noise >> 16) * size) >> 15
     imaginary[n] = (i32(i16.wrap(noise)) * size) >> 15
+  }
+}
+
+// A crackle takes this many samples, in the middle of its frame.
+const crackle_length = 16
+
+// A crackle is one turn at 3 kHz, in one of four sizes. On a weak station the hiss alone comes
+// close to three eighths of the limit, so the crackle takes its place for the frame. A whole turn
+// is heard at any phase of a carrier, and leaves little in the detector's bias to add to the hiss
+// after it.
+fn fill_with_crackle(amount: Percent, luck: u32, edit real: Frame, edit imaginary: Frame) {
+  size = i32(amount) * (21 + i32(luck >> 30))
+  real.fill(0)
+  imaginary.fill(0)
+
+  start = (frame_size - crackle_length) / 2
+  for n in 0..crackle_length {
+    angle = scramble(luck) +% u32((n << 32) / crackle_length)
+    real[start + n] = (size * cosine(angle)) >> 14
+    imaginary[start + n] = (size * sine(angle)) >> 14
   }
 }
 

@@ -1,4 +1,5 @@
-// A host that uses no playlists or favorites has to go on compiling, and hearing the same.
+// A host that uses no playlists or favorites has to go on compiling, and hearing the same. Only
+// the crackles may differ, so a change to them needs new checksums for the cases that have static.
 import crc
 import radio_dial { BadSchedule, Program, Radio, Schedule, Settings, Sound, Station }
 import random
@@ -34,7 +35,7 @@ test "plain and joined sounds give the samples that they did before there were p
     Program { starts: 1700ms, lasts: 600ms, sound: tone(400) },
   ])
 
-  (static, expected) = each((0, 1_945_012_788), (25, 1_926_865_317))
+  (static, expected) = each((0, 1_945_012_788), (25, 3_626_175_581))
   var radio = Radio(
     [
       Station { name: "part time", frequency: 530_000, schedule },
@@ -64,7 +65,7 @@ test "the samples and the display are what they were before there were favorites
   })
 
   (static, sound_checksum, display_checksum) =
-    each((0, 4_194_322_149, 472_022_548), (25, 1_199_159_286, 926_741_095))
+    each((0, 4_194_322_149, 472_022_548), (25, 861_375_909, 926_741_095))
   var radio = Radio(stations, Settings { volume_limit: 80, static }), rng = random.new(17)
   var heard = List<i16>(), display = ""
   for _ in 0..60 {

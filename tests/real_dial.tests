@@ -64,7 +64,7 @@ test "nothing is softened for a listener who stays on a station" {
   _ = listen(edit radio, 250ms)
 
   // The help is still pulling for most of this time.
-  expect checksum(listen(edit radio, 2s)) == 306_462_628
+  expect checksum(listen(edit radio, 2s)) == 1_407_027_193
 }
 
 test "nothing is softened for a shaking hand that the help holds on a station" {

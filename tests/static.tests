@@ -111,3 +111,18 @@ test "between stations it stays within that, however high the whistles are" (
   expect 100 * peak_of_static([], Settings { volume_limit, whistles }, time)
     <= 12_288 * volume_limit
 }
+
+test "crackles follow the static setting" {
+  static = each(5, 50, 100)
+  var usual = Radio([], no_whistles), radio = Radio([], Settings { ..no_whistles, static })
+  (before, after) = (crackles_in(listen(edit usual, 20s)), crackles_in(listen(edit radio, 20s)))
+  expect 0.95 < F64(after.sum()) / F64(before.sum()) * 25.0 / F64(static) < 1.05
+}
+
+test "even full static never lights the indicator" {
+  var radio = Radio([], Settings { volume_limit: 100, static: 100, whistles: 100 })
+  for _ in 0..60_000 {
+    _ = listen(edit radio, 1ms)
+    expect radio.glow() == 0
+  }
+}
