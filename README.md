@@ -196,7 +196,7 @@ The proofs cover what each station sends, and what's done to the sound once it l
 - Playlists are compared with a plain station that goes through every airing, in floats, on generated schedules. That covers the samples that are sent, what's on and what's next. What's heard of them, and the title, are tested on examples.
 - The tuned frequency and the name are compared, in every millisecond, with a plain help that looks at every station, on generated favorites, schedules and turns. With the static at 0, a radio with no favorites gives the checksums of sound and display that it did before there were any.
 - Static, whistles and the indicator are tested by measuring what comes out.
-- The default static stays within three eighths of the limit. That's tried between stations at any `whistles`, and on lone stations of generated strength, fading and tuning, at generated times.
+- The default static stays within three eighths of the limit. That's tried between stations at any `whistles`, and on lone stations of generated strength, fading and tuning, at generated times. The hiss repeats after about 25 hours, and slow/day_of_static.stet listens to all of it on 15 radios. The loudest sample that's been found is about 11,400, where 12,288 is allowed.
 - With silent programs, and no static or whistles, neither turning the knob nor a change in the help's pull takes a sample past an eighth of the limit. That's tried on generated turns, reaches, strengths and reasons to let go, with favorites and without.
 - A sweep gives a snatch of each station, a trembling hand still hears its station, and one that's landed on is in full within a quarter of a second. A listener who stays on a station, or whom the help holds there, hears nothing softened.
 - Setting the clock makes no thump, and the help treats stations that share a frequency as one.

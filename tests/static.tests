@@ -126,3 +126,18 @@ test "even full static never lights the indicator" {
     expect radio.glow() == 0
   }
 }
+
+// These are the worst that a search of all of the static found: the hiss alone, the hiss just after
+// a crackle, and a crackle. How loud they are depends on the carrier's phase, which each `step`
+// moves.
+test "the loudest moments of the static are within three eighths of the limit, at any phase" {
+  (moment, offset) = each((11_909_706ms, 0), (1_558_636_148ms, 2222), (1_677_603_826ms, 6667))
+  peaks = List.filled_by(64, step => {
+    station = nonstop(530_000 + offset + step, Sound([0]), strength: 10)
+    var radio = Radio([station], Settings { ..no_whistles, tuning_help: 0 })
+    radio.set_clock(moment - 200ms)
+    peak(listen(edit radio, 210ms))
+  })
+
+  expect peaks.all(each => each <= 12_288) and peaks.any(each => each > 11_000)
+}
