@@ -1,5 +1,5 @@
 // Close stations shriek, and the README has to tell staff how loudly, and how to avoid it.
-import radio_dial { Settings, Sound, Station }
+import radio_dial { Percent, Reach, Settings, Sound, Station }
 import ./hand { hushed, resting_at }
 import ./listening { listen, nonstop, peak }
 
@@ -20,6 +20,32 @@ test "stations that are one reach apart don't shriek" {
 
 test "stations that are 9 kHz apart do, even with the whistles at 0" {
   expect peak_among([silent(900_000), silent(909_000)]) == 16_224
+}
+
+// How many hertz more than one reach there are to the next station, and that station's strength.
+type Neighbors = List<(u8, Percent)> where it.size <= 3
+
+test "a listener on a station hears nothing of any that are a reach or more away" (
+  reach: Reach,
+  whistles: Percent,
+  strength: Percent,
+  below: Neighbors,
+  above: Neighbors,
+) {
+  set_time_limit(120s)
+  middle = 50_000_000
+  var stations: List<Station> = [silent(middle, strength)]
+  for (side, neighbors) in [(-1, below), (1, above)] {
+    var place = middle
+    for (spare, other_strength) in neighbors {
+      place += side * (reach + spare)
+      stations.push(silent(place, other_strength))
+    }
+  }
+
+  settings = Settings { ..hushed, reach, whistles, lowest: 0, highest: 2 * middle }
+  var radio = resting_at(middle, stations, settings)
+  expect peak(listen(edit radio, 100ms)) == 0
 }
 
 const readme: [u8] = embed "../README.md"
