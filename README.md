@@ -36,6 +36,8 @@ fn main() {
 }
 ```
 
+**Keep stations at least one reach apart, or narrow the reach.** Closer ones shriek, and the `whistles` setting doesn't stop it, even at 0. With the default reach of 40 kHz and two stations 9 kHz apart, as on a real dial, a listener who's right on one hears a steady whistle at half the volume limit. At a limit of 100 it peaks at 16,224, or 28,442 if they're 1 kHz apart, where a playlist's evened-out tone peaks at 4,903. For stations that are 9 kHz apart, set `reach: 9000`, which narrows the help's range too.
+
 | For | Call |
 |-|-|
 | Sounds | `read_wav(bytes)`, `Sound(samples)`, and `Sound.join(sounds)` to make one of several. `write_wav(samples)` saves what was heard |
@@ -51,7 +53,7 @@ fn main() {
 |-|-|-|
 | `volume_limit` | required | The largest sample, as a percentage of full scale |
 | `lowest`, `highest` | 530,000 and 1,600,000 | The ends of the dial, in hertz |
-| `reach` | 40,000 | How far along the dial a station can be heard. Stations that are closer together than this can interfere |
+| `reach` | 40,000 | How far along the dial a station can be heard. Stations that are closer together than this can shriek, as above |
 | `static`, `whistles` | 25 and 40 | From 0, for none, to 100. At the default `static`, hiss and crackles never pass three eighths of the limit. They grow with the setting, so more static can pass that |
 | `tuning_help` | 75 | The percentage of the reach in which the help pulls, or of three times the reach for a favorite. 0 turns it off |
 
@@ -196,6 +198,7 @@ The proofs cover what each station sends, and what's done to the sound once it l
 - Playlists are compared with a plain station that goes through every airing, in floats, on generated schedules. That covers the samples that are sent, what's on and what's next. What's heard of them, and the title, are tested on examples.
 - The tuned frequency and the name are compared, in every millisecond, with a plain help that looks at every station, on generated favorites, schedules and turns. With the static at 0, a radio with no favorites gives the checksums of sound and display that it did before there were any.
 - Static, whistles and the indicator are tested by measuring what comes out.
+- A listener on a station hears no shriek from others that are a reach or more away, at generated reaches, strengths and whistles. The figures for closer ones are measured.
 - The default static stays within three eighths of the limit. That's tried between stations at any `whistles`, and on lone stations of generated strength, fading and tuning, at generated times. The hiss repeats after about 25 hours, and slow/day_of_static.stet listens to all of it on 15 radios. The loudest sample that's been found is about 11,400, where 12,288 is allowed.
 - With silent programs, and no static or whistles, neither turning the knob nor a change in the help's pull takes a sample past an eighth of the limit. That's tried on generated turns, reaches, strengths and reasons to let go, with favorites and without.
 - A sweep gives a snatch of each station, a trembling hand still hears its station, and one that's landed on is in full within a quarter of a second. A listener who stays on a station, or whom the help holds there, hears nothing softened.
