@@ -13,23 +13,32 @@ fail() {
   exit 1
 }
 
-# Prints the example that's under a heading.
+# Prints an example, by its number.
 example() {
-  awk -v heading="## $1" '
-    /^## / { is_wanted = ($0 == heading) }
-    /^```/ { is_code = ($0 == "```stet"); next }
-    is_wanted && is_code
+  awk -v wanted="$1" '
+    /^```/ { is_code = ($0 == "```stet"); count += is_code; next }
+    is_code && count == wanted
   ' "$package/README.md"
 }
 
 mkdir src
-example Playlists > src/main.stet
+example 1 > src/main.stet
 {
   head -n 1 "$package/package.stet"
   echo "limits src/main.stet"
   echo "  may read songs.wav, waltz.wav, tango.wav, news.wav"
 } > package.stet
 stet add "$package" clinic/radio_dial > printed 2>&1 || fail "the package can't be added"
+
+# No example may have a call that could panic on what comes from outside, such as the time.
+examples=$(grep -c '^```stet' "$package/README.md")
+for number in $(seq "$examples"); do
+  {
+    echo "must only panic explicitly"
+    example "$number"
+  } > src/main.stet
+  stet prove --thorough > printed 2>&1 || fail "example $number isn't proved safe from panics"
+done
 
 # A minute of 8-bit sound at 48 kHz, with the size that means "to the end of the file".
 for name in songs waltz tango news; do
@@ -42,7 +51,7 @@ done
 
 # Runs the playlist example, with its first midnight in another year.
 run_playlists_from() {
-  example Playlists | sed "s/\"2027-01-04T/\"$1-01-04T/" > src/main.stet
+  example 3 | sed "s/\"2027-01-04T/\"$1-01-04T/" > src/main.stet
   stet build --dev -o host > printed 2>&1 || fail "the playlist example doesn't build"
   ./host > printed 2>&1 || fail "the playlist example stops, with its first midnight in $1"
 }
