@@ -93,7 +93,7 @@ fn main() {
 A playlist plays its recordings in order, and each airing carries on from the one before. A `Listing` is a program that has either a playlist or a plain sound. This needs `may read waltz.wav, tango.wav, news.wav`:
 
 ```stet
-import clinic/radio_dial { Listing, Playlist, Radio, Recording, Schedule, Settings, Station }
+import clinic/radio_dial { ClockTime, Listing, Playlist, Radio, Recording, Schedule, Settings, Station }
 import io
 import time
 
@@ -114,7 +114,12 @@ fn main() {
 
   // Day 0 began at this midnight, in the clinic's time zone. Never change it.
   first_midnight = time.parse("2027-01-04T00:00:00+01:00") else panic("it's a valid time")
-  now = Clock.now() - first_midnight
+  now = ClockTime.of(Clock.now() - first_midnight) else {
+    // A power cut can send the computer's clock back by years.
+    Console.print("Warning: the computer's clock is wrong, so the radio starts from day 0.")
+    ClockTime(0s)
+  }
+
   radio.set_clock(now)
 
   // The running order for the next day. A Moment prints in UTC.
@@ -206,4 +211,5 @@ The proofs cover what each station sends, and what's done to the sound once it l
 - A transmitter's power rises and falls with the distance to the nearest gap in its schedule.
 - test/far_stations.stet fails if 100,000 far stations make the radio four times as slow as ten do, with favorites or without.
 - test/large_playlist.stet fails if that week of programs takes a second to make, or if listening or asking takes twice as long at 30,000 years. Memory was measured by hand: ten playlists over the same 3,600 recordings, an hour in all, added 0.2%.
+- test/readme_examples.sh builds the examples above as a host would, and runs the one for playlists with the computer's clock before and after its first midnight. It also has stet prove that none passes a value that's out of range.
 - WAV files are decoded correctly, a rate outside 4 to 768 kHz is refused, and a tone of any pitch and rate is converted to that tone and no other.

@@ -60,7 +60,7 @@ run_playlists_from 9000
 sed -n 1p printed | grep -q "computer's clock is wrong" || fail "there's no warning"
 
 # That's 9:00 in the clinic's time zone.
-[ "$(sed -n 2p printed)" = "9000-01-04T08:00:00Z Dance: The Last Waltz" ] ||
+[ "$(sed -n 2p printed)" = "9000-01-04T08:00:00.000Z Dance: The Last Waltz" ] ||
   fail "it doesn't carry on from the clock's zero"
 
 run_playlists_from 1960
