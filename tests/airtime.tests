@@ -1,5 +1,5 @@
 // A program that lasts as long as its playlist plays every recording whole.
-import radio_dial { Playlist, Recording, Schedule, Sound }
+import radio_dial { Playing, Playlist, Recording, Schedule, Sound }
 import ./dance { daily, heard_around, listed }
 import ./listening { amount_of, tone }
 
@@ -34,4 +34,34 @@ test "a program that's as long as its playlist doesn't cut off the last recordin
 
 test "one that leaves no room for the padding does" {
   expect openings(daily([listed(9h, 30_001_500us, three_songs())]), [0, 1, 2, 3]) == "ACBA"
+}
+
+// A few milliseconds, with any amount of padding.
+type Samples = Int where 1 <= it <= 500
+type Sizes = List<Samples> where 1 <= it.size <= 6
+
+// In microseconds since midnight, or before the next, where the program runs over.
+type Start = Int where -100_000 <= it < 86_400_000_000
+type Day = Int where 0 <= it <= 10_000_000
+
+test "any daily program that's as long as its playlist has every recording whole, every day" (
+  sizes: Sizes,
+  start: Start,
+  day: Day,
+) {
+  playlist = Playlist("Dance", List.filled_by(sizes.size, i => of_size("{i}", sizes[i])))
+  starts = 1us * start.floor_mod(24h.micros())
+  schedule = daily([listed(starts, length_of(playlist), playlist)])
+
+  // Each has a millisecond for every 48 of its samples, and one for any that are left over.
+  var time = 24h * day + starts
+  for i, size in sizes {
+    for sample in 0..size by 48 {
+      playing = Playing { playlist: "Dance", title: "{i}", elapsed: 1ms * (sample / 48) }
+      expect schedule.playing_at(time) == playing
+      time += 1ms
+    }
+  }
+
+  expect schedule.playing_at(time) is none
 }
