@@ -18,6 +18,7 @@
 12. I can always turn away from a favorite. Once the needle is past its range, it has no pull on me.
 13. A radio with no favorites gives the same samples and the same display as it did before there were favorites, as fast. Only its crackles differ.
 14. At the default static, hiss and crackles never pass three eighths of the limit, between stations or on a lone station of any strength.
+15. A daily program that lasts as long as its playlist plays every recording whole and unfaded, every day.
 
 ## Other rules
 - Rule 1 is about a station's place in its program. What's heard also has that moment's static, and the automatic volume takes up to a second to recover from a stronger station.
@@ -58,6 +59,8 @@
 - Each recording is padded with silence to a whole millisecond. The padding counts as part of it for timing and for its title, but not for its loudness.
 - An airing is one run of a program, even if another follows at once. The first airing, which opens with the first recording, is the one that's on at the clock's zero, counted from its own start, or else the first to start after that.
 - A recording that fills a whole airing loses its end, even if another program had room for it.
+- Rule 15 is about the recordings. The station itself still comes up and dies away over a quarter of a second beside a gap.
+- A program that lasts as long as its playlist leaves the place where it found it. If a program of another length shares the playlist, the pass may open with any recording, and still has each one whole.
 - If an airing ends exactly with a recording, the next airing opens with the next one.
 - A recording's gain is steady, and right to within 1%. It never takes a sample beyond 32,767 either way, and silence stays silent.
 - A recording that will be cut off is scaled, in the airing's last two seconds, by the time left divided by two seconds, so one that starts within them starts partway down. One that finishes isn't faded, and a nonstop playlist is never cut off.

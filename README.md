@@ -43,6 +43,7 @@ fn main() {
 | Sounds | `read_wav(bytes)`, `Sound(samples)`, and `Sound.join(sounds)` to make one of several. `write_wav(samples)` saves what was heard |
 | Schedules | `Schedule.nonstop(sound)`, `Schedule.daily(programs)`, or `Schedule.repeating(24h * 7, programs)` for a week. A sound loops until its program ends, and a station is off the air between programs |
 | Playlists | `Recording(title, sound)`, `Playlist(name, recordings)`, and then `Schedule.from_listings(period, listings)` or `Schedule.nonstop_playlist(playlist)` |
+| Lengths on the air | `recording.airtime()`, and `playlist.airtime()` for one pass through it |
 | The running order | `schedule.playing_at(time)` and `schedule.next_after(time)` |
 | Favorites | `Radio.from_presets(presets, settings)`, in place of `Radio(stations, settings)` |
 | The listener | `turn_to(hertz)`, `turn_by(hertz)` and `set_volume(percent)`, which is a share of the limit |
@@ -134,7 +135,8 @@ fn main() {
 
 - **Set the clock to the time since one fixed midnight in the past,** and not since the latest one. A playlist's place comes from the clock alone, so nothing has to be saved, but a clock that goes back to zero every night plays day 0 for ever. For a weekly schedule, use the midnight that starts a week. During summer time, add its hour.
 - **An airing opens at the beginning of a recording.** One that was cut off opens the next airing, unless it filled the whole of its own, and then the next one does. Programs in one schedule that use the same playlist share one place in it. Since the place is worked out from zero, changing a playlist or its programs moves it.
-- **Give long recordings a playlist of their own,** with programs that are long enough for them. One that fills a whole airing loses its end, even if another program had room for it.
+- **To play every recording whole, give the program `lasts: playlist.airtime()`.** That's one pass through the playlist, and the sum of each `recording.airtime()`. Don't add up the sounds' `duration()`, which leaves out the padding of each recording to a whole millisecond, and so can cut off the last one. If a gap follows, the station still dies away over its last quarter of a second, as after any program.
+- **Give long recordings a playlist of their own,** with programs that last at least the longest one's `airtime()`, or the playlist's to hear them all each time. One that's longer than an airing loses its end, even if another program had room for it.
 - **Recordings are sent equally loud,** at a root mean square of 4,096. The gain is at most 16, and never clips a sample, so one loud scratch can keep a whole recording quiet. Edit the scratch out to mend that.
 - **A recording that will be cut off fades** in the airing's last two seconds.
 - An empty playlist fails with `EmptyPlaylist`, and a schedule that has two different playlists of one name fails with `PlaylistNameClash`.

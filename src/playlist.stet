@@ -37,6 +37,10 @@ pub fn Playlist.new(name: Str, recordings: [Recording]) -> Playlist fails EmptyP
   Playlist { name, recordings: Frozen.of(copy recordings), starts: Frozen.of(starts) }
 }
 
+// How long one pass through it lasts. A program of this length plays every recording whole. Like
+// any Duration, it stops at about 36,500 years.
+pub fn Playlist.airtime(self) -> Duration { 1ms * @starts[@recordings.size] }
+
 // Says that recording number `at` is playing, and has been for `elapsed` milliseconds.
 internal data Spot { at: Size, elapsed: Millis }
 

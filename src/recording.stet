@@ -83,6 +83,13 @@ internal fn Recording.length(self) -> Size {
   @sound.samples.size.ceil_div(frame_size)
 }
 
+// How long it lasts on the air, which is its sound padded to a whole millisecond.
+pub fn Recording.airtime(self) -> Duration {
+  claim result == 1ms * @sound.samples.size.ceil_div(48)
+
+  1ms * @length()
+}
+
 // Its sample number `at`, once it has been evened out and padded.
 internal spec fn Recording.sample(self, at: Int) -> Int {
   (@sound.samples.get(at) else 0) * @gain / unity

@@ -3,14 +3,18 @@ import radio_dial { Playing, Playlist, Recording, Schedule, Sound }
 import ./dance { daily, heard_around, listed }
 import ./listening { amount_of, tone }
 
-// The only length that staff can work out.
-fn length_of(playlist: Playlist) -> Duration {
-  1us * playlist.recordings.sum(recording => recording.sound.duration().micros())
-}
-
 fn of_size(title: Str, size: Int) -> Recording {
   cycle = tone(1000, 8000.0).samples
   Recording(title, Sound(List.filled_by(size, n => cycle[n % cycle.size])))
+}
+
+test "a recording's airtime counts its padding, and its sound's duration doesn't" {
+  recordings = [1, 48, 49, 480_000, 480_024].map(size => of_size("{size}", size))
+  expect recordings.map(recording => recording.airtime()) == [1ms, 1ms, 2ms, 10_000ms, 10_001ms]
+  expect recordings[4].sound.duration() == 10_000_500us
+
+  expect Playlist("All", recordings).airtime() == 20_005ms
+  expect Playlist("Twice", [recordings[2], recordings[2]]).airtime() == 4ms
 }
 
 // Each is half a millisecond over ten seconds.
@@ -24,7 +28,9 @@ fn openings(schedule: Schedule, days: [Int]) -> Text {
 
 test "a program that's as long as its playlist doesn't cut off the last recording" {
   playlist = three_songs()
-  schedule = daily([listed(9h, length_of(playlist), playlist)])
+  expect playlist.airtime() == 30_003ms
+
+  schedule = daily([listed(9h, playlist.airtime(), playlist)])
   days = [0, 1, 2, 1000]
   expect openings(schedule, days) == "AAAA"
   for day in days {
@@ -51,7 +57,7 @@ test "any daily program that's as long as its playlist has every recording whole
 ) {
   playlist = Playlist("Dance", List.filled_by(sizes.size, i => of_size("{i}", sizes[i])))
   starts = 1us * start.floor_mod(24h.micros())
-  schedule = daily([listed(starts, length_of(playlist), playlist)])
+  schedule = daily([listed(starts, playlist.airtime(), playlist)])
 
   // Each has a millisecond for every 48 of its samples, and one for any that are left over.
   var time = 24h * day + starts
