@@ -173,6 +173,7 @@ The proofs cover what each station sends, and what's done to the sound once it l
 - **Stations keep their place.** The clock moves on by one sample for each sample returned. Each station that's on the air and within reach of the tuned frequency sends just the samples that it would have reached by playing without a break.
 - **Stations that are out of reach aren't mixed in.** Reach counts from the tuned frequency, and not from the needle. That they take next to no time is only tested.
 - **Every recording gets its turn.** An airing plays its recordings in order, and the next airing of that playlist carries on as "Playlists" says above. None is skipped or holds up the rest, but one that fills a whole airing can lose its end. Which airing counts as the first is only tested.
+- **A program that lasts its playlist's `airtime()` sends every recording whole and unfaded,** in every airing, for programs of up to a day. A recording's airtime is its sound rounded up to a millisecond, and a playlist's is the sum of those. The station's own rise and fall beside a gap come after this, and are only tested.
 - **The running order says what's sent.** `playing_at` gives the recording that the station is sending, and the time into it. `next_after` gives a later time than the one that you asked about. That it finds the very next recording, and that the radio's `title()` is right, are only tested.
 - **Evening out never clips.** A recording is sent at one steady gain. To within 0.02%, that's the largest that is at most 16, keeps the root mean square at most 4,096 and takes no sample beyond 32,767. It's faded only if it will be cut off, and then evenly over the airing's last two seconds.
 

@@ -39,7 +39,19 @@ pub fn Playlist.new(name: Str, recordings: [Recording]) -> Playlist fails EmptyP
 
 // How long one pass through it lasts. A program of this length plays every recording whole. Like
 // any Duration, it stops at about 36,500 years.
-pub fn Playlist.airtime(self) -> Duration { 1ms * @starts[@recordings.size] }
+pub fn Playlist.airtime(self) -> Duration {
+  claim result.micros() == min(1000 * @recordings.sum(recording => recording.length()), 1 << 60)
+
+  proof starts_are_sums(self, @recordings.size)
+  1ms * @starts[@recordings.size]
+}
+
+proof fn starts_are_sums(playlist: Playlist, count: Int) {
+  require 0 <= count <= playlist.recordings.size
+  claim playlist.starts[count] == playlist.recordings[..count].sum(recording => recording.length())
+
+  if count > 0 { starts_are_sums(playlist, count - 1) }
+}
 
 // Says that recording number `at` is playing, and has been for `elapsed` milliseconds.
 internal data Spot { at: Size, elapsed: Millis }
@@ -71,6 +83,30 @@ proof fn player_is_remainder(playlist: Playlist, opening: Int, played: Int) {
     == (playlist.starts[opening] + played) % playlist.starts[playlist.recordings.size]
 
   if played > 0 { player_is_remainder(playlist, opening, played - 1) }
+}
+
+// When such a player first comes to the recording `at`.
+internal spec fn Playlist.time_until(self, opening: Int, at: Int) -> Int {
+  (from, to) = (@starts.get(opening) else 0, @starts.get(at) else 0)
+  if opening <= at { to - from } else { (@starts.last() else 0) - from + to }
+}
+
+// One pass has all of every recording, whichever opens it.
+internal proof fn pass_has_every_recording(
+  playlist: Playlist,
+  opening: Int,
+  at: Int,
+  elapsed: Int,
+) {
+  require 0 <= opening < playlist.recordings.size, 0 <= at < playlist.recordings.size
+  require 0 <= elapsed < playlist.recordings[at].length()
+  require playlist.airtime() <= 24h
+
+  spec start = playlist.time_until(opening, at)
+  claim 0 <= start and start + playlist.recordings[at].length() <= playlist.airtime().ms()
+  claim playlist.player(opening, start + elapsed) == (at, elapsed)
+
+  player_is_remainder(playlist, opening, start + elapsed)
 }
 
 // Where such a player is, found by a binary search.

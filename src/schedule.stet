@@ -1,13 +1,13 @@
 // What a station broadcasts, and when. A schedule has no moving parts: its place is worked out from
 // the clock, so a station that nobody listens to needs no work.
-part running_order, sharing
+part running_order, schedule_laws, sharing
 
 import ./dsp { Fraction, one }
 import ./playlist { Playlist, Spot }
 import ./rotation { Rotation }
 import ./series { Series }
 import ./sound { Sound }
-import ./units { Airtime, ClockTime, Millis, last_millisecond }
+import ./units { Airtime, ClockTime, Millis, frame_size, last_millisecond }
 
 // The sound begins at `starts`, counted from the start of the schedule's period, and loops for as
 // long as the program lasts. A program may run on past the end of the period, as from 23:00 to
