@@ -48,6 +48,8 @@ internal fn Station.distance(self, place: Frequency) -> Frequency {
 }
 
 internal type Band { internal readonly stations: List<Station> }
+  // The radio only knows of stations through a band, so one of strength 0 can't be heard or seen.
+  claim every station in @stations { station.strength > 0 }
   claim every j in 0..@stations.size {
     every i in 0..j { @stations[i].frequency <= @stations[j].frequency }
   }

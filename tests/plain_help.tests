@@ -9,8 +9,14 @@ type Step = Int where -16 <= it <= 16
 
 fn hertz_at(step: Step) -> Int { 900_000 + 10_000 * step }
 
+table Power | strength: Percent {
+  full      | 100
+  faint     | 1
+  zero      | 0
+}
+
 // `is_off` is for each quarter of a two-second schedule.
-data Transmitter { step: Step, is_favorite: Bool, is_off: [Bool; 4] }
+data Transmitter { step: Step, is_favorite: Bool, is_off: [Bool; 4], power: Power }
 type Lineup = List<Transmitter> where it.size <= 5
 
 fn Transmitter.preset(self, name: Str) -> Preset {
@@ -22,7 +28,7 @@ fn Transmitter.preset(self, name: Str) -> Preset {
   }
 
   schedule = Schedule.repeating(2s, programs)
-  station = Station { name, frequency: hertz_at(@step), schedule }
+  station = Station { name, frequency: hertz_at(@step), schedule, strength: @power.strength }
   Preset { station, is_favorite: @is_favorite }
 }
 
@@ -30,7 +36,10 @@ data PlainHelp { lineup: Lineup, held: Step? = none, grip: Int = 0 }
 
 // The tuned frequency and the name in the millisecond `now`.
 fn PlainHelp.tune(edit self, needle: Int, help: Percent, now: Int) -> (Int, Text?) {
-  on_air = List.filled_by(@lineup.size, i => i).filter(i => not @lineup[i].is_off[now / 500 % 4])
+  on_air = List.filled_by(@lineup.size, i => i).filter(i => {
+    @lineup[i].power.strength > 0 and not @lineup[i].is_off[now / 500 % 4]
+  })
+
   nearest = on_air.min_by(i => ((hertz_at(@lineup[i].step) - needle).abs(), @lineup[i].step, i))
   at = nearest else {
     @held = none

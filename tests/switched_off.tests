@@ -1,5 +1,5 @@
 // A station of strength 0 is off the air, and makes no difference to what's heard or seen.
-import radio_dial { Playlist, Preset, Radio, Schedule, Settings, Station }
+import radio_dial { Percent, Playlist, Preset, Radio, Schedule, Settings, Station }
 import ./dance { song }
 import ./listening { listen }
 
@@ -51,4 +51,37 @@ test "a station of strength 0 still has to be on the dial, and still has a runni
   expect Radio([off], usual) fails :off_the_dial("Off")
   expect Radio.from_presets([favorite(off)], usual) fails :off_the_dial("Off")
   expect off.schedule.playing_at(0s)?.title == "Off's song"
+}
+
+// A place on the dial, in steps of 10 kHz, so that ties and shared frequencies are common.
+type Step = Int where -8 <= it <= 8
+data Listed { step: Step, is_favorite: Bool, is_off: Bool, strength: Percent }
+type Lineup = List<Listed> where it.size <= 6
+type Turns = List<Step> where 1 <= it.size <= 4
+
+fn display(radio: Radio) -> (Int, Int, Int, Text?, Text?) {
+  (radio.needle(), radio.tuned(), radio.glow(), radio.station_name(), radio.title())
+}
+
+test "a radio sounds and shows just as if its stations of strength 0 weren't listed" (
+  lineup: Lineup,
+  turns: Turns,
+) {
+  set_time_limit(120s)
+  presets = List.filled_by(lineup.size, i => {
+    Listed { step, is_favorite, is_off, strength } = lineup[i]
+    chosen = station("{i}", 900_000 + 10_000 * step, if is_off { 0 } else { strength })
+    Preset { station: chosen, is_favorite }
+  })
+
+  var with_them = Radio.from_presets(presets, usual)
+  var without = Radio.from_presets(presets.filter(preset => preset.station.strength != 0), usual)
+  for step in turns {
+    with_them.turn_to(900_000 + 10_000 * step)
+    without.turn_to(900_000 + 10_000 * step)
+    for _ in 0..50 {
+      expect listen(edit with_them, 10ms) == listen(edit without, 10ms)
+      expect display(with_them) == display(without)
+    }
+  }
 }
