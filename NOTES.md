@@ -7,7 +7,7 @@
 1. When I come back to a station, it's at exactly the sample that it would have reached if I'd never left.
 2. Tuning help only pulls me toward the nearest station that's on the air, and never past it. It never pulls toward another, even for a moment to soften letting go.
 3. The sound is never louder than the staff's limit, from the first sample after they set it.
-4. A station is on the air exactly when its schedule says so, and plays what the staff chose.
+4. A station is on the air exactly when its schedule says so, unless its strength is 0, and plays what the staff chose.
 5. Stations that are out of reach of the tuned frequency can't be heard, and don't slow the radio down.
 6. The sound doesn't depend on the size of the blocks that my player asks for, and making a block never allocates memory.
 7. Neither turning the knob nor the help letting go makes a bang of its own. With silent programs, and no static or whistles, no turn and no change in the help's pull takes a sample past an eighth of the limit, at any reach or strength. Stations that are within reach together may still whistle against each other more loudly.
@@ -16,9 +16,10 @@
 10. Whenever I tune in, I hear the recording that the running order gives, at the sample it would have reached if I'd never left.
 11. Evening out a recording never clips it.
 12. I can always turn away from a favorite. Once the needle is past its range, it has no pull on me.
-13. A radio with no favorites gives the same samples and the same display as it did before there were favorites, as fast. Only its crackles differ.
+13. A radio with no favorites gives the same samples and the same display as it did before there were favorites, as fast. Only its crackles, and its stations of strength 0, differ.
 14. At the default static, hiss and crackles never pass three eighths of the limit, between stations or on a lone station of any strength.
 15. A daily program that lasts as long as its playlist plays every recording whole and unfaded, every day.
+16. A station of strength 0 makes no difference to what I hear or see, even if it's a favorite.
 
 ## Other rules
 - Rule 1 is about a station's place in its program. What's heard also has that moment's static, and the automatic volume takes up to a second to recover from a stronger station.
@@ -26,7 +27,7 @@
 - Schedules and `set_clock` round down to a millisecond. Overlaps are judged after that, so a program that fills a period which isn't whole milliseconds can be refused if it doesn't start on one. Time zones and summer time are left to the host.
 - A program with a plain or joined sound starts it from the beginning, and cuts it off when the program ends. A program may run past the end of its schedule's period.
 - A nonstop station's sound or playlist began when the clock was at zero. To have it carry on from one day to the next, count the clock from one fixed midnight.
-- Programs that overlap are refused, and so is a station beyond the ends of the dial.
+- Programs that overlap are refused, and so is a station beyond the ends of the dial, even one of strength 0.
 - Stations may share a frequency. If both are on the air, both are heard, and the one that staff listed first is named.
 - Stations that sign on together on one frequency each come up as they would alone. Each makes a soft thump of about a nineteenth of the limit, and these add up, so three pass an eighth. That isn't softened.
 - A station takes a quarter of a second to come up after a gap in its schedule, and to die away before one, however short the programs beside the gap are. Its sound is playing during that time.
@@ -40,7 +41,7 @@
 - More than about 40 strong stations on one spot overload the receiver, and 200 silence it.
 - The needle, the indicator, the station's name and the title only change as sound is rendered, even after `set_clock`.
 - Tuning help takes a second and a half to reach its full pull, and as long to relax once the needle is past its range. It lets go at once when the nearest station changes or signs off, unless the new nearest is on the same frequency. It also starts again once the needle has left the station's reach, or three times that for a favorite. A hand that shakes across the midpoint of two close stations gets little help with either.
-- If two stations are equally near, the help picks the lower frequency. A station's strength makes no difference to it.
+- If two stations are equally near, the help picks the lower frequency. A station's strength makes no difference to it, unless that's 0.
 - The automatic volume evens out the stations' strengths, and not the loudness of what they send. But bass that's near full scale turns a station down by up to a quarter.
 - WAV files can be 8, 16, 24 or 32-bit PCM or 32-bit float, at 4 to 768 kHz, with any number of channels. A file that's cut short is refused.
 - Any other rate is refused at once, as an impossible format.

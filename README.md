@@ -38,6 +38,8 @@ fn main() {
 
 **Keep stations at least one reach apart, or narrow the reach.** Closer ones shriek, and the `whistles` setting doesn't stop it, even at 0. With the default reach of 40 kHz and two stations 9 kHz apart, as on a real dial, a listener who's right on one hears a steady whistle at half the volume limit. At a limit of 100 it peaks at 16,224, or 28,442 if they're 1 kHz apart, where a playlist's evened-out tone peaks at 4,903. For stations that are 9 kHz apart, set `reach: 9000`, which narrows the help's range too.
 
+To switch a station off, give it `strength: 0`. It's then off the air whatever its schedule says, even if it's a favorite, and the radio sounds and shows just as if it weren't listed. It still has to be on the dial, and its schedule still gives a running order.
+
 | For | Call |
 |-|-|
 | Sounds | `read_wav(bytes)`, `Sound(samples)`, and `Sound.join(sounds)` to make one of several. `write_wav(samples)` saves what was heard |
@@ -188,7 +190,7 @@ The proofs cover what each station sends, and what's done to the sound once it l
 - **Softening only ever turns a sample down.** That it stops a bang, and only acts when the tuning moves quickly, is only tested.
 
 **Setting up and running**
-- **The radio has what staff chose.** It has exactly the stations and favorites that it was given. A schedule has exactly the listed programs, to the millisecond, and its station is on the air just when one of them is on. A playlist or a joined sound has its parts in order.
+- **The radio has what staff chose.** It has exactly the stations and favorites that it was given, apart from those of strength 0, of which it keeps nothing. So those are never heard, pulled toward or named. A schedule has exactly the listed programs, to the millisecond, and a station that the radio keeps is on the air just when one of them is on. A playlist or a joined sound has its parts in order.
 - **Nothing is refused without cause.** A playlist is refused only if it's empty, and a radio only if its dial is backward or a station is off it. A schedule is refused only if its programs overlap or don't fit its period, if a program or the period is under a millisecond, or if two different playlists have one name. The reason that a refusal gives, and which WAV files are refused, are only tested.
 - **Each control changes only its own setting,** except that moving the clock also starts the fade-in. Nothing changes a radio's stations, or which are favorites.
 - **The size of the blocks makes no difference.** `render` gives the same samples as taking them one at a time would.
@@ -204,7 +206,8 @@ The proofs cover what each station sends, and what's done to the sound once it l
 ## What's only tested
 - The whole radio is compared, sample by sample, with a plain floating-point one in which every station plays all the time. It starts from any time on the clock, and covers fading, the tuning filter, the detector, the automatic volume and softening. It takes the tuned frequency from the real radio.
 - Playlists are compared with a plain station that goes through every airing, in floats, on generated schedules. That covers the samples that are sent, what's on and what's next. What's heard of them, and the title, are tested on examples.
-- The tuned frequency and the name are compared, in every millisecond, with a plain help that looks at every station, on generated favorites, schedules and turns. With the static at 0, a radio with no favorites gives the checksums of sound and display that it did before there were any.
+- The tuned frequency and the name are compared, in every millisecond, with a plain help that looks at every station, on generated favorites, schedules and turns. With the static at 0, a radio with no favorites and no station of strength 0 gives the checksums of sound and display that it did before there were any.
+- A radio gives the same samples and display with its stations of strength 0 as without them, on generated stations, favorites and turns.
 - Static, whistles and the indicator are tested by measuring what comes out.
 - A listener on a station hears no shriek from others that are a reach or more away, at generated reaches, strengths and whistles. The figures for closer ones are measured.
 - The default static stays within three eighths of the limit. That's tried between stations at any `whistles`, and on lone stations of generated strength, fading and tuning, at generated times. The hiss repeats after about 25 hours, and slow/day_of_static.stet listens to all of it on 15 radios. The loudest sample that's been found is about 11,400, where 12,288 is allowed.

@@ -7,7 +7,8 @@ pub data Station {
   name: Text,
   frequency: Frequency,
   schedule: Schedule,
-  // A weak station has more static behind it. Under 10, it's quieter too.
+  // A weak station has more static behind it. Under 10, it's quieter too. At 0, it's off the air,
+  // whatever its schedule says.
   strength: Percent = 100,
   // How much of its strength it loses in its deepest fades, as a distant station does at night.
   fading: Percent = 0,
@@ -54,10 +55,16 @@ internal type Band { internal readonly stations: List<Station> }
     every i in 0..j { @stations[i].frequency <= @stations[j].frequency }
   }
 
-internal fn Band.new(stations: [Station]) -> Band {
-  claim is_permutation(result.stations, stations)
+internal spec fn switched_on(stations: [Station]) -> [Station] {
+  stations.filter(station => station.strength != 0)
+}
 
-  Band { stations: stations.sorted_by(station => station.frequency) }
+internal fn Band.new(stations: [Station]) -> Band {
+  claim is_permutation(result.stations, switched_on(stations))
+
+  var kept = stations.filter(station => station.strength > 0)
+  kept.sort_by(station => station.frequency)
+  Band { stations: kept }
 }
 
 // The range of the stations that are less than `reach` from `place`. It's found by binary search,

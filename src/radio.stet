@@ -1,7 +1,7 @@
 // The radio that a program holds: its knobs, its clock, and the blocks of sound that it returns.
 part radio_laws
 
-import ./band { Band, Station }
+import ./band { Band, Station, switched_on }
 import ./receiver { Receiver }
 import ./tuner { Tuner }
 import ./units { ClockTime, Frequency, Millis, Percent, Reach, frame_size, last_millisecond }
@@ -75,8 +75,8 @@ pub fn Radio.new(stations: [Station], settings: Settings) -> Radio fails BadSetu
     == (settings.lowest <= settings.highest
       and every station in stations { settings.lowest <= station.frequency <= settings.highest })
 
-  // It has just the stations that it was given, each as it was given.
-  claim if succeeds { is_permutation(result.band.stations, stations) }
+  // It has just the stations that it was given, each as it was given, but for those of strength 0.
+  claim if succeeds { is_permutation(result.band.stations, switched_on(stations)) }
   claim if succeeds { result.favorites.stations.is_empty() }
   claim if succeeds { result.settings == settings and result.clock() == 0 }
 
@@ -107,10 +107,13 @@ pub fn Radio.from_presets(presets: [Preset], settings: Settings) -> Radio fails 
     })
 
   claim if succeeds {
-    is_permutation(result.band.stations, presets.map(preset => preset.station))
+    is_permutation(result.band.stations, switched_on(presets.map(preset => preset.station)))
   }
 
-  claim if succeeds { is_permutation(result.favorites.stations, marked) }
+  claim if succeeds {
+    is_permutation(result.favorites.stations, switched_on(marked))
+  }
+
   claim if succeeds { result.settings == settings and result.clock() == 0 }
 
   var radio = Radio(presets.map(preset => preset.station), settings)
