@@ -1,7 +1,7 @@
 # Notes
 
 ## Open questions
-- **If a favorite shares its frequency with a station that's listed before it, and both are on the air, which is named?** The ticket says that the radio names a favorite, and the older rule says the one that's listed first. Both are heard, so the older rule stands, and staff can list the favorite first.
+- **Does "whole and unfaded" in rule 15 cover the station's own rise and fall?** Beside a gap in its schedule, a station comes up and dies away over a quarter of a second, and so softens the very start of the first recording and the very end of the last. The ticket also says that those samples stay as they are, so they do. A short silent program on each side avoids it.
 
 ## Rules that must always hold
 1. When I come back to a station, it's at exactly the sample that it would have reached if I'd never left.
@@ -20,6 +20,7 @@
 14. At the default static, hiss and crackles never pass three eighths of the limit, between stations or on a lone station of any strength.
 15. A daily program that lasts as long as its playlist plays every recording whole and unfaded, every day.
 16. A station of strength 0 makes no difference to what I hear or see, even if it's a favorite.
+17. Of the stations that are on the air on one frequency, the first that's listed is named, even if another is a favorite.
 
 ## Other rules
 - Rule 1 is about a station's place in its program. What's heard also has that moment's static, and the automatic volume takes up to a second to recover from a stronger station.
@@ -28,7 +29,7 @@
 - A program with a plain or joined sound starts it from the beginning, and cuts it off when the program ends. A program may run past the end of its schedule's period.
 - A nonstop station's sound or playlist began when the clock was at zero. To have it carry on from one day to the next, count the clock from one fixed midnight.
 - Programs that overlap are refused, and so is a station beyond the ends of the dial, even one of strength 0.
-- Stations may share a frequency. If both are on the air, both are heard, and the one that staff listed first is named.
+- Stations may share a frequency. If both are on the air, both are heard.
 - Stations that sign on together on one frequency each come up as they would alone. Each makes a soft thump of about a nineteenth of the limit, and these add up, so three pass an eighth. That isn't softened.
 - A station takes a quarter of a second to come up after a gap in its schedule, and to die away before one, however short the programs beside the gap are. Its sound is playing during that time.
 - The needle trails the knob by about 16 ms, and stops at the ends of the dial. A new radio starts at the bottom of the dial.
@@ -60,7 +61,6 @@
 - Each recording is padded with silence to a whole millisecond. The padding counts as part of it for timing and for its title, but not for its loudness.
 - An airing is one run of a program, even if another follows at once. The first airing, which opens with the first recording, is the one that's on at the clock's zero, counted from its own start, or else the first to start after that.
 - A recording that fills a whole airing loses its end, even if another program had room for it.
-- Rule 15 is about the recordings. The station itself still comes up and dies away over a quarter of a second beside a gap.
 - A program that lasts as long as its playlist leaves the place where it found it. If a program of another length shares the playlist, the pass may open with any recording, and still has each one whole.
 - If an airing ends exactly with a recording, the next airing opens with the next one.
 - A recording's gain is steady, and right to within 1%. It never takes a sample beyond 32,767 either way, and silence stays silent.
