@@ -42,15 +42,7 @@ pub fn Playlist.new(name: Str, recordings: [Recording]) -> Playlist fails EmptyP
 pub fn Playlist.airtime(self) -> Duration {
   claim result.micros() == min(1000 * @recordings.sum(recording => recording.length()), 1 << 60)
 
-  proof starts_are_sums(self, @recordings.size)
   1ms * @starts[@recordings.size]
-}
-
-proof fn starts_are_sums(playlist: Playlist, count: Int) {
-  require 0 <= count <= playlist.recordings.size
-  claim playlist.starts[count] == playlist.recordings[..count].sum(recording => recording.length())
-
-  if count > 0 { starts_are_sums(playlist, count - 1) }
 }
 
 // Says that recording number `at` is playing, and has been for `elapsed` milliseconds.
