@@ -1,7 +1,7 @@
 # Notes
 
 ## Open questions
-- **Does "whole and unfaded" in rule 15 cover the station's own rise and fall?** Beside a gap in its schedule, a station comes up and dies away over a quarter of a second, and so softens the very start of the first recording and the very end of the last. The ticket also says that those samples stay as they are, so they do. A short silent program on each side avoids it.
+- **Does "whole and unfaded" in rule 15 cover the station's own rise and fall?** Beside a gap in its schedule, a station comes up and dies away over a quarter of a second, and so softens the very start of the first recording and the very end of the last. The ticket also says that those samples stay as they are, so they do. A silent program of a quarter of a second on each side avoids it.
 
 ## Rules that must always hold
 1. When I come back to a station, it's at exactly the sample that it would have reached if I'd never left.
