@@ -1,26 +1,22 @@
 # Notes
 
 ## Open questions
-- **Does "whole and unfaded" in rule 15 cover the station's own rise and fall?** Beside a gap in its schedule, a station comes up and dies away over a quarter of a second, and so softens the very start of the first recording and the very end of the last. The ticket also says that those samples stay as they are, so they do. A silent program of a quarter of a second on each side avoids it.
+There are none.
 
 ## Rules that must always hold
-1. When I come back to a station, it's at exactly the sample that it would have reached if I'd never left.
-2. Tuning help only pulls me toward the nearest station that's on the air, and never past it. It never pulls toward another, even for a moment to soften letting go.
-3. The sound is never louder than the staff's limit, from the first sample after they set it.
-4. A station is on the air exactly when its schedule says so, unless its strength is 0, and plays what the staff chose.
-5. Stations that are out of reach of the tuned frequency can't be heard, and don't slow the radio down.
-6. The sound doesn't depend on the size of the blocks that my player asks for, and making a block never allocates memory.
-7. Neither turning the knob nor the help letting go makes a bang of its own. With silent programs, and no static or whistles, no turn and no change in the help's pull takes a sample past an eighth of the limit, at any reach or strength. Stations that are within reach together may still whistle against each other more loudly.
-8. However the sound is softened, every station keeps its place, and the size of the blocks makes no difference.
-9. Every recording in a playlist gets its turn, in order. None is skipped, and none holds up the rest.
-10. Whenever I tune in, I hear the recording that the running order gives, at the sample it would have reached if I'd never left.
-11. Evening out a recording never clips it.
-12. I can always turn away from a favorite. Once the needle is past its range, it has no pull on me.
-13. A radio with no favorites gives the same samples and the same display as it did before there were favorites, as fast. Only its crackles, and its stations of strength 0, differ.
-14. At the default static, hiss and crackles never pass three eighths of the limit, between stations or on a lone station of any strength.
-15. A daily program that lasts as long as its playlist plays every recording whole and unfaded, every day.
-16. A station of strength 0 makes no difference to what I hear or see, even if it's a favorite.
-17. Of the stations that are on the air on one frequency, the first that's listed is named, even if another is a favorite.
+1. Whenever I tune in, a station is at exactly the sample that it would have reached if I'd never left, in the recording that the running order gives. Softening doesn't change that.
+2. A station is on the air exactly when its schedule says so, and plays what the staff chose. One of strength 0 is the exception: it makes no difference to what I hear or see, even if it's a favorite.
+3. Stations that are out of reach of the tuned frequency can't be heard, and don't slow the radio down.
+4. Tuning help only pulls me toward the nearest station that's on the air, and never past it. It never pulls toward another, even for a moment to soften letting go.
+5. I can always turn away, even from a favorite. Once the needle is past a station's range, it has no pull on me.
+6. Of the stations that are on the air on one frequency, the first that's listed is named, even if another is a favorite.
+7. The sound is never louder than the staff's limit, from the first sample after they set it.
+8. Neither turning the knob nor the help letting go makes a bang of its own. With silent programs, and no static or whistles, no turn and no change in the help's pull takes a sample past an eighth of the limit, at any reach or strength. Stations that are within reach together may still whistle against each other more loudly.
+9. At the default static, hiss and crackles never pass three eighths of the limit, between stations or on a lone station of any strength. A program, a whistle or a station's thump as it signs on comes on top of that.
+10. The sound doesn't depend on the size of the blocks that my player asks for, even while it's softened, and making a block never allocates memory.
+11. Every recording in a playlist gets its turn, in order. None is skipped, and none holds up the rest.
+12. A daily program that lasts as long as its playlist sends every recording whole and unfaded, every day. The station's own rise and fall beside a gap come on top of that.
+13. Evening out a recording never clips it.
 
 ## Other rules
 - Rule 1 is about a station's place in its program. What's heard also has that moment's static, and the automatic volume takes up to a second to recover from a stronger station.
@@ -37,13 +33,12 @@
 - A station is heard in full within a quarter of a second of landing on it, apart from the automatic volume's recovery from a stronger one.
 - Nothing is softened for a listener who stays on a station, or whose shaking hand the help holds there, or where no station is on the air within reach. Crackles never set it off. It never affects the needle, the tuned frequency, the station's name or the indicator.
 - The volume comes up over a tenth of a second on a new radio, and whenever `set_clock` moves the clock.
-- Rule 14 is about what static adds to a sample. A program, a whistle or a station's thump as it signs on comes on top of that.
 - A crackle takes the place of the hiss for a millisecond. Between stations it's about three times as loud as the hiss, and it never lights the indicator.
 - More than about 40 strong stations on one spot overload the receiver, and 200 silence it.
 - The needle, the indicator, the station's name and the title only change as sound is rendered, even after `set_clock`.
 - Tuning help takes a second and a half to reach its full pull, and as long to relax once the needle is past its range. It lets go at once when the nearest station changes or signs off, unless the new nearest is on the same frequency. It also starts again once the needle has left the station's reach, or three times that for a favorite. A hand that shakes across the midpoint of two close stations gets little help with either.
 - If two stations are equally near, the help picks the lower frequency. A station's strength makes no difference to it, unless that's 0.
-- The automatic volume evens out the stations' strengths, and not the loudness of what they send. But bass that's near full scale turns a station down by up to a quarter.
+- The automatic volume evens out the stations' strengths, and not the loudness of what they send. But bass that's near full scale turns a station down by up to about 30%.
 - WAV files can be 8, 16, 24 or 32-bit PCM or 32-bit float, at 4 to 768 kHz, with any number of channels. A file that's cut short is refused.
 - Any other rate is refused at once, as an impossible format.
 - Only the size 0xffffffff means "to the end of the file", for a recorder that writes to a pipe. Any other size is taken at its word.
@@ -51,7 +46,7 @@
 
 ### Favorites
 - The help's range is three times as wide for a favorite, at any setting. The time to take hold, and the taper over the last third of the range, are the same.
-- Rule 2 comes first. A favorite has no pull while another station that's on the air is nearer to the needle, even one that's too far off to be heard or to pull. It doesn't win a tie either.
+- Rule 4 comes first. A favorite has no pull while another station that's on the air is nearer to the needle, even one that's too far off to be heard or to pull. It doesn't win a tie either.
 - A frequency has the wider range just while a favorite is on the air on it, whatever else shares it.
 - A favorite is named, with its title, whenever it's the nearest to the needle and the tuned frequency is within its reach, unless one that's listed before it is on the air on the same frequency.
 
