@@ -2,8 +2,8 @@
 import radio_dial {
   ClockTime, Percent, Preset, Program, Radio, Reach, Schedule, Settings, Sound, Station,
 }
-import ./hand { hushed, resting_at, shake, sweep }
-import ./listening { listen, nonstop, peak }
+import ./helpers/hand { hushed, resting_at, shake, sweep }
+import ./helpers/listening { listen, nonstop, peak }
 
 // An eighth of the volume limit.
 const quiet = 4096

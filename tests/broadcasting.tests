@@ -1,6 +1,6 @@
 import radio_dial { ClockTime, Percent, Program, Radio, Schedule, Settings, Sound, Station }
 import random
-import ./listening { largest_difference, listen, nonstop, peak, plain, tone }
+import ./helpers/listening { largest_difference, listen, nonstop, peak, plain, tone }
 import ./plain_radio { PlainRadio, PlainStation }
 
 // Noise sounds quite different if it's out by even one sample.

@@ -1,7 +1,7 @@
 // Close stations shriek, and the README has to tell staff how loudly, and how to avoid it.
 import radio_dial { Percent, Reach, Settings, Sound, Station }
-import ./hand { hushed, resting_at }
-import ./listening { listen, nonstop, peak }
+import ./helpers/hand { hushed, resting_at }
+import ./helpers/listening { listen, nonstop, peak }
 
 fn silent(frequency: Int, strength: Int = 100) -> Station {
   nonstop(frequency, Sound([0]), strength)

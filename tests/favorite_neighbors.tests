@@ -1,7 +1,7 @@
 // How the help treats a favorite that has other stations near it, or isn't always on the air.
 import radio_dial { Preset, Program, Radio, Schedule, Sound, Station }
-import ./hand { hushed }
-import ./listening { listen, nonstop }
+import ./helpers/hand { hushed }
+import ./helpers/listening { listen, nonstop }
 
 fn other(frequency: Int) -> Preset { Preset { station: nonstop(frequency, Sound([0])) } }
 

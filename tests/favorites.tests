@@ -1,7 +1,7 @@
 import radio_dial { Playlist, Preset, Radio, Schedule, Settings, Station }
-import ./dance { song }
-import ./hand { shake, tremor }
-import ./listening { listen, nonstop, tone }
+import ./helpers/dance { song }
+import ./helpers/hand { shake, tremor }
+import ./helpers/listening { listen, nonstop, tone }
 
 const usual = Settings { volume_limit: 100 }
 

@@ -1,6 +1,6 @@
 // Compares the tuning and the name with a plain version of the help, which looks at every station.
 import radio_dial { Percent, Preset, Program, Radio, Schedule, Settings, Sound, Station }
-import ./listening { listen, plain }
+import ./helpers/listening { listen, plain }
 
 const reach = 40_000
 

@@ -3,7 +3,7 @@
 import crc
 import radio_dial { BadSchedule, Program, Radio, Schedule, Settings, Sound, Station }
 import random
-import ./listening { listen, tone }
+import ./helpers/listening { listen, tone }
 
 // A new kind of refusal from `daily`, or a new field in a Program, would break this.
 fn program_at_fault(programs: [Program]) -> Sound? {

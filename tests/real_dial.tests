@@ -1,8 +1,8 @@
 // What keeping the radio free of bangs mustn't cost the listener.
 import crc
 import radio_dial { Radio, Schedule, Settings, Sound, Station }
-import ./hand { hushed, resting_at, shake, sweep }
-import ./listening { amount_of, listen, nonstop, tone }
+import ./helpers/hand { hushed, resting_at, shake, sweep }
+import ./helpers/listening { amount_of, listen, nonstop, tone }
 
 fn playing(frequency: Int) -> Station { nonstop(frequency, tone(1000, amplitude: 16_000.0)) }
 

@@ -1,5 +1,5 @@
 import radio_dial { Playing, Playlist, Program, Recording, Schedule, Sound, Upcoming }
-import ./dance { daily, dance, listed, silence }
+import ./helpers/dance { daily, dance, listed, silence }
 
 fn on(title: Str, elapsed: Duration) -> Playing { Playing { playlist: "Dance", title, elapsed } }
 fn next(title: Str, starts: Duration) -> Upcoming { Upcoming { playlist: "Dance", title, starts } }

@@ -1,7 +1,7 @@
 // How loud the hiss and the crackles are. At the default static, they never pass three eighths of
 // the limit.
 import radio_dial { ClockTime, Percent, Radio, Reach, Settings, Sound, Station }
-import ./listening { largest_difference, listen, loudness, nonstop, peak, tone }
+import ./helpers/listening { largest_difference, listen, loudness, nonstop, peak, tone }
 
 const no_whistles = Settings { volume_limit: 100, whistles: 0 }
 

@@ -1,7 +1,7 @@
 // A station of strength 0 is off the air, and makes no difference to what's heard or seen.
 import radio_dial { Percent, Playlist, Preset, Radio, Schedule, Settings, Station }
-import ./dance { song }
-import ./listening { listen }
+import ./helpers/dance { song }
+import ./helpers/listening { listen }
 
 const usual = Settings { volume_limit: 100 }
 

@@ -1,7 +1,7 @@
 import radio_dial { Playlist, Radio, Recording, Schedule, Sound, Station }
 import random
-import ./dance { daily, dance, listed, silence, tuned_in }
-import ./listening { largest_difference, listen, plain }
+import ./helpers/dance { daily, dance, listed, silence, tuned_in }
+import ./helpers/listening { largest_difference, listen, plain }
 
 // Noise sounds quite different if it's out by even one sample.
 fn noise(title: Str, seconds: Int) -> Recording {

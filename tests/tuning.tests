@@ -1,5 +1,5 @@
 import radio_dial { Radio, Settings, Sound }
-import ./listening { amount_of, heard_at, listen, nonstop, peak, plain, tone }
+import ./helpers/listening { amount_of, heard_at, listen, nonstop, peak, plain, tone }
 
 test "a station that's tuned in plays its sound cleanly" {
   heard = heard_at(700_000, [nonstop(700_000, tone(1000)), nonstop(900_000, tone(600))])

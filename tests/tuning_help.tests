@@ -1,5 +1,5 @@
 import radio_dial { Program, Radio, Schedule, Settings, Sound, Station }
-import ./listening { listen, nonstop, peak, plain }
+import ./helpers/listening { listen, nonstop, peak, plain }
 
 // With the default reach, this help acts within 30 kHz of a station.
 const helped = Settings { ..plain, tuning_help: 75 }

@@ -1,5 +1,5 @@
 import radio_dial { Percent, Program, Radio, Schedule, Settings, Sound, Station }
-import ./listening { heard_at, listen, loudness, nonstop, peak, plain, tone }
+import ./helpers/listening { heard_at, listen, loudness, nonstop, peak, plain, tone }
 
 const hissing = Settings { ..plain, static: 25 }
 
