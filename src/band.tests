@@ -1,7 +1,7 @@
 import ./schedule { Program }
 import ./sound { Sound }
 
-fn nonstop(name: Str, frequency: Frequency) -> Station {
+fn all_day(name: Str, frequency: Frequency) -> Station {
   Station { name, frequency, schedule: Schedule.nonstop(Sound([0])) }
 }
 
@@ -22,18 +22,18 @@ fn nearest_after(edit lull: Lull, band: Band, place: Frequency, now: Duration) -
 }
 
 test "a station that's off the air is passed over" {
-  band = Band([nonstop("high", 140), mornings("middle", 120), nonstop("low", 100)])
+  band = Band([all_day("high", 140), mornings("middle", 120), all_day("low", 100)])
   expect nearest(band, 121, 10h) == "middle"
   expect nearest(band, 121, 12h) == "high"
   expect nearest(band, 119, 12h) == "low"
 }
 
 test "a tie goes to the lower frequency" {
-  expect nearest(Band([nonstop("high", 140), nonstop("low", 100)]), 120, 0s) == "low"
+  expect nearest(Band([all_day("high", 140), all_day("low", 100)]), 120, 0s) == "low"
 }
 
 test "only stations within reach are found" {
-  band = Band([nonstop("only", 100)])
+  band = Band([all_day("only", 100)])
   expect nearest(band, each(51, 149), 0s) == "only"
   expect nearest(band, each(0, 50, 150), 0s) is none
   expect nearest(Band([]), 100, 0s) is none

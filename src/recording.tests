@@ -1,7 +1,7 @@
 import math { tau }
 
-// Three seconds at 1 kHz.
-fn tone(amplitude: Int) -> List<i16> {
+// It's at 1 kHz.
+fn three_second_tone(amplitude: Int) -> List<i16> {
   List.filled_by(144_000, n => {
     sample = F64(amplitude) * (tau * F64(n) / 48.0).sin()
     i16(sample.round().to_int() else panic("it's finite"))
@@ -24,11 +24,11 @@ fn peak(samples: [i16]) -> Int { samples.map(sample => Int(sample).abs()).max() 
 
 test "loud and quiet tones are sent alike, but the gain is at most 16" {
   (amplitude, expected) = each((23_000, 5793), (2300, 5793), (100, 1600), (0, 0))
-  expect (peak(sent(tone(amplitude))) - expected).abs() <= 1
+  expect (peak(sent(three_second_tone(amplitude))) - expected).abs() <= 1
 }
 
 test "one loud scratch keeps a recording quiet" {
-  var samples = tone(2300)
+  var samples = three_second_tone(2300)
   samples[0] = each(16_384, -16_384)
   heard = sent(samples)
   expect 32_700 < peak(heard[..1]) <= 32_767

@@ -1,7 +1,8 @@
 // A program that lasts as long as its playlist plays every recording whole.
 import radio_dial { Playing, Playlist, Recording, Schedule, Sound }
 import ./helpers/dance { daily, heard_around, listed }
-import ./helpers/listening { amount_of, tone }
+import ./helpers/listening { amount_of }
+import ./helpers/stations { tone }
 
 fn of_size(title: Str, size: Int) -> Recording {
   cycle = tone(1000, 8000.0).samples

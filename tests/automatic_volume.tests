@@ -1,5 +1,6 @@
 import radio_dial { Radio }
-import ./helpers/listening { amount_of, heard_at, listen, nonstop, peak, plain, tone }
+import ./helpers/listening { amount_of, heard_at, listen, peak, plain }
+import ./helpers/stations { nonstop, tone }
 
 test "weak and strong stations are equally loud" {
   strong = amount_of(1000, heard_at(700_000, [nonstop(700_000, tone(1000))]))

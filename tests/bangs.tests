@@ -1,16 +1,11 @@
 // With silent programs, and no static or whistles, whatever is heard is the radio's own doing.
-import radio_dial {
-  ClockTime, Percent, Preset, Program, Radio, Reach, Schedule, Settings, Sound, Station,
-}
+import radio_dial { ClockTime, Percent, Preset, Radio, Reach, Settings, Station }
 import ./helpers/hand { hushed, resting_at, shake, sweep }
-import ./helpers/listening { listen, nonstop, peak }
+import ./helpers/listening { listen, peak }
+import ./helpers/stations { favorite, part_time, silent }
 
 // An eighth of the volume limit.
 const quiet = 4096
-
-fn silent(frequency: Int, strength: Int = 100) -> Station {
-  nonstop(frequency, Sound([0]), strength)
-}
 
 fn peak_of_jump(from: Int, to: Int, stations: [Station]) -> Int {
   var radio = resting_at(from, stations)
@@ -77,7 +72,7 @@ test "any turning of the knob is quiet, at any reach and strength" (
   turns: Turns,
 ) {
   set_time_limit(120s)
-  stations = pile.map(((strength, fading)) => Station { ..silent(middle, strength), fading })
+  stations = pile.map(((strength, fading)) => silent(middle, strength, fading))
   var radio = Radio(stations, Settings { ..wide_dial(reach), tuning_help: help })
   radio.set_clock(start)
   for turn in turns {
@@ -109,10 +104,6 @@ test "the help lets go quietly, and at once, when the needle crosses a midpoint"
     expect peak(listen(edit radio, 1ms)) <= quiet
     if radio.needle() > 720_000 { expect radio.tuned() >= radio.needle() }
   }
-}
-
-fn part_time(station: Station, starts: Duration, lasts: Duration) -> Station {
-  Station { ..station, schedule: Schedule.daily([Program { starts, lasts, sound: Sound([0]) }]) }
 }
 
 test "the help lets go quietly when a nearer station signs on" {
@@ -182,8 +173,6 @@ test "whatever changes the help's pull is quiet, at any reach and strength" (
   radio.set_tuning_help(100)
   expect peak(listen(edit radio, 50ms)) <= quiet
 }
-
-fn favorite(station: Station) -> Preset { Preset { station, is_favorite: true } }
 
 // The help can move the tuning by two reaches at once, from where a favorite can't be heard at all.
 test "the help snatches and lets go of a far favorite quietly" {

@@ -1,25 +1,15 @@
 import radio_dial { ClockTime, Percent, Program, Radio, Schedule, Settings, Sound, Station }
-import random
-import ./helpers/listening { largest_difference, listen, nonstop, peak, plain, tone }
+import ./helpers/listening { largest_difference, listen, peak, plain }
+import ./helpers/stations { noise, nonstop, tone }
 import ./plain_radio { PlainRadio, PlainStation }
 
-// Noise sounds quite different if it's out by even one sample.
-fn noise(size: Int) -> List<i16> {
-  var rng = random.new(size)
-  List.filled_by(size, _ => i16(rng.between(-30_000, 30_000)))
-}
-
-fn part_time(frequency: Int, sound: Sound) -> Station {
-  schedule = Schedule.repeating(700ms, [Program { starts: 0s, lasts: 560ms, sound }])
-  Station { name: "part time", frequency, schedule }
-}
-
 fn crowded_band() -> List<Station> {
+  schedule = Schedule.repeating(700ms, [Program { starts: 0s, lasts: 560ms, sound: noise(4999) }])
   [
-    nonstop(540_000, Sound(noise(1009))),
-    nonstop(565_000, Sound(noise(31)), strength: 40),
-    part_time(620_000, Sound(noise(4999))),
-    Station { ..nonstop(670_000, Sound(noise(2003))), fading: 80 },
+    nonstop(540_000, noise(1009)),
+    nonstop(565_000, noise(31), strength: 40),
+    Station { name: "part time", frequency: 620_000, schedule },
+    nonstop(670_000, noise(2003), fading: 80),
   ]
 }
 
@@ -43,7 +33,7 @@ test "a listener who comes back hears the same samples as one who stayed" {
 }
 
 test "setting the clock lands where playing on would have" {
-  var player = Radio([nonstop(530_000, Sound(noise(1009)))], plain)
+  var player = Radio([nonstop(530_000, noise(1009))], plain)
   var skipper = copy player
   _ = listen(edit player, 2345ms)
   skipper.set_clock(1345ms)
@@ -77,15 +67,21 @@ fn plain_band() -> List<PlainStation> {
     PlainStation {
       frequency: 540_000,
       strength: 1.0,
-      tape: noise(1009),
+      tape: noise(1009).samples.value,
       on_air: 1009,
       period: 1009,
     },
-    PlainStation { frequency: 565_000, strength: 0.4, tape: noise(31), on_air: 31, period: 31 },
+    PlainStation {
+      frequency: 565_000,
+      strength: 0.4,
+      tape: noise(31).samples.value,
+      on_air: 31,
+      period: 31,
+    },
     PlainStation {
       frequency: 620_000,
       strength: 1.0,
-      tape: noise(4999),
+      tape: noise(4999).samples.value,
       on_air: 560 * 48,
       period: 700 * 48,
     },
@@ -93,7 +89,7 @@ fn plain_band() -> List<PlainStation> {
       frequency: 670_000,
       strength: 1.0,
       fading: 0.8,
-      tape: noise(2003),
+      tape: noise(2003).samples.value,
       on_air: 2003,
       period: 2003,
     },
@@ -168,14 +164,14 @@ test "softening doesn't depend on the size of the blocks either" {
 }
 
 test "stations that are out of reach make no difference at all" {
-  near = Station { ..nonstop(530_000, tone(1000)), fading: 50 }
+  near = nonstop(530_000, tone(1000), fading: 50)
   var alone = Radio([near], lively)
   var among = Radio(List.filled_by(1000, i => nonstop(570_000 + i, tone(600))) + [near], lively)
   expect listen(edit alone, 300ms) == listen(edit among, 300ms)
 }
 
 test "hundreds of stations on one frequency overload the aerial, and nothing overflows" {
-  var radio = Radio(List.filled(300, nonstop(530_000, Sound(noise(1009)))), lively)
+  var radio = Radio(List.filled(300, nonstop(530_000, noise(1009))), lively)
   radio.turn_to(each(530_000, 534_000))
   expect peak(listen(edit radio, 60ms)) <= 26_214 and radio.glow() == 100
 }
@@ -195,7 +191,7 @@ test "any settings and any use are safe" (
   actions: List<Action>,
 ) {
   stations = places.map(((frequency, strength, fading)) => {
-    Station { ..nonstop(frequency, Sound([32_767, -32_768, -32_768]), strength), fading }
+    nonstop(frequency, Sound([32_767, -32_768, -32_768]), strength, fading)
   })
 
   var radio = Radio(stations, Settings { ..settings, lowest: 0, highest: 300_000_000_000 })

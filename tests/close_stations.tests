@@ -1,11 +1,8 @@
 // Close stations shriek, and the README has to tell staff how loudly, and how to avoid it.
-import radio_dial { Percent, Reach, Settings, Sound, Station }
+import radio_dial { Percent, Reach, Settings, Station }
 import ./helpers/hand { hushed, resting_at }
-import ./helpers/listening { listen, nonstop, peak }
-
-fn silent(frequency: Int, strength: Int = 100) -> Station {
-  nonstop(frequency, Sound([0]), strength)
-}
+import ./helpers/listening { listen, peak }
+import ./helpers/stations { silent }
 
 // From three seconds to four, with the knob at 900 kHz.
 fn peak_among(stations: [Station], settings: Settings = hushed) -> Int {

@@ -1,20 +1,8 @@
 // How the help treats a favorite that has other stations near it, or isn't always on the air.
-import radio_dial { Preset, Program, Radio, Schedule, Sound, Station }
+import radio_dial { Preset, Radio, Station }
 import ./helpers/hand { hushed }
-import ./helpers/listening { listen, nonstop }
-
-fn other(frequency: Int) -> Preset { Preset { station: nonstop(frequency, Sound([0])) } }
-
-fn favorite(frequency: Int) -> Preset { Preset { ..other(frequency), is_favorite: true } }
-
-fn named(name: Str, preset: Preset) -> Preset {
-  Preset { ..preset, station: Station { ..preset.station, name } }
-}
-
-fn part_time(preset: Preset, starts: Duration, lasts: Duration) -> Preset {
-  schedule = Schedule.daily([Program { starts, lasts, sound: Sound([0]) }])
-  Preset { ..preset, station: Station { ..preset.station, schedule } }
-}
+import ./helpers/listening { listen }
+import ./helpers/stations { favorite, ordinary, part_time, silent }
 
 fn after_two_seconds(hertz: Int, presets: [Preset]) -> Radio {
   var radio = Radio.from_presets(presets, hushed)
@@ -26,33 +14,40 @@ fn after_two_seconds(hertz: Int, presets: [Preset]) -> Radio {
 test "a favorite has no pull where another station is nearer, even one that's out of reach" {
   (neighbor, tuned, name) =
     each((830_000, 830_000, "830000"), (815_000, 850_000, "815000"), (805_000, 850_000, "none"))
-  radio = after_two_seconds(850_000, [favorite(900_000), other(neighbor)])
+  radio = after_two_seconds(850_000, [favorite(silent(900_000)), ordinary(silent(neighbor))])
   expect radio.tuned() == tuned and (radio.station_name() else "none") == name
 }
 
 test "a tie goes to the lower frequency, whichever is a favorite" {
-  expect after_two_seconds(850_000, [favorite(900_000), other(800_000)]).tuned() == 850_000
-  expect after_two_seconds(850_000, [other(900_000), favorite(800_000)]).tuned() == 800_000
-  expect after_two_seconds(850_000, [favorite(900_000), favorite(800_000)]).tuned() == 800_000
+  expect after_two_seconds(850_000, [favorite(silent(900_000)), ordinary(silent(800_000))]).tuned()
+    == 850_000
+  expect after_two_seconds(850_000, [ordinary(silent(900_000)), favorite(silent(800_000))]).tuned()
+    == 800_000
+  expect after_two_seconds(850_000, [favorite(silent(900_000)), favorite(silent(800_000))]).tuned()
+    == 800_000
 }
 
 test "a nearer station only stops the pull once it's on the air, and then at once" {
-  var radio = after_two_seconds(850_000, [favorite(900_000), part_time(other(805_000), 2s, 1h)])
+  var radio = after_two_seconds(850_000, [
+    favorite(silent(900_000)),
+    ordinary(part_time(silent(805_000), 2s, lasts: 1h)),
+  ])
   expect radio.tuned() == 900_000
   _ = listen(edit radio, 1ms)
   expect radio.tuned() == 850_000 and radio.station_name() is none
 }
 
 test "a favorite that signs off lets go at once, even if another station stays on its frequency" {
-  day = part_time(favorite(900_000), 0s, 2s)
-  var radio = after_two_seconds(850_000, [day, other(each(900_000, 1_200_000))])
+  day = favorite(part_time(silent(900_000), 0s, lasts: 2s))
+  var radio = after_two_seconds(850_000, [day, ordinary(silent(each(900_000, 1_200_000)))])
   expect radio.tuned() == 900_000
   _ = listen(edit radio, 1ms)
   expect radio.tuned() == 850_000 and radio.station_name() is none
 }
 
 test "a favorite that shares its frequency is caught, and the first that's listed is named" {
-  (loved, pips) = (named("loved", favorite(900_000)), named("pips", other(900_000)))
+  loved = favorite(Station { ..silent(900_000), name: "loved" })
+  pips = ordinary(Station { ..silent(900_000), name: "pips" })
   knob = each(850_000, 900_000, 950_000)
   (first, second) = (after_two_seconds(knob, [loved, pips]), after_two_seconds(knob, [pips, loved]))
   expect first.tuned() == 900_000 and first.station_name() == "loved"
@@ -70,7 +65,7 @@ fn pull_after_straying(hertz: Int, presets: [Preset]) -> Int {
 }
 
 test "the help forgives a slip three times as far from a favorite, and no farther from another" {
-  expect pull_after_straying(815_000, [favorite(700_000)]) > 9000
-  expect pull_after_straying(825_000, [favorite(700_000)]) < 1500
-  expect pull_after_straying(745_000, [other(700_000), favorite(840_000)]) < 1500
+  expect pull_after_straying(815_000, [favorite(silent(700_000))]) > 9000
+  expect pull_after_straying(825_000, [favorite(silent(700_000))]) < 1500
+  expect pull_after_straying(745_000, [ordinary(silent(700_000)), favorite(silent(840_000))]) < 1500
 }

@@ -1,7 +1,8 @@
 import radio_dial { Playlist, Preset, Radio, Schedule, Settings, Station }
 import ./helpers/dance { song }
 import ./helpers/hand { shake, tremor }
-import ./helpers/listening { listen, nonstop, tone }
+import ./helpers/listening { listen }
+import ./helpers/stations { favorite, nonstop, ordinary, tone }
 
 const usual = Settings { volume_limit: 100 }
 
@@ -10,7 +11,7 @@ fn turned_to(kilohertz: Int, settings: Settings = usual, is_favorite: Bool = tru
   schedule = Schedule.nonstop_playlist(Playlist("Dance", [song("Blue Tango", 1)]))
   dance_hall = Station { name: "Dance Hall", frequency: 900_000, schedule }
   news = Station { ..nonstop(600_000, tone(400)), name: "News" }
-  presets = [Preset { station: dance_hall, is_favorite }, Preset { station: news }]
+  presets = [Preset { station: dance_hall, is_favorite }, ordinary(news)]
 
   var radio = Radio.from_presets(presets, settings)
   radio.turn_to(1000 * kilohertz)
@@ -101,14 +102,11 @@ test "another station is helped as it was" {
 
 test "a favorite sounds the same as any other station, and can be heard from no farther" {
   (knob, unhelped) = (each(855, 870, 900), Settings { ..usual, tuning_help: 0 })
-  var favorite = turned_to(knob, unhelped), other = turned_to(knob, unhelped, is_favorite: false)
-  expect listen(edit favorite, 1s) == listen(edit other, 1s)
-  expect favorite.glow() == other.glow() and favorite.station_name() == other.station_name()
+  var loved = turned_to(knob, unhelped), other = turned_to(knob, unhelped, is_favorite: false)
+  expect listen(edit loved, 1s) == listen(edit other, 1s)
+  expect loved.glow() == other.glow() and loved.station_name() == other.station_name()
 }
 
 test "a favorite that's off the dial is refused" {
-  station = nonstop(100, tone(400))
-  expect Radio.from_presets([Preset { station, is_favorite: true }], usual) fails :off_the_dial(
-    "100"
-  )
+  expect Radio.from_presets([favorite(nonstop(100, tone(400)))], usual) fails :off_the_dial("100")
 }

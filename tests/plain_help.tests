@@ -1,6 +1,7 @@
 // Compares the tuning and the name with a plain version of the help, which looks at every station.
-import radio_dial { Percent, Preset, Program, Radio, Schedule, Settings, Sound, Station }
+import radio_dial { Percent, Preset, Radio, Settings, Station }
 import ./helpers/listening { listen, plain }
+import ./helpers/stations { on_and_off }
 
 const reach = 40_000
 
@@ -20,14 +21,7 @@ data Transmitter { step: Step, is_favorite: Bool, is_off: [Bool; 4], power: Powe
 type Lineup = List<Transmitter> where it.size <= 5
 
 fn Transmitter.preset(self, name: Str) -> Preset {
-  var programs = List<Program>()
-  for i, is_off in @is_off {
-    if not is_off {
-      programs.push(Program { starts: 500ms * i, lasts: 500ms, sound: Sound([0]) })
-    }
-  }
-
-  schedule = Schedule.repeating(2s, programs)
+  schedule = on_and_off(500ms, @is_off.map(is_off => not is_off))
   station = Station { name, frequency: hertz_at(@step), schedule, strength: @power.strength }
   Preset { station, is_favorite: @is_favorite }
 }

@@ -3,7 +3,8 @@
 import crc
 import radio_dial { BadSchedule, Program, Radio, Schedule, Settings, Sound, Station }
 import random
-import ./helpers/listening { listen, tone }
+import ./helpers/listening { listen }
+import ./helpers/stations { tone }
 
 // A new kind of refusal from `daily`, or a new field in a Program, would break this.
 fn program_at_fault(programs: [Program]) -> Sound? {

@@ -1,7 +1,8 @@
 // What a listener hears of a playlist.
 import radio_dial { Playlist, PlaylistNameClash, Program, Radio, Recording, Schedule, Station }
 import ./helpers/dance { daily, dance, heard_around, listed, silence, song }
-import ./helpers/listening { amount_of, listen, peak, plain, tone }
+import ./helpers/listening { amount_of, listen, peak, plain }
+import ./helpers/stations { tone }
 
 fn is_heard_at(amplitude: F64, time: Duration, schedule: Schedule) -> Bool {
   (amount_of(1000, heard_around(time, schedule)) - amplitude).abs() <= 0.02 * amplitude

@@ -2,7 +2,8 @@
 import crc
 import radio_dial { Radio, Schedule, Settings, Sound, Station }
 import ./helpers/hand { hushed, resting_at, shake, sweep }
-import ./helpers/listening { amount_of, listen, nonstop, tone }
+import ./helpers/listening { amount_of, listen }
+import ./helpers/stations { nonstop, tone }
 
 fn playing(frequency: Int) -> Station { nonstop(frequency, tone(1000, amplitude: 16_000.0)) }
 

@@ -1,13 +1,10 @@
 // How loud the hiss and the crackles are. At the default static, they never pass three eighths of
 // the limit.
 import radio_dial { ClockTime, Percent, Radio, Reach, Settings, Sound, Station }
-import ./helpers/listening { largest_difference, listen, loudness, nonstop, peak, tone }
+import ./helpers/listening { largest_difference, listen, loudness, peak }
+import ./helpers/stations { nonstop, silent, tone }
 
 const no_whistles = Settings { volume_limit: 100, whistles: 0 }
-
-fn silent(strength: Int, fading: Int = 0) -> Station {
-  Station { ..nonstop(900_000, Sound([0]), strength), fading }
-}
 
 // From two seconds to five minutes, with the knob at 900 kHz.
 fn five_minutes_of(stations: [Station], settings: Settings) -> List<i16> {
@@ -19,13 +16,18 @@ fn five_minutes_of(stations: [Station], settings: Settings) -> List<i16> {
 
 test "five minutes of static stay within three eighths of the limit" {
   set_time_limit(120s)
-  stations: List<Station> = each([], [silent(each(1, 5, 10, 20, 100))], [silent(50, fading: 100)])
+  stations: List<Station> = each(
+    [],
+    [silent(900_000, strength: each(1, 5, 10, 20, 100))],
+    [silent(900_000, strength: 50, fading: 100)],
+  )
+
   expect peak(five_minutes_of(stations, no_whistles)) <= 12_288
 }
 
 test "so they do at a lower limit" {
   set_time_limit(120s)
-  stations: List<Station> = each([], [silent(10)])
+  stations: List<Station> = each([], [silent(900_000, strength: 10)])
   expect peak(five_minutes_of(stations, Settings { ..no_whistles, volume_limit: 40 })) <= 4915
 }
 
@@ -97,7 +99,7 @@ test "static adds at most three eighths of the limit to any lone station, at any
   }
 
   sound = if is_playing { tone(1000, 5793.0) } else { Sound([0]) }
-  station = Station { ..nonstop(15_000_000 + reach * offset / 1000, sound, percent), fading }
+  station = nonstop(15_000_000 + reach * offset / 1000, sound, percent, fading)
   settings = Settings { ..no_whistles, reach, volume_limit }
   expect 100 * peak_of_static([station], settings, time) <= 12_288 * volume_limit
 }
@@ -133,7 +135,7 @@ test "even full static never lights the indicator" {
 test "the loudest moments of the static are within three eighths of the limit, at any phase" {
   (moment, offset) = each((11_909_706ms, 0), (1_558_636_148ms, 2222), (1_677_603_826ms, 6667))
   peaks = List.filled_by(64, step => {
-    station = nonstop(530_000 + offset + step, Sound([0]), strength: 10)
+    station = silent(530_000 + offset + step, strength: 10)
     var radio = Radio([station], Settings { ..no_whistles, tuning_help: 0 })
     radio.set_clock(moment - 200ms)
     peak(listen(edit radio, 210ms))

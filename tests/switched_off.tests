@@ -2,15 +2,14 @@
 import radio_dial { Percent, Playlist, Preset, Radio, Schedule, Settings, Station }
 import ./helpers/dance { song }
 import ./helpers/listening { listen }
+import ./helpers/stations { favorite, ordinary }
 
 const usual = Settings { volume_limit: 100 }
 
-fn station(name: Str, frequency: Int, strength: Int = 100) -> Station {
+fn with_song(name: Str, frequency: Int, strength: Int = 100) -> Station {
   schedule = Schedule.nonstop_playlist(Playlist(name, [song("{name}'s song", 1)]))
   Station { name, frequency, schedule, strength }
 }
-
-fn favorite(station: Station) -> Preset { Preset { station, is_favorite: true } }
 
 // The radio after three seconds with the knob at `hertz`, and what it played in them.
 fn resting(hertz: Int, presets: [Preset]) -> (Radio, List<i16>) {
@@ -21,33 +20,33 @@ fn resting(hertz: Int, presets: [Preset]) -> (Radio, List<i16>) {
 }
 
 test "a station of strength 0 doesn't take the pull from a favorite" {
-  home = favorite(station("Home", 900_000))
-  (radio, heard) = resting(850_000, [home, Preset { station: station("Off", 845_000, 0) }])
+  home = favorite(with_song("Home", 900_000))
+  (radio, heard) = resting(850_000, [home, ordinary(with_song("Off", 845_000, 0))])
   expect radio.tuned() == 900_000 and radio.station_name() == "Home"
   expect heard == resting(850_000, [home]).1
 }
 
 test "one of strength 1 does" {
-  faint = Preset { station: station("Off", 845_000, 1) }
-  (radio, _) = resting(850_000, [favorite(station("Home", 900_000)), faint])
+  faint = ordinary(with_song("Off", 845_000, 1))
+  (radio, _) = resting(850_000, [favorite(with_song("Home", 900_000)), faint])
   expect radio.tuned() == 845_000 and radio.station_name() == "Off"
 }
 
 test "a station of strength 0 isn't named, even if it's listed first" {
-  var radio = Radio([station("Off", 900_000, 0), station("Home", 900_000)], usual)
+  var radio = Radio([with_song("Off", 900_000, 0), with_song("Home", 900_000)], usual)
   radio.turn_to(900_000)
   _ = listen(edit radio, 3s)
   expect radio.station_name() == "Home" and radio.title() == "Home's song"
 }
 
 test "a favorite of strength 0 has no pull, and doesn't lend its range to another" {
-  others: List<Preset> = each([], [Preset { station: station("Home", 900_000) }])
-  (radio, _) = resting(850_000, [favorite(station("Off", 900_000, 0))] + others)
+  others: List<Preset> = each([], [ordinary(with_song("Home", 900_000))])
+  (radio, _) = resting(850_000, [favorite(with_song("Off", 900_000, 0))] + others)
   expect radio.tuned() == 850_000 and radio.station_name() is none
 }
 
 test "a station of strength 0 still has to be on the dial, and still has a running order" {
-  off = station("Off", 2_000_000, 0)
+  off = with_song("Off", 2_000_000, 0)
   expect Radio([off], usual) fails :off_the_dial("Off")
   expect Radio.from_presets([favorite(off)], usual) fails :off_the_dial("Off")
   expect off.schedule.playing_at(0s)?.title == "Off's song"
@@ -70,7 +69,7 @@ test "a radio sounds and shows just as if its stations of strength 0 weren't lis
   set_time_limit(120s)
   presets = List.filled_by(lineup.size, i => {
     Listed { step, is_favorite, is_off, strength } = lineup[i]
-    chosen = station("{i}", 900_000 + 10_000 * step, if is_off { 0 } else { strength })
+    chosen = with_song("{i}", 900_000 + 10_000 * step, if is_off { 0 } else { strength })
     Preset { station: chosen, is_favorite }
   })
 

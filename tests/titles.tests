@@ -1,16 +1,13 @@
 import radio_dial { Playlist, Radio, Recording, Schedule, Sound, Station }
-import random
 import ./helpers/dance { daily, dance, listed, silence, tuned_in }
 import ./helpers/listening { largest_difference, listen, plain }
-
-// Noise sounds quite different if it's out by even one sample.
-fn noise(title: Str, seconds: Int) -> Recording {
-  var rng = random.new(seconds)
-  Recording(title, Sound(List.filled_by(48_000 * seconds, _ => i16(rng.between(-9000, 9000)))))
-}
+import ./helpers/stations { noise }
 
 test "a listener who turns away and back sees the title, and is where one who stayed is" {
-  playlist = Playlist("Dance", [noise("A", 3), noise("B", 4), noise("C", 5)])
+  playlist = Playlist("Dance", [("A", 3), ("B", 4), ("C", 5)].map(((title, seconds)) => {
+    Recording(title, noise(48_000 * seconds, amplitude: 9000))
+  }))
+
   var stayer = tuned_in(daily([listed(9h, 10s, playlist)]), 9h + 1s)
   var wanderer = copy stayer
   expect wanderer.title() == "A"

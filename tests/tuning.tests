@@ -1,5 +1,6 @@
-import radio_dial { Radio, Settings, Sound }
-import ./helpers/listening { amount_of, heard_at, listen, nonstop, peak, plain, tone }
+import radio_dial { Radio, Settings }
+import ./helpers/listening { amount_of, heard_at, listen, peak, plain }
+import ./helpers/stations { nonstop, silent, tone }
 
 test "a station that's tuned in plays its sound cleanly" {
   heard = heard_at(700_000, [nonstop(700_000, tone(1000)), nonstop(900_000, tone(600))])
@@ -22,16 +23,13 @@ const whistling = Settings { ..plain, reach: 36_000, whistles: 40 }
 
 test "the whistle falls in pitch as the knob nears a station, from either side" {
   distance = each(-8000, -4000, 2000, 6000)
-  heard = heard_at(700_000 + distance, [nonstop(700_000, Sound([0]))], whistling)
+  heard = heard_at(700_000 + distance, [silent(700_000)], whistling)
   whistle = amount_of(distance.abs() / 2, heard)
   expect whistle > 1000.0 and F64(peak(heard)) < 1.1 * whistle
 }
 
 fn whistle_at(whistles: Int) -> F64 {
-  amount_of(2000, heard_at(704_000, [nonstop(700_000, Sound([0]))], Settings {
-    ..whistling,
-    whistles,
-  }))
+  amount_of(2000, heard_at(704_000, [silent(700_000)], Settings { ..whistling, whistles }))
 }
 
 test "the whistle is as loud as staff set it" {
@@ -40,14 +38,14 @@ test "the whistle is as loud as staff set it" {
 }
 
 test "there's no whistle on a station, or if staff turn it off" {
-  stations = [nonstop(700_000, Sound([0]))]
+  stations = [silent(700_000)]
   expect peak(heard_at(700_000 + each(0, 500), stations, whistling)) < 30
   expect peak(heard_at(704_000, stations, Settings { ..whistling, whistles: 0 })) < 30
 }
 
 test "two close stations whistle against each other" {
   // They're a ninth of the reach apart, and the whole reach stands for 18 kHz.
-  stations = [nonstop(700_000, Sound([0])), nonstop(704_000, Sound([0]))]
+  stations = [silent(700_000), silent(704_000)]
   heard = heard_at(700_000, stations, Settings { ..plain, reach: 36_000 })
   expect amount_of(2000, heard) > 5000.0 and amount_of(1500, heard) < 50.0
 }

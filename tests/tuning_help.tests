@@ -1,5 +1,6 @@
 import radio_dial { Program, Radio, Schedule, Settings, Sound, Station }
-import ./helpers/listening { listen, nonstop, peak, plain }
+import ./helpers/listening { listen, peak, plain }
+import ./helpers/stations { on_and_off, part_time, silent }
 
 // With the default reach, this help acts within 30 kHz of a station.
 const helped = Settings { ..plain, tuning_help: 75 }
@@ -10,8 +11,6 @@ fn radio_at(hertz: Int, stations: [Station], settings: Settings = helped) -> Rad
   _ = listen(edit radio, 250ms)
   radio
 }
-
-fn silent(frequency: Int) -> Station { nonstop(frequency, Sound([0])) }
 
 test "a steady hand near a station is eased onto it" {
   start = each(680_000, 712_000)
@@ -57,11 +56,9 @@ test "a hand that sweeps past is hardly pulled" {
 }
 
 test "when a station signs off, the help lets go at once and turns to the next nearest" {
-  schedule = Schedule.daily([Program { starts: 0s, lasts: 2s, sound: Sound([0]) }])
-  var radio =
-    radio_at(703_000, [Station { name: "early", frequency: 700_000, schedule }, silent(715_000)])
+  var radio = radio_at(703_000, [part_time(silent(700_000), 0s, lasts: 2s), silent(715_000)])
   _ = listen(edit radio, 1750ms)
-  expect radio.tuned() == 700_000 and radio.station_name() == "early"
+  expect radio.tuned() == 700_000 and radio.station_name() == "700000"
 
   _ = listen(edit radio, 1ms)
   expect 703_000 <= radio.tuned() < 703_100 and radio.station_name() == "715000"
@@ -117,15 +114,13 @@ test "the help reaches as far as staff set it to, and no farther" {
 }
 
 test "the help prefers a weak station that's nearer to a strong one" {
-  var radio = radio_at(709_000, [nonstop(700_000, Sound([0]), strength: 5), silent(720_000)])
+  var radio = radio_at(709_000, [silent(700_000, strength: 5), silent(720_000)])
   _ = listen(edit radio, 1500ms)
   expect radio.tuned() == 700_000
 }
 
 test "the help holds on when a second station signs on at the same frequency" {
-  schedule = Schedule.daily([Program { starts: 2s, lasts: 1s, sound: Sound([0]) }])
-  var radio =
-    radio_at(715_000, [Station { name: "pips", frequency: 700_000, schedule }, silent(700_000)])
+  var radio = radio_at(715_000, [part_time(silent(700_000), 2s, lasts: 1s), silent(700_000)])
   _ = listen(edit radio, 1700ms)
   expect peak(listen(edit radio, 100ms)) < 2000 and radio.tuned() == 700_000
 }
@@ -135,26 +130,18 @@ type OnAir = [Bool; 4]
 type Services = List<(Bool, OnAir)> where it.size <= 5
 type Hand = Int where 670_000 <= it <= 750_000
 
-fn part_time(is_upper: Bool, on_air: [Bool]) -> Station {
-  var programs = List<Program>()
-  for i, is_on in on_air {
-    if is_on {
-      programs.push(Program { starts: 50ms * i, lasts: 50ms, sound: Sound([0]) })
-    }
-  }
-
-  frequency = if is_upper { 720_000 } else { 700_000 }
-  Station { name: "part time", frequency, schedule: Schedule.repeating(200ms, programs) }
+fn service(is_upper: Bool, on_air: [Bool]) -> Station {
+  Station { ..silent(if is_upper { 720_000 } else { 700_000 }), schedule: on_and_off(50ms, on_air) }
 }
 
 test "the help goes by which frequencies are on the air, however stations share them" (
   services: Services,
   hand: Hand,
 ) {
-  sharing = services.map(((is_upper, on_air)) => part_time(is_upper, on_air))
+  sharing = services.map(((is_upper, on_air)) => service(is_upper, on_air))
   merged = [false, true].map(is_upper => {
-    on_it = services.filter(service => service.0 == is_upper)
-    part_time(is_upper, List.filled_by(4, i => on_it.any(service => service.1[i])))
+    on_it = services.filter(each => each.0 == is_upper)
+    service(is_upper, List.filled_by(4, i => on_it.any(each => each.1[i])))
   })
 
   var radio = radio_at(hand, sharing), model = radio_at(hand, merged)

@@ -1,5 +1,6 @@
 import radio_dial { Percent, Radio, Settings, Sound }
-import ./helpers/listening { heard_at, listen, nonstop, peak, plain, tone }
+import ./helpers/listening { heard_at, listen, peak, plain }
+import ./helpers/stations { nonstop, tone }
 
 fn blaring() -> Sound {
   Sound(List.filled_by(96, n => if n < 48 { i16(32_767) } else { -32_768 }))

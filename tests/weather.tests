@@ -1,10 +1,11 @@
 import radio_dial { Percent, Program, Radio, Schedule, Settings, Sound, Station }
-import ./helpers/listening { heard_at, listen, loudness, nonstop, peak, plain, tone }
+import ./helpers/listening { heard_at, listen, loudness, peak, plain }
+import ./helpers/stations { nonstop, silent, tone }
 
 const hissing = Settings { ..plain, static: 25 }
 
 test "static rises between stations, and a stronger station quiets it more" {
-  stations = [nonstop(700_000, Sound([0])), nonstop(900_000, Sound([0]), strength: 30)]
+  stations = [silent(700_000), silent(900_000, strength: 30)]
   strong = loudness(heard_at(700_000, stations, hissing))
   weak = loudness(heard_at(900_000, stations, hissing))
   between = loudness(heard_at(800_000, stations, hissing))
@@ -29,7 +30,7 @@ test "three seconds of full static have some crackles, and don't light the indic
 }
 
 test "a distant station fades, which the indicator shows and the automatic volume hides" {
-  var radio = Radio([Station { ..nonstop(530_000, tone(1000)), fading: 80 }], plain)
+  var radio = Radio([nonstop(530_000, tone(1000), fading: 80)], plain)
   var glows = List<Int>(), peaks = List<Int>()
   _ = listen(edit radio, 500ms)
   for _ in 0..150 {
@@ -41,32 +42,32 @@ test "a distant station fades, which the indicator shows and the automatic volum
   expect peaks.all(each => 11_000 < each < 14_500)
 }
 
-fn silent_station(programs: [(Duration, Duration)]) -> Station {
+fn on_air_during(programs: [(Duration, Duration)]) -> Station {
   silences = programs.map(((starts, lasts)) => Program { starts, lasts, sound: Sound([0]) })
   Station { name: "silent", frequency: 530_000, schedule: Schedule.daily(silences) }
 }
 
 test "a station signs on and off without a thump" {
-  var radio = Radio([silent_station([(200ms, 1s)])], plain)
+  var radio = Radio([on_air_during([(200ms, 1s)])], plain)
   expect peak(listen(edit radio, 700ms)) < 2000 and radio.glow() >= 99
   expect peak(listen(edit radio, 1500ms)) < 2000 and radio.glow() == 0
 }
 
 test "there's no thump if the first and last programs are as short as a time pip" {
-  var radio = Radio([silent_station([(200ms, 100ms), (300ms, 800ms), (1100ms, 100ms)])], plain)
+  var radio = Radio([on_air_during([(200ms, 100ms), (300ms, 800ms), (1100ms, 100ms)])], plain)
   expect peak(listen(edit radio, 700ms)) < 2000 and radio.glow() >= 99
   expect peak(listen(edit radio, 1500ms)) < 2000 and radio.glow() == 0
 }
 
 test "the carrier stays up from one program to the next, and over midnight" {
-  var radio = Radio([silent_station([(0s, 500ms), (500ms, 24h - 500ms)])], plain)
+  var radio = Radio([on_air_during([(0s, 500ms), (500ms, 24h - 500ms)])], plain)
   radio.set_clock(24h - 1s)
   _ = listen(edit radio, 500ms)
   expect peak(listen(edit radio, 1500ms)) == 0 and radio.glow() >= 99
 }
 
 test "there's no thump when the radio is switched back on during a program" {
-  var radio = Radio([silent_station([(9h, 1h)])], plain)
+  var radio = Radio([on_air_during([(9h, 1h)])], plain)
   radio.set_clock(8h)
   _ = listen(edit radio, 200ms)
   radio.set_clock(9h + 30m)

@@ -1,6 +1,7 @@
 // The playlist that the tests of playlists share, and ways to listen to it.
 import radio_dial { Listing, Playlist, Radio, Recording, Schedule, Sound, Station }
-import ./listening { listen, plain, tone }
+import ./listening { listen, plain }
+import ./stations { tone }
 
 // A tone of amplitude 23,000 is evened out to 5,793, and heard at 4,902.
 pub fn song(title: Str, seconds: Int, hertz: Int = 1000, amplitude: F64 = 23_000.0) -> Recording {

@@ -1,20 +1,9 @@
 // Helpers for tests that listen to the radio, as a user of the package would.
 import math { tau }
-import radio_dial { Radio, Schedule, Settings, Sound, Station }
+import radio_dial { Radio, Settings, Station }
 
 // A radio with its effects turned off, so that a test can turn on just the one that it's about.
 pub const plain = Settings { volume_limit: 100, static: 0, whistles: 0, tuning_help: 0 }
-
-// It loops cleanly if `hertz` is a multiple of 100.
-pub fn tone(hertz: Int, amplitude: F64 = 16_384.0) -> Sound {
-  Sound(List.filled_by(480, n => {
-    i16((amplitude * (tau * F64(hertz * n) / 48_000.0).sin()).to_int() else panic("it's finite"))
-  }))
-}
-
-pub fn nonstop(frequency: Int, sound: Sound, strength: Int = 100) -> Station {
-  Station { name: "{frequency}", frequency, schedule: Schedule.nonstop(sound), strength }
-}
 
 pub fn listen(edit radio: Radio, time: Duration) -> List<i16> {
   var block = List.filled(time.ms() * 48, i16(0))
