@@ -1,15 +1,15 @@
 import radio_dial { Radio }
-import ./helpers/listening { amount_of, heard_at, listen, peak, plain }
+import ./helpers/listening { amount_of, heard_at, listen, peak, plain, resting_at }
 import ./helpers/stations { nonstop, tone }
 
 test "weak and strong stations are equally loud" {
-  strong = amount_of(1000, heard_at(700_000, [nonstop(700_000, tone(1000))]))
-  weak = amount_of(1000, heard_at(700_000, [nonstop(700_000, tone(1000), each(10, 25, 60))]))
-  expect 0.98 < weak / strong < 1.02
+  strong = heard_at(700_000, Radio([nonstop(700_000, tone(1000))], plain))
+  weak = heard_at(700_000, Radio([nonstop(700_000, tone(1000), each(10, 25, 60))], plain))
+  expect 0.98 < amount_of(1000, weak) / amount_of(1000, strong) < 1.02
 }
 
 test "a bass note doesn't make the volume flutter" {
-  heard = heard_at(700_000, [nonstop(700_000, tone(100))])
+  heard = heard_at(700_000, Radio([nonstop(700_000, tone(100))], plain))
   expect amount_of(200, heard) < amount_of(100, heard) / 100.0
 }
 
@@ -26,9 +26,7 @@ test "after a strong station, a weak one swells up within a second" {
 }
 
 test "landing on a strong station doesn't blare" {
-  var radio = Radio([nonstop(700_000, tone(1000))], plain)
-  radio.turn_to(650_000)
-  _ = listen(edit radio, 300ms)
+  var radio = resting_at(650_000, 300ms, Radio([nonstop(700_000, tone(1000))], plain))
 
   var loudest = 0
   for _ in 0..25 {
@@ -41,10 +39,7 @@ test "landing on a strong station doesn't blare" {
 }
 
 fn glow_at(hertz: Int, strength: Int) -> Int {
-  var radio = Radio([nonstop(700_000, tone(1000), strength)], plain)
-  radio.turn_to(hertz)
-  _ = listen(edit radio, 700ms)
-  radio.glow()
+  resting_at(hertz, 700ms, Radio([nonstop(700_000, tone(1000), strength)], plain)).glow()
 }
 
 test "the indicator is brightest on a strong station, and dark between stations" {

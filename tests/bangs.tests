@@ -1,14 +1,14 @@
 // With silent programs, and no static or whistles, whatever is heard is the radio's own doing.
 import radio_dial { ClockTime, Percent, Preset, Radio, Reach, Settings, Station }
-import ./helpers/hand { hushed, resting_at, shake, sweep }
-import ./helpers/listening { listen, peak }
+import ./helpers/hand { shake, sweep }
+import ./helpers/listening { hushed, listen, peak, resting_at }
 import ./helpers/stations { favorite, part_time, silent }
 
 // An eighth of the volume limit.
 const quiet = 4096
 
 fn peak_of_jump(from: Int, to: Int, stations: [Station]) -> Int {
-  var radio = resting_at(from, stations)
+  var radio = resting_at(from, 3s, Radio(stations, hushed))
   radio.turn_to(to)
   peak(listen(edit radio, 2s))
 }
@@ -25,13 +25,13 @@ test "a jump across a weak station, or from one station to another, is quiet" {
 }
 
 test "a quick sweep across a station is quiet" {
-  var radio = resting_at(600_000, [silent(700_000)])
+  var radio = resting_at(600_000, 3s, Radio([silent(700_000)], hushed))
   expect peak(sweep(edit radio, 800_000, each(100ms, 200ms, 500ms))) <= quiet
   expect peak(listen(edit radio, 2s)) <= quiet
 }
 
 test "stepping across a station a channel at a time is quiet" {
-  var radio = resting_at(610_000, [silent(700_000)])
+  var radio = resting_at(610_000, 3s, Radio([silent(700_000)], hushed))
   for _ in 0..20 {
     radio.turn_by(9000)
     expect peak(listen(edit radio, 200ms)) <= quiet
@@ -41,7 +41,7 @@ test "stepping across a station a channel at a time is quiet" {
 }
 
 test "a hand that shakes right across a station is quiet" {
-  var radio = resting_at(700_000, [silent(700_000)])
+  var radio = resting_at(700_000, 3s, Radio([silent(700_000)], hushed))
   expect peak(shake(edit radio, 45_000, 2s)) <= quiet
   expect peak(listen(edit radio, 2s)) <= quiet
 }
@@ -86,9 +86,7 @@ test "a jump of any size is quiet, from anywhere in a station's reach" {
   set_time_limit(120s)
   stations = each([silent(middle, strength: 10)], [silent(middle)], List.filled(20, silent(middle)))
   settings = Settings { ..wide_dial(20), lowest: middle - 1000, tuning_help: 0 }
-  var settled = Radio(stations, settings)
-  settled.turn_to(middle - each(0..=20))
-  _ = listen(edit settled, 200ms)
+  var settled = resting_at(middle - each(0..=20), 200ms, Radio(stations, settings))
 
   for step in -20..=40 {
     var radio = copy settled
@@ -98,7 +96,7 @@ test "a jump of any size is quiet, from anywhere in a station's reach" {
 }
 
 test "the help lets go quietly, and at once, when the needle crosses a midpoint" {
-  var radio = resting_at(719_000, [silent(700_000), silent(740_000)])
+  var radio = resting_at(719_000, 3s, Radio([silent(700_000), silent(740_000)], hushed))
   radio.turn_to(721_000)
   for _ in 0..2100 {
     expect peak(listen(edit radio, 1ms)) <= quiet
@@ -107,19 +105,21 @@ test "the help lets go quietly, and at once, when the needle crosses a midpoint"
 }
 
 test "the help lets go quietly when a nearer station signs on" {
-  var radio = resting_at(718_000, [silent(700_000), part_time(silent(730_000), 4s, lasts: 1h)])
+  stations = [silent(700_000), part_time(silent(730_000), 4s, lasts: 1h)]
+  var radio = resting_at(718_000, 3s, Radio(stations, hushed))
   expect peak(listen(edit radio, 3s)) <= quiet
   expect radio.tuned() == 730_000
 }
 
 test "the help lets go quietly when its station signs off beside another" {
-  var radio = resting_at(718_000, [part_time(silent(700_000), 0s, lasts: 4s), silent(740_000)])
+  stations = [part_time(silent(700_000), 0s, lasts: 4s), silent(740_000)]
+  var radio = resting_at(718_000, 3s, Radio(stations, hushed))
   expect peak(listen(edit radio, 3s)) <= quiet
   expect radio.station_name() == "740000"
 }
 
 test "the help lets go quietly, and at once, when staff turn it off" {
-  var radio = resting_at(718_000, [silent(700_000)])
+  var radio = resting_at(718_000, 3s, Radio([silent(700_000)], hushed))
   radio.set_tuning_help(0)
   expect peak(listen(edit radio, 1ms)) <= quiet
   expect radio.tuned() == 718_000
@@ -161,9 +161,8 @@ test "whatever changes the help's pull is quiet, at any reach and strength" (
   if upset is :sign_off | :set_clock(_) { lower = part_time(lower, 0s, lasts: time) }
   if upset is :sign_on { upper = part_time(upper, time, lasts: 1h) }
 
-  var radio = Radio([lower, upper], Settings { ..wide_dial(reach), tuning_help: 100 })
-  radio.turn_to(hertz_at(hand, reach))
-  _ = listen(edit radio, 250ms)
+  settings = Settings { ..wide_dial(reach), tuning_help: 100 }
+  var radio = resting_at(hertz_at(hand, reach), 250ms, Radio([lower, upper], settings))
   expect peak(listen(edit radio, time - 250ms)) <= quiet
 
   cause(upset, edit radio, reach)
@@ -177,9 +176,10 @@ test "whatever changes the help's pull is quiet, at any reach and strength" (
 // The help can move the tuning by two reaches at once, from where a favorite can't be heard at all.
 test "the help snatches and lets go of a far favorite quietly" {
   station = silent(700_000, strength: each(10, 100))
-  var radio = Radio.from_presets([favorite(station)], Settings { ..hushed, tuning_help: 100 })
-  radio.turn_to(each(750_000, 780_000, 795_000))
-  _ = listen(edit radio, 250ms)
+  presets = [favorite(station)]
+  settings = Settings { ..hushed, tuning_help: 100 }
+  var radio =
+    resting_at(each(750_000, 780_000, 795_000), 250ms, Radio.from_presets(presets, settings))
   expect peak(listen(edit radio, 1500ms)) <= quiet
   for help in [0, 100] {
     radio.set_tuning_help(help)
@@ -207,9 +207,8 @@ test "whatever changes a favorite's pull is quiet, at any reach and strength" (
   if upsets.any(upset => upset.0 is :sign_on) { upper = part_time(upper, time, lasts: 1h) }
 
   presets = [favorite(lower), Preset { station: upper, is_favorite: are_both_favorites }]
-  var radio = Radio.from_presets(presets, Settings { ..wide_dial(reach), tuning_help: 100 })
-  radio.turn_to(hertz_at(hand, 3 * reach))
-  _ = listen(edit radio, 250ms)
+  settings = Settings { ..wide_dial(reach), tuning_help: 100 }
+  var radio = resting_at(hertz_at(hand, 3 * reach), 250ms, Radio.from_presets(presets, settings))
   expect peak(listen(edit radio, time - 250ms)) <= quiet
 
   for (upset, reports) in upsets {

@@ -1,12 +1,11 @@
 // Close stations shriek, and the README has to tell staff how loudly, and how to avoid it.
-import radio_dial { Percent, Reach, Settings, Station }
-import ./helpers/hand { hushed, resting_at }
-import ./helpers/listening { listen, peak }
+import radio_dial { Percent, Radio, Reach, Settings, Station }
+import ./helpers/listening { hushed, listen, peak, resting_at }
 import ./helpers/stations { silent }
 
 // From three seconds to four, with the knob at 900 kHz.
 fn peak_among(stations: [Station], settings: Settings = hushed) -> Int {
-  var radio = resting_at(900_000, stations, settings)
+  var radio = resting_at(900_000, 3s, Radio(stations, settings))
   peak(listen(edit radio, 1s))
 }
 
@@ -41,7 +40,7 @@ test "a listener on a station hears nothing of any that are a reach or more away
   }
 
   settings = Settings { ..hushed, reach, whistles, lowest: 0, highest: 2 * middle }
-  var radio = resting_at(middle, stations, settings)
+  var radio = resting_at(middle, 3s, Radio(stations, settings))
   expect peak(listen(edit radio, 100ms)) == 0
 }
 

@@ -1,37 +1,32 @@
 // How the help treats a favorite that has other stations near it, or isn't always on the air.
 import radio_dial { Preset, Radio, Station }
-import ./helpers/hand { hushed }
-import ./helpers/listening { listen }
+import ./helpers/listening { hushed, listen, resting_at }
 import ./helpers/stations { favorite, ordinary, part_time, silent }
 
-fn after_two_seconds(hertz: Int, presets: [Preset]) -> Radio {
-  var radio = Radio.from_presets(presets, hushed)
-  radio.turn_to(hertz)
-  _ = listen(edit radio, 2s)
-  radio
-}
+fn hushed_radio(presets: [Preset]) -> Radio { Radio.from_presets(presets, hushed) }
 
 test "a favorite has no pull where another station is nearer, even one that's out of reach" {
   (neighbor, tuned, name) =
     each((830_000, 830_000, "830000"), (815_000, 850_000, "815000"), (805_000, 850_000, "none"))
-  radio = after_two_seconds(850_000, [favorite(silent(900_000)), ordinary(silent(neighbor))])
+  presets = [favorite(silent(900_000)), ordinary(silent(neighbor))]
+  radio = resting_at(850_000, 2s, hushed_radio(presets))
   expect radio.tuned() == tuned and (radio.station_name() else "none") == name
 }
 
 test "a tie goes to the lower frequency, whichever is a favorite" {
-  expect after_two_seconds(850_000, [favorite(silent(900_000)), ordinary(silent(800_000))]).tuned()
-    == 850_000
-  expect after_two_seconds(850_000, [ordinary(silent(900_000)), favorite(silent(800_000))]).tuned()
-    == 800_000
-  expect after_two_seconds(850_000, [favorite(silent(900_000)), favorite(silent(800_000))]).tuned()
-    == 800_000
+  (upper, lower) = (silent(900_000), silent(800_000))
+  (presets, tuned) = each(
+    ([favorite(upper), ordinary(lower)], 850_000),
+    ([ordinary(upper), favorite(lower)], 800_000),
+    ([favorite(upper), favorite(lower)], 800_000),
+  )
+
+  expect resting_at(850_000, 2s, hushed_radio(presets)).tuned() == tuned
 }
 
 test "a nearer station only stops the pull once it's on the air, and then at once" {
-  var radio = after_two_seconds(850_000, [
-    favorite(silent(900_000)),
-    ordinary(part_time(silent(805_000), 2s, lasts: 1h)),
-  ])
+  nearer = ordinary(part_time(silent(805_000), 2s, lasts: 1h))
+  var radio = resting_at(850_000, 2s, hushed_radio([favorite(silent(900_000)), nearer]))
   expect radio.tuned() == 900_000
   _ = listen(edit radio, 1ms)
   expect radio.tuned() == 850_000 and radio.station_name() is none
@@ -39,7 +34,8 @@ test "a nearer station only stops the pull once it's on the air, and then at onc
 
 test "a favorite that signs off lets go at once, even if another station stays on its frequency" {
   day = favorite(part_time(silent(900_000), 0s, lasts: 2s))
-  var radio = after_two_seconds(850_000, [day, ordinary(silent(each(900_000, 1_200_000)))])
+  other = ordinary(silent(each(900_000, 1_200_000)))
+  var radio = resting_at(850_000, 2s, hushed_radio([day, other]))
   expect radio.tuned() == 900_000
   _ = listen(edit radio, 1ms)
   expect radio.tuned() == 850_000 and radio.station_name() is none
@@ -49,14 +45,15 @@ test "a favorite that shares its frequency is caught, and the first that's liste
   loved = favorite(Station { ..silent(900_000), name: "loved" })
   pips = ordinary(Station { ..silent(900_000), name: "pips" })
   knob = each(850_000, 900_000, 950_000)
-  (first, second) = (after_two_seconds(knob, [loved, pips]), after_two_seconds(knob, [pips, loved]))
+  first = resting_at(knob, 2s, hushed_radio([loved, pips]))
+  second = resting_at(knob, 2s, hushed_radio([pips, loved]))
   expect first.tuned() == 900_000 and first.station_name() == "loved"
   expect second.tuned() == 900_000 and second.station_name() == "pips"
 }
 
 // Settles on a station, strays for 300 ms, and comes back to 10 kHz from it.
-fn pull_after_straying(hertz: Int, presets: [Preset]) -> Int {
-  var radio = after_two_seconds(710_000, presets)
+fn pull_after_slip_to(hertz: Int, presets: [Preset]) -> Int {
+  var radio = resting_at(710_000, 2s, hushed_radio(presets))
   radio.turn_to(hertz)
   _ = listen(edit radio, 300ms)
   radio.turn_to(710_000)
@@ -65,7 +62,7 @@ fn pull_after_straying(hertz: Int, presets: [Preset]) -> Int {
 }
 
 test "the help forgives a slip three times as far from a favorite, and no farther from another" {
-  expect pull_after_straying(815_000, [favorite(silent(700_000))]) > 9000
-  expect pull_after_straying(825_000, [favorite(silent(700_000))]) < 1500
-  expect pull_after_straying(745_000, [ordinary(silent(700_000)), favorite(silent(840_000))]) < 1500
+  expect pull_after_slip_to(815_000, [favorite(silent(700_000))]) > 9000
+  expect pull_after_slip_to(825_000, [favorite(silent(700_000))]) < 1500
+  expect pull_after_slip_to(745_000, [ordinary(silent(700_000)), favorite(silent(840_000))]) < 1500
 }

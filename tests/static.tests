@@ -1,16 +1,14 @@
 // How loud the hiss and the crackles are. At the default static, they never pass three eighths of
 // the limit.
 import radio_dial { ClockTime, Percent, Radio, Reach, Settings, Sound, Station }
-import ./helpers/listening { largest_difference, listen, loudness, peak }
+import ./helpers/listening { largest_difference, listen, loudness, peak, resting_at }
 import ./helpers/stations { nonstop, silent, tone }
 
 const no_whistles = Settings { volume_limit: 100, whistles: 0 }
 
 // From two seconds to five minutes, with the knob at 900 kHz.
 fn five_minutes_of(stations: [Station], settings: Settings) -> List<i16> {
-  var radio = Radio(stations, settings)
-  radio.turn_to(900_000)
-  _ = listen(edit radio, 2s)
+  var radio = resting_at(900_000, 2s, Radio(stations, settings))
   listen(edit radio, 5m - 2s)
 }
 

@@ -1,54 +1,47 @@
 // A station of strength 0 is off the air, and makes no difference to what's heard or seen.
-import radio_dial { Percent, Playlist, Preset, Radio, Schedule, Settings, Station }
+import radio_dial { Percent, Playlist, Preset, Radio, Schedule, Station }
 import ./helpers/dance { song }
-import ./helpers/listening { listen }
+import ./helpers/listening { defaults, listen, resting_at }
 import ./helpers/stations { favorite, ordinary }
-
-const usual = Settings { volume_limit: 100 }
 
 fn with_song(name: Str, frequency: Int, strength: Int = 100) -> Station {
   schedule = Schedule.nonstop_playlist(Playlist(name, [song("{name}'s song", 1)]))
   Station { name, frequency, schedule, strength }
 }
 
-// The radio after three seconds with the knob at `hertz`, and what it played in them.
-fn resting(hertz: Int, presets: [Preset]) -> (Radio, List<i16>) {
-  var radio = Radio.from_presets(presets, usual)
-  radio.turn_to(hertz)
-  heard = listen(edit radio, 3s)
-  (radio, heard)
-}
-
 test "a station of strength 0 doesn't take the pull from a favorite" {
   home = favorite(with_song("Home", 900_000))
-  (radio, heard) = resting(850_000, [home, ordinary(with_song("Off", 845_000, 0))])
+  var radio = Radio.from_presets([home, ordinary(with_song("Off", 845_000, 0))], defaults)
+  var without = Radio.from_presets([home], defaults)
+  radio.turn_to(850_000)
+  without.turn_to(850_000)
+  expect listen(edit radio, 3s) == listen(edit without, 3s)
   expect radio.tuned() == 900_000 and radio.station_name() == "Home"
-  expect heard == resting(850_000, [home]).1
 }
 
 test "one of strength 1 does" {
-  faint = ordinary(with_song("Off", 845_000, 1))
-  (radio, _) = resting(850_000, [favorite(with_song("Home", 900_000)), faint])
+  presets = [favorite(with_song("Home", 900_000)), ordinary(with_song("Off", 845_000, 1))]
+  radio = resting_at(850_000, 3s, Radio.from_presets(presets, defaults))
   expect radio.tuned() == 845_000 and radio.station_name() == "Off"
 }
 
 test "a station of strength 0 isn't named, even if it's listed first" {
-  var radio = Radio([with_song("Off", 900_000, 0), with_song("Home", 900_000)], usual)
-  radio.turn_to(900_000)
-  _ = listen(edit radio, 3s)
+  stations = [with_song("Off", 900_000, 0), with_song("Home", 900_000)]
+  radio = resting_at(900_000, 3s, Radio(stations, defaults))
   expect radio.station_name() == "Home" and radio.title() == "Home's song"
 }
 
 test "a favorite of strength 0 has no pull, and doesn't lend its range to another" {
   others: List<Preset> = each([], [ordinary(with_song("Home", 900_000))])
-  (radio, _) = resting(850_000, [favorite(with_song("Off", 900_000, 0))] + others)
+  presets = [favorite(with_song("Off", 900_000, 0))] + others
+  radio = resting_at(850_000, 3s, Radio.from_presets(presets, defaults))
   expect radio.tuned() == 850_000 and radio.station_name() is none
 }
 
 test "a station of strength 0 still has to be on the dial, and still has a running order" {
   off = with_song("Off", 2_000_000, 0)
-  expect Radio([off], usual) fails :off_the_dial("Off")
-  expect Radio.from_presets([favorite(off)], usual) fails :off_the_dial("Off")
+  expect Radio([off], defaults) fails :off_the_dial("Off")
+  expect Radio.from_presets([favorite(off)], defaults) fails :off_the_dial("Off")
   expect off.schedule.playing_at(0s)?.title == "Off's song"
 }
 
@@ -73,8 +66,8 @@ test "a radio sounds and shows just as if its stations of strength 0 weren't lis
     Preset { station: chosen, is_favorite }
   })
 
-  var with_them = Radio.from_presets(presets, usual)
-  var without = Radio.from_presets(presets.filter(preset => preset.station.strength != 0), usual)
+  var with_them = Radio.from_presets(presets, defaults)
+  var without = Radio.from_presets(presets.filter(preset => preset.station.strength != 0), defaults)
   for step in turns {
     with_them.turn_to(900_000 + 10_000 * step)
     without.turn_to(900_000 + 10_000 * step)

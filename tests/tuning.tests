@@ -3,7 +3,8 @@ import ./helpers/listening { amount_of, heard_at, listen, peak, plain }
 import ./helpers/stations { nonstop, silent, tone }
 
 test "a station that's tuned in plays its sound cleanly" {
-  heard = heard_at(700_000, [nonstop(700_000, tone(1000)), nonstop(900_000, tone(600))])
+  stations = [nonstop(700_000, tone(1000)), nonstop(900_000, tone(600))]
+  heard = heard_at(700_000, Radio(stations, plain))
   expect amount_of(1000, heard) > 10_000.0
   expect amount_of(each(600, 2000, 3000), heard) < 10.0
 }
@@ -12,10 +13,10 @@ test "a station gets weaker as the knob moves away, until it's gone" {
   side = each(-1, 1)
 
   // It's too weak for the automatic volume to make up what the tuning filter takes away.
-  stations = [nonstop(700_000, tone(1000), strength: 10)]
-  levels = [0, 20_000, 27_000, 33_000].map(off => peak(heard_at(700_000 + side * off, stations)))
+  radio = Radio([nonstop(700_000, tone(1000), strength: 10)], plain)
+  levels = [0, 20_000, 27_000, 33_000].map(off => peak(heard_at(700_000 + side * off, radio)))
   for i in 1..levels.size { expect 0 < levels[i] < levels[i - 1] }
-  expect peak(heard_at(700_000 + side * 40_000, stations)) == 0
+  expect peak(heard_at(700_000 + side * 40_000, radio)) == 0
 }
 
 // With this reach, a whistle's pitch is half of the distance to its station.
@@ -23,13 +24,13 @@ const whistling = Settings { ..plain, reach: 36_000, whistles: 40 }
 
 test "the whistle falls in pitch as the knob nears a station, from either side" {
   distance = each(-8000, -4000, 2000, 6000)
-  heard = heard_at(700_000 + distance, [silent(700_000)], whistling)
+  heard = heard_at(700_000 + distance, Radio([silent(700_000)], whistling))
   whistle = amount_of(distance.abs() / 2, heard)
   expect whistle > 1000.0 and F64(peak(heard)) < 1.1 * whistle
 }
 
 fn whistle_at(whistles: Int) -> F64 {
-  amount_of(2000, heard_at(704_000, [silent(700_000)], Settings { ..whistling, whistles }))
+  amount_of(2000, heard_at(704_000, Radio([silent(700_000)], Settings { ..whistling, whistles })))
 }
 
 test "the whistle is as loud as staff set it" {
@@ -39,14 +40,14 @@ test "the whistle is as loud as staff set it" {
 
 test "there's no whistle on a station, or if staff turn it off" {
   stations = [silent(700_000)]
-  expect peak(heard_at(700_000 + each(0, 500), stations, whistling)) < 30
-  expect peak(heard_at(704_000, stations, Settings { ..whistling, whistles: 0 })) < 30
+  expect peak(heard_at(700_000 + each(0, 500), Radio(stations, whistling))) < 30
+  expect peak(heard_at(704_000, Radio(stations, Settings { ..whistling, whistles: 0 }))) < 30
 }
 
 test "two close stations whistle against each other" {
   // They're a ninth of the reach apart, and the whole reach stands for 18 kHz.
   stations = [silent(700_000), silent(704_000)]
-  heard = heard_at(700_000, stations, Settings { ..plain, reach: 36_000 })
+  heard = heard_at(700_000, Radio(stations, Settings { ..plain, reach: 36_000 }))
   expect amount_of(2000, heard) > 5000.0 and amount_of(1500, heard) < 50.0
 }
 

@@ -1,20 +1,10 @@
 import radio_dial { Program, Radio, Schedule, Settings, Sound, Station }
-import ./helpers/listening { listen, peak, plain }
+import ./helpers/listening { hushed, listen, peak, plain, resting_at }
 import ./helpers/stations { on_and_off, part_time, silent }
-
-// With the default reach, this help acts within 30 kHz of a station.
-const helped = Settings { ..plain, tuning_help: 75 }
-
-fn radio_at(hertz: Int, stations: [Station], settings: Settings = helped) -> Radio {
-  var radio = Radio(stations, settings)
-  radio.turn_to(hertz)
-  _ = listen(edit radio, 250ms)
-  radio
-}
 
 test "a steady hand near a station is eased onto it" {
   start = each(680_000, 712_000)
-  var radio = radio_at(start, [silent(700_000)])
+  var radio = resting_at(start, 250ms, Radio([silent(700_000)], hushed))
   for _ in 0..150 {
     before = radio.tuned()
     _ = listen(edit radio, 10ms)
@@ -26,7 +16,8 @@ test "a steady hand near a station is eased onto it" {
 
 test "a shaking hand settles on a station with help, and doesn't without" {
   has_help = each(true, false)
-  var radio = radio_at(710_000, [silent(700_000)], if has_help { helped } else { plain })
+  settings = if has_help { hushed } else { plain }
+  var radio = resting_at(710_000, 250ms, Radio([silent(700_000)], settings))
   for shake in 0..24 {
     radio.turn_to(if shake % 2 == 0 { 718_000 } else { 702_000 })
     _ = listen(edit radio, 90ms)
@@ -37,7 +28,7 @@ test "a shaking hand settles on a station with help, and doesn't without" {
 }
 
 test "the listener can always turn away, and staff can turn the help off" {
-  var radio = radio_at(705_000, [silent(700_000)])
+  var radio = resting_at(705_000, 250ms, Radio([silent(700_000)], hushed))
   _ = listen(edit radio, 1500ms)
   expect radio.tuned() == 700_000
 
@@ -47,7 +38,7 @@ test "the listener can always turn away, and staff can turn the help off" {
 }
 
 test "a hand that sweeps past is hardly pulled" {
-  var radio = radio_at(650_000, [silent(700_000)])
+  var radio = resting_at(650_000, 250ms, Radio([silent(700_000)], hushed))
   for _ in 0..30 {
     radio.turn_by(4000)
     _ = listen(edit radio, 10ms)
@@ -56,7 +47,8 @@ test "a hand that sweeps past is hardly pulled" {
 }
 
 test "when a station signs off, the help lets go at once and turns to the next nearest" {
-  var radio = radio_at(703_000, [part_time(silent(700_000), 0s, lasts: 2s), silent(715_000)])
+  stations = [part_time(silent(700_000), 0s, lasts: 2s), silent(715_000)]
+  var radio = resting_at(703_000, 250ms, Radio(stations, hushed))
   _ = listen(edit radio, 1750ms)
   expect radio.tuned() == 700_000 and radio.station_name() == "700000"
 
@@ -67,8 +59,8 @@ test "when a station signs off, the help lets go at once and turns to the next n
 }
 
 // Settles on a station, strays just past the help's range, and comes back.
-fn pull_after_straying(time: Duration) -> Int {
-  var radio = radio_at(710_000, [silent(700_000)])
+fn pull_after_slip_of(time: Duration) -> Int {
+  var radio = resting_at(710_000, 250ms, Radio([silent(700_000)], hushed))
   _ = listen(edit radio, 1500ms)
   radio.turn_to(735_000)
   _ = listen(edit radio, time)
@@ -78,13 +70,14 @@ fn pull_after_straying(time: Duration) -> Int {
 }
 
 test "the help forgives a short slip, and has relaxed after a long one" {
-  expect pull_after_straying(300ms) > 9000
-  expect pull_after_straying(1600ms) < 1500
+  expect pull_after_slip_of(300ms) > 9000
+  expect pull_after_slip_of(1600ms) < 1500
 }
 
 test "the help starts again after even a short gap in a station's schedule" {
   schedule = Schedule.repeating(2s, [Program { starts: 0s, lasts: 1999ms, sound: Sound([0]) }])
-  var radio = radio_at(710_000, [Station { name: "gapped", frequency: 700_000, schedule }])
+  stations = [Station { name: "gapped", frequency: 700_000, schedule }]
+  var radio = resting_at(710_000, 250ms, Radio(stations, hushed))
   _ = listen(edit radio, 1749ms)
   expect radio.tuned() == 700_000
   _ = listen(edit radio, 11ms)
@@ -93,20 +86,20 @@ test "the help starts again after even a short gap in a station's schedule" {
 
 test "of the stations on one frequency, the one that was listed first is named" {
   stations = List.filled_by(50, i => Station { ..silent(700_000), name: "{i}" })
-  expect radio_at(700_000, stations).station_name() == "0"
+  expect resting_at(700_000, 250ms, Radio(stations, hushed)).station_name() == "0"
 }
 
 test "there's no pull when nothing is on the air" {
   closed = Station { name: "closed", frequency: 700_000, schedule: Schedule.daily([]) }
-  radio = radio_at(703_000, [closed])
+  radio = resting_at(703_000, 250ms, Radio([closed], hushed))
   expect radio.tuned() == 703_000 and radio.station_name() is none
 }
 
 test "the help reaches as far as staff set it to, and no farther" {
   help = each(10, 50, 100)
   range = 400 * help
-  var inside =
-    radio_at(700_000 + range * 2 / 3, [silent(700_000)], Settings { ..plain, tuning_help: help })
+  settings = Settings { ..plain, tuning_help: help }
+  var inside = resting_at(700_000 + range * 2 / 3, 250ms, Radio([silent(700_000)], settings))
   var outside = copy inside
   outside.turn_to(700_000 + range)
   _ = (listen(edit inside, 1500ms), listen(edit outside, 1500ms))
@@ -114,13 +107,15 @@ test "the help reaches as far as staff set it to, and no farther" {
 }
 
 test "the help prefers a weak station that's nearer to a strong one" {
-  var radio = radio_at(709_000, [silent(700_000, strength: 5), silent(720_000)])
+  stations = [silent(700_000, strength: 5), silent(720_000)]
+  var radio = resting_at(709_000, 250ms, Radio(stations, hushed))
   _ = listen(edit radio, 1500ms)
   expect radio.tuned() == 700_000
 }
 
 test "the help holds on when a second station signs on at the same frequency" {
-  var radio = radio_at(715_000, [part_time(silent(700_000), 2s, lasts: 1s), silent(700_000)])
+  stations = [part_time(silent(700_000), 2s, lasts: 1s), silent(700_000)]
+  var radio = resting_at(715_000, 250ms, Radio(stations, hushed))
   _ = listen(edit radio, 1700ms)
   expect peak(listen(edit radio, 100ms)) < 2000 and radio.tuned() == 700_000
 }
@@ -144,7 +139,8 @@ test "the help goes by which frequencies are on the air, however stations share 
     service(is_upper, List.filled_by(4, i => on_it.any(each => each.1[i])))
   })
 
-  var radio = radio_at(hand, sharing), model = radio_at(hand, merged)
+  var radio = resting_at(hand, 250ms, Radio(sharing, hushed))
+  var model = resting_at(hand, 250ms, Radio(merged, hushed))
   for _ in 0..20 {
     _ = (listen(edit radio, 10ms), listen(edit model, 10ms))
     expect radio.tuned() == model.tuned()

@@ -9,7 +9,7 @@ fn blaring() -> Sound {
 test "a pile of blaring stations stays under the limit, and isn't silenced" {
   limit = each(0, 1, 37, 100)
   stations = List.filled_by(20, i => nonstop(700_000 + 500 * i, blaring()))
-  loudest = peak(heard_at(700_000, stations, Settings { ..plain, volume_limit: limit }))
+  loudest = peak(heard_at(700_000, Radio(stations, Settings { ..plain, volume_limit: limit })))
   expect 160 * limit <= loudest <= 32_768 * limit / 100
 }
 

@@ -6,17 +6,17 @@ const hissing = Settings { ..plain, static: 25 }
 
 test "static rises between stations, and a stronger station quiets it more" {
   stations = [silent(700_000), silent(900_000, strength: 30)]
-  strong = loudness(heard_at(700_000, stations, hissing))
-  weak = loudness(heard_at(900_000, stations, hissing))
-  between = loudness(heard_at(800_000, stations, hissing))
+  strong = loudness(heard_at(700_000, Radio(stations, hissing)))
+  weak = loudness(heard_at(900_000, Radio(stations, hissing)))
+  between = loudness(heard_at(800_000, Radio(stations, hissing)))
   expect strong > 0.0 and weak > 3.0 * strong and between > 1.5 * weak
   expect 500.0 < between < 2000.0
 }
 
 test "staff can turn the static up, or off" {
-  expect peak(heard_at(800_000, [], plain)) == 0
-  louder = loudness(heard_at(800_000, [], Settings { ..plain, static: 100 }))
-  expect 3.9 < louder / loudness(heard_at(800_000, [], hissing)) < 4.1
+  expect peak(heard_at(800_000, Radio([], plain))) == 0
+  louder = loudness(heard_at(800_000, Radio([], Settings { ..plain, static: 100 })))
+  expect 3.9 < louder / loudness(heard_at(800_000, Radio([], hissing))) < 4.1
 }
 
 test "three seconds of full static have some crackles, and don't light the indicator" {

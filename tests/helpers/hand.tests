@@ -1,18 +1,7 @@
 // Helpers for tests that move the knob, and report it every 10 ms as a host would.
 import math { tau }
-import radio_dial { Radio, Settings, Station }
+import radio_dial { Radio }
 import ./listening { listen }
-
-// The usual radio, with no static or whistles.
-pub const hushed = Settings { volume_limit: 100, static: 0, whistles: 0 }
-
-// A new radio, whose knob has rested for three seconds.
-pub fn resting_at(hertz: Int, stations: [Station], settings: Settings = hushed) -> Radio {
-  var radio = Radio(stations, settings)
-  radio.turn_to(hertz)
-  _ = listen(edit radio, 3s)
-  radio
-}
 
 // Turns the knob evenly to `hertz`, and returns what's heard on the way.
 pub fn sweep(edit radio: Radio, hertz: Int, time: Duration) -> List<i16> {

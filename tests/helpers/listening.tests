@@ -1,9 +1,15 @@
 // Helpers for tests that listen to the radio, as a user of the package would.
 import math { tau }
-import radio_dial { Radio, Settings, Station }
+import radio_dial { Radio, Settings }
+
+// What staff get if they choose nothing but the limit.
+pub const defaults = Settings { volume_limit: 100 }
+
+// No static or whistles. The help is on, and acts within 30 kHz of a station.
+pub const hushed = Settings { ..defaults, static: 0, whistles: 0 }
 
 // A radio with its effects turned off, so that a test can turn on just the one that it's about.
-pub const plain = Settings { volume_limit: 100, static: 0, whistles: 0, tuning_help: 0 }
+pub const plain = Settings { ..hushed, tuning_help: 0 }
 
 pub fn listen(edit radio: Radio, time: Duration) -> List<i16> {
   var block = List.filled(time.ms() * 48, i16(0))
@@ -11,12 +17,17 @@ pub fn listen(edit radio: Radio, time: Duration) -> List<i16> {
   block
 }
 
-// Tunes a new radio, lets it settle, and returns the next tenth of a second.
-pub fn heard_at(hertz: Int, stations: [Station], settings: Settings = plain) -> List<i16> {
-  var radio = Radio(stations, settings)
+// The radio, once its knob has been turned to `hertz` and left there for `time`.
+pub fn resting_at(hertz: Int, time: Duration, take radio: Radio) -> Radio {
   radio.turn_to(hertz)
-  _ = listen(edit radio, 700ms)
-  listen(edit radio, 100ms)
+  _ = listen(edit radio, time)
+  radio
+}
+
+// A tenth of a second of what's heard at `hertz`, once the automatic volume has settled.
+pub fn heard_at(hertz: Int, radio: Radio) -> List<i16> {
+  var settled = resting_at(hertz, 700ms, radio)
+  listen(edit settled, 100ms)
 }
 
 pub fn peak(block: [i16]) -> Int { block.map(sample => Int(sample).abs()).max() else 0 }
