@@ -17,7 +17,7 @@ inline fn abs(x: i32) -> i32 { i32(x.abs()) }
 // A phase is a u32 in which 2^32 is a full turn, so it's meant to wrap.
 internal const quarter_turn: u32 = 1 << 30
 
-// The result is within 4 of the true value times `one`. Its type has the looser range that's plain
+// The result is within 4 of the true value times `one`. Its type has the looser range that's clear
 // from the arithmetic.
 internal type Sine = i32 where -2 * one <= it <= 2 * one
 

@@ -246,14 +246,14 @@ pub fn Radio.render(edit self, edit block: [i16]) {
     count = min(@unheard, block.size - done)
     ready = @frame[frame_size - @unheard..][..count]
 
-    // The plain version takes these same samples from the frame, one after another.
+    // The slow model takes these same samples from the frame, one after another.
     prove every i in done + 1..done + count + 1 {
-      plain_radio = Radio.render_sample_by_sample.after(i).self
-      plain_block = Radio.render_sample_by_sample.after(i).block
-      identical(plain_radio, Radio { ..self, unheard: @unheard - (i - done) })
-        and plain_block.size == block.size
+      model_radio = Radio.render_sample_by_sample.after(i).self
+      model_block = Radio.render_sample_by_sample.after(i).block
+      identical(model_radio, Radio { ..self, unheard: @unheard - (i - done) })
+        and model_block.size == block.size
         and every k in 0..block.size {
-          plain_block[k]
+          model_block[k]
             == if done <= k < i { ready[k - done] * @settings.volume_limit / 100 } else { block[k] }
         }
     }
@@ -264,7 +264,7 @@ pub fn Radio.render(edit self, edit block: [i16]) {
   }
 }
 
-// The plain version of `render`. It can't tell where one block ends and the next begins.
+// The slow model of `render`. It can't tell where one block ends and the next begins.
 fn Radio.render_sample_by_sample(edit self, edit block: [i16]) {
   claim never panics except [clock_has_run_out]
 

@@ -99,12 +99,12 @@ test "a transmitter's power goes by the nearest gap, however the programs are cu
   schedule = Schedule.repeating(1ms * is_on.size, programs)
   for now in 0..is_on.size {
     cue = schedule.cue(now) else continue
-    expect schedule.power(cue, now) == (plain_power(is_on, now), plain_power(is_on, now + 1))
+    expect schedule.power(cue, now) == (model_power(is_on, now), model_power(is_on, now + 1))
   }
 }
 
 // The power at the start of the millisecond `now`, found by looking both ways for a gap.
-fn plain_power(is_on: [Bool], now: Int) -> Fraction {
+fn model_power(is_on: [Bool], now: Int) -> Fraction {
   for away in 0..250 {
     (earlier, later) = ((now - away - 1).floor_mod(is_on.size), (now + away) % is_on.size)
     if not is_on[earlier] or not is_on[later] { return Fraction(away * one / 250) }

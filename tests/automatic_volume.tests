@@ -1,20 +1,20 @@
 import radio_dial { Radio }
-import ./helpers/listening { amount_of, heard_at, listen, peak, plain, resting_at }
+import ./helpers/listening { amount_of, heard_at, listen, no_effects, peak, resting_at }
 import ./helpers/stations { nonstop, tone }
 
 test "weak and strong stations are equally loud" {
-  strong = heard_at(700_000, Radio([nonstop(700_000, tone(1000))], plain))
-  weak = heard_at(700_000, Radio([nonstop(700_000, tone(1000), each(10, 25, 60))], plain))
+  strong = heard_at(700_000, Radio([nonstop(700_000, tone(1000))], no_effects))
+  weak = heard_at(700_000, Radio([nonstop(700_000, tone(1000), each(10, 25, 60))], no_effects))
   expect 0.98 < amount_of(1000, weak) / amount_of(1000, strong) < 1.02
 }
 
 test "a bass note doesn't make the volume flutter" {
-  heard = heard_at(700_000, Radio([nonstop(700_000, tone(100))], plain))
+  heard = heard_at(700_000, Radio([nonstop(700_000, tone(100))], no_effects))
   expect amount_of(200, heard) < amount_of(100, heard) / 100.0
 }
 
 test "after a strong station, a weak one swells up within a second" {
-  var radio = Radio([nonstop(530_000, tone(1000)), nonstop(900_000, tone(1000), 15)], plain)
+  var radio = Radio([nonstop(530_000, tone(1000)), nonstop(900_000, tone(1000), 15)], no_effects)
   _ = listen(edit radio, 500ms)
   usual = peak(listen(edit radio, 10ms))
 
@@ -26,7 +26,7 @@ test "after a strong station, a weak one swells up within a second" {
 }
 
 test "landing on a strong station doesn't blare" {
-  var radio = resting_at(650_000, 300ms, Radio([nonstop(700_000, tone(1000))], plain))
+  var radio = resting_at(650_000, 300ms, Radio([nonstop(700_000, tone(1000))], no_effects))
 
   var loudest = 0
   for _ in 0..25 {
@@ -39,7 +39,7 @@ test "landing on a strong station doesn't blare" {
 }
 
 fn glow_at(hertz: Int, strength: Int) -> Int {
-  resting_at(hertz, 700ms, Radio([nonstop(700_000, tone(1000), strength)], plain)).glow()
+  resting_at(hertz, 700ms, Radio([nonstop(700_000, tone(1000), strength)], no_effects)).glow()
 }
 
 test "the indicator is brightest on a strong station, and dark between stations" {

@@ -178,8 +178,8 @@ test "the help snatches and lets go of a far favorite quietly" {
   station = silent(700_000, strength: each(10, 100))
   presets = [favorite(station)]
   settings = Settings { ..hushed, tuning_help: 100 }
-  var radio =
-    resting_at(each(750_000, 780_000, 795_000), 250ms, Radio.from_presets(presets, settings))
+  knob = each(750_000, 780_000, 795_000)
+  var radio = resting_at(knob, 250ms, Radio.from_presets(presets, settings))
   expect peak(listen(edit radio, 1500ms)) <= quiet
   for help in [0, 100] {
     radio.set_tuning_help(help)

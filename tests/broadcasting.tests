@@ -1,20 +1,9 @@
-import radio_dial { ClockTime, Percent, Program, Radio, Schedule, Settings, Sound, Station }
-import ./helpers/listening { largest_difference, listen, peak, plain }
-import ./helpers/stations { noise, nonstop, tone }
-import ./plain_radio { PlainRadio, PlainStation }
-
-fn crowded_band() -> List<Station> {
-  schedule = Schedule.repeating(700ms, [Program { starts: 0s, lasts: 560ms, sound: noise(4999) }])
-  [
-    nonstop(540_000, noise(1009)),
-    nonstop(565_000, noise(31), strength: 40),
-    Station { name: "part time", frequency: 620_000, schedule },
-    nonstop(670_000, noise(2003), fading: 80),
-  ]
-}
+import radio_dial { ClockTime, Percent, Radio, Settings, Sound }
+import ./helpers/listening { largest_difference, listen, no_effects, peak }
+import ./helpers/stations { crowded_band, noise, nonstop, tone }
 
 test "a listener who comes back hears the same samples as one who stayed" {
-  var stayer = Radio(crowded_band(), plain)
+  var stayer = Radio(crowded_band(), no_effects)
   stayer.turn_to(620_000)
   stayer.set_clock(each(0ms, 700ms * 123_456_789_012))
   var wanderer = copy stayer
@@ -33,7 +22,7 @@ test "a listener who comes back hears the same samples as one who stayed" {
 }
 
 test "setting the clock lands where playing on would have" {
-  var player = Radio([nonstop(530_000, noise(1009))], plain)
+  var player = Radio([nonstop(530_000, noise(1009))], no_effects)
   var skipper = copy player
   _ = listen(edit player, 2345ms)
   skipper.set_clock(1345ms)
@@ -44,7 +33,7 @@ test "setting the clock lands where playing on would have" {
 }
 
 test "setting the clock to the time that it shows makes no difference" {
-  var left = Radio([nonstop(530_000, tone(1000))], plain)
+  var left = Radio([nonstop(530_000, tone(1000))], no_effects)
   _ = listen(edit left, 200ms)
   var reset = copy left
   reset.set_clock(200ms)
@@ -52,81 +41,10 @@ test "setting the clock to the time that it shows makes no difference" {
 }
 
 test "the radio plays on from the latest time that the clock can be set to" {
-  var radio = Radio([nonstop(530_000, tone(1000))], plain)
+  var radio = Radio([nonstop(530_000, tone(1000))], no_effects)
   radio.set_clock(1us * (1 << 60))
   _ = listen(edit radio, 300ms)
   expect peak(listen(edit radio, 10ms)) > 10_000
-}
-
-type Place = Int where 530 <= it <= 680
-type Pause = Int where 1 <= it <= 300
-type Moves = List<(Place, Pause)> where it.size <= 6
-
-fn plain_band() -> List<PlainStation> {
-  [
-    PlainStation {
-      frequency: 540_000,
-      strength: 1.0,
-      tape: noise(1009).samples.value,
-      on_air: 1009,
-      period: 1009,
-    },
-    PlainStation {
-      frequency: 565_000,
-      strength: 0.4,
-      tape: noise(31).samples.value,
-      on_air: 31,
-      period: 31,
-    },
-    PlainStation {
-      frequency: 620_000,
-      strength: 1.0,
-      tape: noise(4999).samples.value,
-      on_air: 560 * 48,
-      period: 700 * 48,
-    },
-    PlainStation {
-      frequency: 670_000,
-      strength: 1.0,
-      fading: 0.8,
-      tape: noise(2003).samples.value,
-      on_air: 2003,
-      period: 2003,
-    },
-  ]
-}
-
-fn expect_both_radios_agree(start: ClockTime, moves: Moves) {
-  settings = Settings { ..plain, reach: plain_radio.reach, tuning_help: 75 }
-  var radio = Radio(crowded_band(), settings), model = PlainRadio(plain_band(), start.ms())
-  radio.set_clock(start)
-
-  var volume = 0
-  for (kilohertz, pause) in moves + [(620, 200), (545, 200), (668, 200)] {
-    radio.turn_to(1000 * kilohertz)
-    for _ in 0..pause {
-      heard = listen(edit radio, 1ms)
-      expected = model.play(radio.tuned())
-
-      // The radio's volume comes up over its first tenth of a second.
-      volume = min(volume + 1, 100)
-      scale = 32_767.0 * F64(volume) / 100.0
-      for n in 0..48 { expect (F64(heard[n]) - scale * expected[n]).abs() < 150.0 }
-    }
-  }
-}
-
-test "the radio agrees with a plain one whose stations all play all the time" (
-  start: ClockTime,
-  moves: Moves,
-) {
-  set_time_limit(120s)
-  expect_both_radios_agree(start, moves)
-}
-
-test "the two still agree as a count of samples or milliseconds outgrows 32 bits" {
-  count = each(1 << 31, 1 << 32, 1 << 40) / each(1, 48)
-  expect_both_radios_agree(1ms * count - each(300ms, 500ms), [])
 }
 
 const lively = Settings { volume_limit: 80 }

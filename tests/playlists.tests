@@ -1,7 +1,7 @@
 // What a listener hears of a playlist.
 import radio_dial { Playlist, PlaylistNameClash, Program, Radio, Recording, Schedule, Station }
 import ./helpers/dance { daily, dance, heard_around, listed, silence, song }
-import ./helpers/listening { amount_of, listen, peak, plain }
+import ./helpers/listening { amount_of, listen, no_effects, peak }
 import ./helpers/stations { tone }
 
 fn is_heard_at(amplitude: F64, time: Duration, schedule: Schedule) -> Bool {
@@ -81,7 +81,7 @@ test "the programs of a schedule share a place, and each schedule keeps its own"
       Station { name: "twice", frequency: 530_000, schedule: twice },
       Station { name: "once", frequency: 900_000, schedule: daily([listed(9h, 10s, playlist)]) },
     ],
-    plain,
+    no_effects,
   )
 
   for (hertz, title) in [(530_000, "B"), (900_000, "C")] {

@@ -1,6 +1,6 @@
 import radio_dial { Playlist, Radio, Recording, Schedule, Sound, Station }
 import ./helpers/dance { daily, dance, listed, silence, tuned_in }
-import ./helpers/listening { largest_difference, listen, plain }
+import ./helpers/listening { largest_difference, listen, no_effects }
 import ./helpers/stations { noise }
 
 test "a listener who turns away and back sees the title, and is where one who stayed is" {
@@ -36,7 +36,7 @@ test "the title changes with the first sample of a recording, and not before" {
 
 test "setting the clock doesn't change the title until sound is rendered" {
   schedule = Schedule.nonstop_playlist(dance())
-  var radio = Radio([Station { name: "Dance Hall", frequency: 530_000, schedule }], plain)
+  var radio = Radio([Station { name: "Dance Hall", frequency: 530_000, schedule }], no_effects)
   expect radio.title() is none
 
   _ = listen(edit radio, 1ms)
@@ -61,7 +61,7 @@ test "the title is the named station's, even if another within reach has one" {
   }
 
   talking = Station { name: "talking", frequency: 550_000, schedule: Schedule.nonstop(Sound([0])) }
-  var radio = Radio([talking, playing], plain)
+  var radio = Radio([talking, playing], no_effects)
   _ = listen(edit radio, 100ms)
   expect radio.station_name() == "playing" and radio.title() == "A"
 

@@ -1,10 +1,10 @@
 import radio_dial { Radio, Settings }
-import ./helpers/listening { amount_of, heard_at, listen, peak, plain }
+import ./helpers/listening { amount_of, heard_at, listen, no_effects, peak }
 import ./helpers/stations { nonstop, silent, tone }
 
 test "a station that's tuned in plays its sound cleanly" {
   stations = [nonstop(700_000, tone(1000)), nonstop(900_000, tone(600))]
-  heard = heard_at(700_000, Radio(stations, plain))
+  heard = heard_at(700_000, Radio(stations, no_effects))
   expect amount_of(1000, heard) > 10_000.0
   expect amount_of(each(600, 2000, 3000), heard) < 10.0
 }
@@ -13,14 +13,14 @@ test "a station gets weaker as the knob moves away, until it's gone" {
   side = each(-1, 1)
 
   // It's too weak for the automatic volume to make up what the tuning filter takes away.
-  radio = Radio([nonstop(700_000, tone(1000), strength: 10)], plain)
+  radio = Radio([nonstop(700_000, tone(1000), strength: 10)], no_effects)
   levels = [0, 20_000, 27_000, 33_000].map(off => peak(heard_at(700_000 + side * off, radio)))
   for i in 1..levels.size { expect 0 < levels[i] < levels[i - 1] }
   expect peak(heard_at(700_000 + side * 40_000, radio)) == 0
 }
 
 // With this reach, a whistle's pitch is half of the distance to its station.
-const whistling = Settings { ..plain, reach: 36_000, whistles: 40 }
+const whistling = Settings { ..no_effects, reach: 36_000, whistles: 40 }
 
 test "the whistle falls in pitch as the knob nears a station, from either side" {
   distance = each(-8000, -4000, 2000, 6000)
@@ -47,12 +47,12 @@ test "there's no whistle on a station, or if staff turn it off" {
 test "two close stations whistle against each other" {
   // They're a ninth of the reach apart, and the whole reach stands for 18 kHz.
   stations = [silent(700_000), silent(704_000)]
-  heard = heard_at(700_000, Radio(stations, Settings { ..plain, reach: 36_000 }))
+  heard = heard_at(700_000, Radio(stations, Settings { ..no_effects, reach: 36_000 }))
   expect amount_of(2000, heard) > 5000.0 and amount_of(1500, heard) < 50.0
 }
 
 test "the knob stops at the ends of the dial" {
-  var radio = Radio([], plain)
+  var radio = Radio([], no_effects)
   radio.turn_by(10_000)
   expect radio.knob == 540_000
   radio.turn_by(Int.max_value())
@@ -62,7 +62,7 @@ test "the knob stops at the ends of the dial" {
 }
 
 test "the needle trails the knob by about 16 ms, and then arrives" {
-  var radio = Radio([], plain)
+  var radio = Radio([], no_effects)
   radio.turn_by(100_000)
   _ = listen(edit radio, 16ms)
   expect 60_000 < radio.needle() - 530_000 < 67_000
@@ -71,6 +71,6 @@ test "the needle trails the knob by about 16 ms, and then arrives" {
 }
 
 test "a station that nobody could tune to is refused" {
-  expect Radio([nonstop(529_999, tone(1000))], plain) fails :off_the_dial("529999")
-  expect Radio([], Settings { ..plain, lowest: 2, highest: 1 }) fails :dial_is_backward
+  expect Radio([nonstop(529_999, tone(1000))], no_effects) fails :off_the_dial("529999")
+  expect Radio([], Settings { ..no_effects, lowest: 2, highest: 1 }) fails :dial_is_backward
 }

@@ -1,5 +1,5 @@
 import radio_dial { Program, Radio, Schedule, Settings, Sound, Station }
-import ./helpers/listening { hushed, listen, peak, plain, resting_at }
+import ./helpers/listening { hushed, listen, no_effects, peak, resting_at }
 import ./helpers/stations { on_and_off, part_time, silent }
 
 test "a steady hand near a station is eased onto it" {
@@ -16,7 +16,7 @@ test "a steady hand near a station is eased onto it" {
 
 test "a shaking hand settles on a station with help, and doesn't without" {
   has_help = each(true, false)
-  settings = if has_help { hushed } else { plain }
+  settings = if has_help { hushed } else { no_effects }
   var radio = resting_at(710_000, 250ms, Radio([silent(700_000)], settings))
   for shake in 0..24 {
     radio.turn_to(if shake % 2 == 0 { 718_000 } else { 702_000 })
@@ -98,7 +98,7 @@ test "there's no pull when nothing is on the air" {
 test "the help reaches as far as staff set it to, and no farther" {
   help = each(10, 50, 100)
   range = 400 * help
-  settings = Settings { ..plain, tuning_help: help }
+  settings = Settings { ..no_effects, tuning_help: help }
   var inside = resting_at(700_000 + range * 2 / 3, 250ms, Radio([silent(700_000)], settings))
   var outside = copy inside
   outside.turn_to(700_000 + range)

@@ -1,5 +1,5 @@
 import radio_dial { Percent, Radio, Settings, Sound }
-import ./helpers/listening { heard_at, listen, peak, plain }
+import ./helpers/listening { heard_at, listen, no_effects, peak }
 import ./helpers/stations { nonstop, tone }
 
 fn blaring() -> Sound {
@@ -9,19 +9,19 @@ fn blaring() -> Sound {
 test "a pile of blaring stations stays under the limit, and isn't silenced" {
   limit = each(0, 1, 37, 100)
   stations = List.filled_by(20, i => nonstop(700_000 + 500 * i, blaring()))
-  loudest = peak(heard_at(700_000, Radio(stations, Settings { ..plain, volume_limit: limit })))
+  loudest = peak(heard_at(700_000, Radio(stations, Settings { ..no_effects, volume_limit: limit })))
   expect 160 * limit <= loudest <= 32_768 * limit / 100
 }
 
 test "a new limit holds from the very next sample" {
-  var radio = Radio([nonstop(530_000, blaring())], plain), block = List.filled(9610, i16(0))
+  var radio = Radio([nonstop(530_000, blaring())], no_effects), block = List.filled(9610, i16(0))
   radio.render(edit block)
   radio.set_volume_limit(5)
   expect 0 < peak(listen(edit radio, 1ms)) <= 1638
 }
 
 test "the listener's volume is a share of the limit" {
-  var radio = Radio([nonstop(530_000, tone(1000))], Settings { ..plain, volume_limit: 50 })
+  var radio = Radio([nonstop(530_000, tone(1000))], Settings { ..no_effects, volume_limit: 50 })
   _ = listen(edit radio, 1s)
   full = peak(listen(edit radio, 10ms))
 

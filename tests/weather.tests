@@ -1,8 +1,8 @@
 import radio_dial { Percent, Program, Radio, Schedule, Settings, Sound, Station }
-import ./helpers/listening { heard_at, listen, loudness, peak, plain }
+import ./helpers/listening { heard_at, listen, loudness, no_effects, peak }
 import ./helpers/stations { nonstop, silent, tone }
 
-const hissing = Settings { ..plain, static: 25 }
+const hissing = Settings { ..no_effects, static: 25 }
 
 test "static rises between stations, and a stronger station quiets it more" {
   stations = [silent(700_000), silent(900_000, strength: 30)]
@@ -14,13 +14,13 @@ test "static rises between stations, and a stronger station quiets it more" {
 }
 
 test "staff can turn the static up, or off" {
-  expect peak(heard_at(800_000, Radio([], plain))) == 0
-  louder = loudness(heard_at(800_000, Radio([], Settings { ..plain, static: 100 })))
+  expect peak(heard_at(800_000, Radio([], no_effects))) == 0
+  louder = loudness(heard_at(800_000, Radio([], Settings { ..no_effects, static: 100 })))
   expect 3.9 < louder / loudness(heard_at(800_000, Radio([], hissing))) < 4.1
 }
 
 test "three seconds of full static have some crackles, and don't light the indicator" {
-  var radio = Radio([], Settings { ..plain, static: 100 }), crackles = 0
+  var radio = Radio([], Settings { ..no_effects, static: 100 }), crackles = 0
   for _ in 0..3000 {
     crackles += Int(peak(listen(edit radio, 1ms)) > 20_000)
     expect radio.glow() == 0
@@ -30,7 +30,7 @@ test "three seconds of full static have some crackles, and don't light the indic
 }
 
 test "a distant station fades, which the indicator shows and the automatic volume hides" {
-  var radio = Radio([nonstop(530_000, tone(1000), fading: 80)], plain)
+  var radio = Radio([nonstop(530_000, tone(1000), fading: 80)], no_effects)
   var glows = List<Int>(), peaks = List<Int>()
   _ = listen(edit radio, 500ms)
   for _ in 0..150 {
@@ -48,26 +48,26 @@ fn on_air_during(programs: [(Duration, Duration)]) -> Station {
 }
 
 test "a station signs on and off without a thump" {
-  var radio = Radio([on_air_during([(200ms, 1s)])], plain)
+  var radio = Radio([on_air_during([(200ms, 1s)])], no_effects)
   expect peak(listen(edit radio, 700ms)) < 2000 and radio.glow() >= 99
   expect peak(listen(edit radio, 1500ms)) < 2000 and radio.glow() == 0
 }
 
 test "there's no thump if the first and last programs are as short as a time pip" {
-  var radio = Radio([on_air_during([(200ms, 100ms), (300ms, 800ms), (1100ms, 100ms)])], plain)
+  var radio = Radio([on_air_during([(200ms, 100ms), (300ms, 800ms), (1100ms, 100ms)])], no_effects)
   expect peak(listen(edit radio, 700ms)) < 2000 and radio.glow() >= 99
   expect peak(listen(edit radio, 1500ms)) < 2000 and radio.glow() == 0
 }
 
 test "the carrier stays up from one program to the next, and over midnight" {
-  var radio = Radio([on_air_during([(0s, 500ms), (500ms, 24h - 500ms)])], plain)
+  var radio = Radio([on_air_during([(0s, 500ms), (500ms, 24h - 500ms)])], no_effects)
   radio.set_clock(24h - 1s)
   _ = listen(edit radio, 500ms)
   expect peak(listen(edit radio, 1500ms)) == 0 and radio.glow() >= 99
 }
 
 test "there's no thump when the radio is switched back on during a program" {
-  var radio = Radio([on_air_during([(9h, 1h)])], plain)
+  var radio = Radio([on_air_during([(9h, 1h)])], no_effects)
   radio.set_clock(8h)
   _ = listen(edit radio, 200ms)
   radio.set_clock(9h + 30m)
@@ -86,7 +86,7 @@ test "a silent station stays quiet, whatever the clock is set from and to" (
 ) {
   schedule = Schedule.repeating(2s, [Program { starts: 1s, lasts: 1s, sound: Sound([0]) }])
   station = Station { name: "silent", frequency: 700_000 + offset, schedule, fading }
-  var radio = Radio([station], Settings { ..plain, lowest: 690_000 })
+  var radio = Radio([station], Settings { ..no_effects, lowest: 690_000 })
   radio.turn_to(700_000)
   radio.set_clock(1ms * from)
   _ = listen(edit radio, 200ms)

@@ -1,6 +1,6 @@
 // The playlist that the tests of playlists share, and ways to listen to it.
 import radio_dial { Listing, Playlist, Radio, Recording, Schedule, Sound, Station }
-import ./listening { listen, plain }
+import ./listening { listen, no_effects }
 import ./stations { tone }
 
 // A tone of amplitude 23,000 is evened out to 5,793, and heard at 4,902.
@@ -25,7 +25,7 @@ pub fn daily(listings: [Listing]) -> Schedule { Schedule.from_listings(24h, list
 
 // A radio that's tuned to a lone station, and has settled by the time that its clock shows `time`.
 pub fn tuned_in(schedule: Schedule, time: Duration) -> Radio {
-  var radio = Radio([Station { name: "Dance Hall", frequency: 530_000, schedule }], plain)
+  var radio = Radio([Station { name: "Dance Hall", frequency: 530_000, schedule }], no_effects)
   radio.set_clock(time - 400ms)
   _ = listen(edit radio, 400ms)
   radio

@@ -8,8 +8,8 @@ pub const defaults = Settings { volume_limit: 100 }
 // No static or whistles. The help is on, and acts within 30 kHz of a station.
 pub const hushed = Settings { ..defaults, static: 0, whistles: 0 }
 
-// A radio with its effects turned off, so that a test can turn on just the one that it's about.
-pub const plain = Settings { ..hushed, tuning_help: 0 }
+// No static, whistles or help, so that a test can turn on just the one that it's about.
+pub const no_effects = Settings { ..hushed, tuning_help: 0 }
 
 pub fn listen(edit radio: Radio, time: Duration) -> List<i16> {
   var block = List.filled(time.ms() * 48, i16(0))

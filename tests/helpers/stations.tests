@@ -45,3 +45,14 @@ pub fn on_and_off(step: Duration, is_on: [Bool]) -> Schedule {
 pub fn favorite(station: Station) -> Preset { Preset { station, is_favorite: true } }
 
 pub fn ordinary(station: Station) -> Preset { Preset { station } }
+
+// Four stations, of which one is weak, one is part time and one fades.
+pub fn crowded_band() -> List<Station> {
+  schedule = Schedule.repeating(700ms, [Program { starts: 0s, lasts: 560ms, sound: noise(4999) }])
+  [
+    nonstop(540_000, noise(1009)),
+    nonstop(565_000, noise(31), strength: 40),
+    Station { name: "part time", frequency: 620_000, schedule },
+    nonstop(670_000, noise(2003), fading: 80),
+  ]
+}

@@ -10,13 +10,13 @@ import ./sound { Sound }
 data Play { playlist: Int, at: Int, start: Int, finish: Int, airing_end: Int }
 
 // The program has playlist number `playlist`, or else a plain sound.
-data PlainProgram { start: Int, length: Int, playlist: Int? }
+data ModelProgram { start: Int, length: Int, playlist: Int? }
 
 // How many of the schedule's periods are compared. One more is played, to see what's next.
 const periods = 8
 
 // The programs are in order, and `sizes` has the number of samples in each playlist's recordings.
-fn plays(period: Int, programs: [PlainProgram], sizes: [List<Int>]) -> List<Play> {
+fn plays(period: Int, programs: [ModelProgram], sizes: [List<Int>]) -> List<Play> {
   var all = List<Play>(), places = List.filled(sizes.size, 0)
   for count in -1..=periods {
     for program in programs {
@@ -61,7 +61,7 @@ fn Play.sample(self, samples: [i16], gain: F64, time: Int) -> F64 {
 
 // Compares the two at the start, the middle and the end of each of the steps of `unit`
 // milliseconds.
-fn expect_both_agree(period: Int, programs: [PlainProgram], sizes: [List<Int>], unit: Int) {
+fn expect_both_agree(period: Int, programs: [ModelProgram], sizes: [List<Int>], unit: Int) {
   tapes = List.filled_by(sizes.size, playlist => {
     List.filled_by(sizes[playlist].size, at => samples_of(playlist, at, sizes[playlist][at]))
   })
@@ -116,7 +116,7 @@ fn expect_both_agree(period: Int, programs: [PlainProgram], sizes: [List<Int>], 
 
 type Units = Int where 1 <= it <= 9
 type Gap = Int where 0 <= it <= 1
-type Choice = plain | first | second
+type Choice = sound | first | second
 type Stretches = List<(Gap, Units, Choice)> where 1 <= it.size <= 5
 
 // A recording's length, and how many samples of its last millisecond are padding.
@@ -126,10 +126,10 @@ type Songs = List<(Units, Padding)> where 1 <= it.size <= 4
 // `shift` moves all of the programs later, so that one may run past the end of the period.
 fn expect_agreement(stretches: Stretches, shift: u8, first: Songs, second: Songs, unit: Int) {
   period = stretches.sum(((gap, length, _)) => gap + length)
-  var programs = List<PlainProgram>(), start = Int(shift)
+  var programs = List<ModelProgram>(), start = Int(shift)
   for (gap, length, choice) in stretches {
-    playlist: Int? = if choice is :plain { none } else { Int(choice) - 1 }
-    programs.push(PlainProgram { start: start % period * unit, length: length * unit, playlist })
+    playlist: Int? = if choice is :sound { none } else { Int(choice) - 1 }
+    programs.push(ModelProgram { start: start % period * unit, length: length * unit, playlist })
     start += length + gap
   }
 
@@ -138,7 +138,7 @@ fn expect_agreement(stretches: Stretches, shift: u8, first: Songs, second: Songs
   expect_both_agree(period * unit, programs.sorted_by(program => program.start), sizes, unit)
 }
 
-test "short airings agree with a plain station's in every millisecond" (
+test "short airings agree with a model station's in every millisecond" (
   stretches: Stretches,
   shift: u8,
   first: Songs,

@@ -1,6 +1,6 @@
-// Compares the tuning and the name with a plain version of the help, which looks at every station.
+// Compares the tuning and the name with a slow model of the help, which looks at every station.
 import radio_dial { Percent, Preset, Radio, Settings, Station }
-import ./helpers/listening { listen, plain }
+import ./helpers/listening { listen, no_effects }
 import ./helpers/stations { on_and_off }
 
 const reach = 40_000
@@ -26,10 +26,10 @@ fn Transmitter.preset(self, name: Str) -> Preset {
   Preset { station, is_favorite: @is_favorite }
 }
 
-data PlainHelp { lineup: Lineup, held: Step? = none, grip: Int = 0 }
+data ModelHelp { lineup: Lineup, held: Step? = none, grip: Int = 0 }
 
 // The tuned frequency and the name in the millisecond `now`.
-fn PlainHelp.tune(edit self, needle: Int, help: Percent, now: Int) -> (Int, Text?) {
+fn ModelHelp.tune(edit self, needle: Int, help: Percent, now: Int) -> (Int, Text?) {
   on_air = List.filled_by(@lineup.size, i => i).filter(i => {
     @lineup[i].power.strength > 0 and not @lineup[i].is_off[now / 500 % 4]
   })
@@ -59,14 +59,14 @@ type Stay = Int where 1 <= it <= 18
 data Move { to: Step, stay: Stay, less_help: Percent }
 type Moves = List<Move> where 1 <= it.size <= 4
 
-test "the tuning and the name are the plain help's, in every millisecond" (
+test "the tuning and the name are the model help's, in every millisecond" (
   lineup: Lineup,
   moves: Moves,
 ) {
   set_time_limit(120s)
   presets = List.filled_by(lineup.size, i => lineup[i].preset("{i}"))
-  var radio = Radio.from_presets(presets, Settings { ..plain, reach })
-  var model = PlainHelp { lineup }
+  var radio = Radio.from_presets(presets, Settings { ..no_effects, reach })
+  var model = ModelHelp { lineup }
   for move in moves {
     radio.turn_to(hertz_at(move.to))
     radio.set_tuning_help(100 - move.less_help)

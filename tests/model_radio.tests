@@ -1,9 +1,12 @@
 // A slow and obvious radio to compare the real one with. It works in floats, a sample at a time,
 // and every station really plays all the time. It has no static or whistle.
 import math { tau }
+import radio_dial { ClockTime, Radio, Settings }
+import ./helpers/listening { listen, no_effects }
+import ./helpers/stations { crowded_band, noise }
 
 // It's on the air for the first `on_air` samples of every `period`.
-pub data PlainStation {
+data ModelStation {
   frequency: Int,
   strength: F64,
   fading: F64 = 0.0,
@@ -30,7 +33,7 @@ fn wave(phase: u32, period: Int, now: Int) -> F64 {
 }
 
 // The share of its signal that the weather lets through in the millisecond `now`.
-fn PlainStation.gets_through(self, now: Int) -> F64 {
+fn ModelStation.gets_through(self, now: Int) -> F64 {
   seed = hash(u32(@frequency))
   slow = wave(seed, 13_000 + Int(seed) % 8192, now)
   quick = wave(hash(seed), 4000 + Int(seed >> 21), now)
@@ -38,7 +41,7 @@ fn PlainStation.gets_through(self, now: Int) -> F64 {
 }
 
 // Returns the size of its modulated carrier for one sample.
-fn PlainStation.transmit(edit self) -> F64 {
+fn ModelStation.transmit(edit self) -> F64 {
   quarter_seconds_from_silence = F64(min(@time, @on_air - @time)) / 12_000.0
   power = if @on_air == @period { 1.0 } else { quarter_seconds_from_silence.clamp(0.0, 1.0) }
   sample = F64(@tape[@playhead]) / 32_768.0
@@ -61,13 +64,13 @@ fn low_pass(edit recent: [F64; 9], sample: F64) -> F64 {
 }
 
 // With this reach, the real oscillators' steps are exact, so the two radios can't drift apart.
-pub const reach = 49_152
+const reach = 49_152
 
 // The reach stands for 18 kHz, so in this many samples a carrier turns once for each hertz.
 const cycle = reach * 48_000 / 18_000
 
-pub data PlainRadio {
-  stations: List<PlainStation>,
+data ModelRadio {
+  stations: List<ModelStation>,
   now: Int = 0,
   real: [F64; 9] = [0.0; 9],
   imaginary: [F64; 9] = [0.0; 9],
@@ -81,7 +84,7 @@ pub data PlainRadio {
 }
 
 // Switches on at the millisecond `now`, when its stations have been playing ever since zero.
-pub fn PlainRadio.new(take stations: List<PlainStation>, now: Int) -> PlainRadio {
+fn ModelRadio.new(take stations: List<ModelStation>, now: Int) -> ModelRadio {
   played = now * 48
   for edit station in stations {
     station.time = played % station.period
@@ -89,10 +92,10 @@ pub fn PlainRadio.new(take stations: List<PlainStation>, now: Int) -> PlainRadio
     station.angle = tau * F64(station.frequency * (played % cycle) % cycle) / F64(cycle)
   }
 
-  PlainRadio { stations, now }
+  ModelRadio { stations, now }
 }
 
-fn PlainRadio.envelope(edit self, tuned: Int) -> F64 {
+fn ModelRadio.envelope(edit self, tuned: Int) -> F64 {
   var (real, imaginary) = (0.0, 0.0)
   for edit station in @stations {
     offset = F64(station.frequency - tuned) / F64(reach)
@@ -107,14 +110,14 @@ fn PlainRadio.envelope(edit self, tuned: Int) -> F64 {
 }
 
 // How far its carrier is taken to swing, between being tuned in and being tuned to `tuned`.
-fn PlainStation.swing(self, tuned: Int) -> F64 {
+fn ModelStation.swing(self, tuned: Int) -> F64 {
   distance = min(F64((tuned - @frequency).abs()) / F64(reach), 1.0)
   size = 1.0 - (1.0 - distance.powi(2)).powi(5) + distance / 2.0
   if tuned < @frequency { -size } else { size }
 }
 
 // A millisecond of sound, in which 1.0 is full scale. It's softened if the tuning has moved fast.
-pub fn PlainRadio.play(edit self, tuned: Int) -> List<F64> {
+fn ModelRadio.play(edit self, tuned: Int) -> List<F64> {
   @thump *= (63.0 / 64.0).powi(48)
   for station in @stations {
     if station.time < station.on_air {
@@ -133,7 +136,7 @@ pub fn PlainRadio.play(edit self, tuned: Int) -> List<F64> {
   })
 }
 
-fn PlainRadio.receive(edit self, tuned: Int) -> List<F64> {
+fn ModelRadio.receive(edit self, tuned: Int) -> List<F64> {
   var heard = List<F64>(), mean = 0.0
   for _ in 0..48 {
     envelope = @envelope(tuned)
@@ -146,4 +149,76 @@ fn PlainRadio.receive(edit self, tuned: Int) -> List<F64> {
   @carrier = max(@carrier + (mean - @carrier) / 16.0, mean * 0.75)
   @held = max(@held * 255.0 / 256.0, @carrier)
   heard.map(sample => (sample / max(@held, 0.1)).clamp(-1.0, 1.0))
+}
+
+// The same stations as `crowded_band`.
+fn model_band() -> List<ModelStation> {
+  [
+    ModelStation {
+      frequency: 540_000,
+      strength: 1.0,
+      tape: noise(1009).samples.value,
+      on_air: 1009,
+      period: 1009,
+    },
+    ModelStation {
+      frequency: 565_000,
+      strength: 0.4,
+      tape: noise(31).samples.value,
+      on_air: 31,
+      period: 31,
+    },
+    ModelStation {
+      frequency: 620_000,
+      strength: 1.0,
+      tape: noise(4999).samples.value,
+      on_air: 560 * 48,
+      period: 700 * 48,
+    },
+    ModelStation {
+      frequency: 670_000,
+      strength: 1.0,
+      fading: 0.8,
+      tape: noise(2003).samples.value,
+      on_air: 2003,
+      period: 2003,
+    },
+  ]
+}
+
+type Place = Int where 530 <= it <= 680
+type Pause = Int where 1 <= it <= 300
+type Moves = List<(Place, Pause)> where it.size <= 6
+
+fn expect_both_radios_agree(start: ClockTime, moves: Moves) {
+  settings = Settings { ..no_effects, reach, tuning_help: 75 }
+  var radio = Radio(crowded_band(), settings), model = ModelRadio(model_band(), start.ms())
+  radio.set_clock(start)
+
+  var volume = 0
+  for (kilohertz, pause) in moves + [(620, 200), (545, 200), (668, 200)] {
+    radio.turn_to(1000 * kilohertz)
+    for _ in 0..pause {
+      heard = listen(edit radio, 1ms)
+      expected = model.play(radio.tuned())
+
+      // The radio's volume comes up over its first tenth of a second.
+      volume = min(volume + 1, 100)
+      scale = 32_767.0 * F64(volume) / 100.0
+      for n in 0..48 { expect (F64(heard[n]) - scale * expected[n]).abs() < 150.0 }
+    }
+  }
+}
+
+test "the radio agrees with a model whose stations all play all the time" (
+  start: ClockTime,
+  moves: Moves,
+) {
+  set_time_limit(120s)
+  expect_both_radios_agree(start, moves)
+}
+
+test "the two still agree as a count of samples or milliseconds outgrows 32 bits" {
+  count = each(1 << 31, 1 << 32, 1 << 40) / each(1, 48)
+  expect_both_radios_agree(1ms * count - each(300ms, 500ms), [])
 }
