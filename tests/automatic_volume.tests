@@ -1,3 +1,4 @@
+// The automatic volume, and the indicator that it lights.
 import radio_dial { Radio }
 import ./helpers/listening { amount_of, heard_at, listen, no_effects, peak, resting_at }
 import ./helpers/stations { nonstop, tone }
@@ -47,4 +48,17 @@ test "the indicator is brightest on a strong station, and dark between stations"
   expect 100 > glow_at(705_000, 100) > glow_at(715_000, 100) > 0
   expect 60 > glow_at(700_000, 40) > glow_at(700_000, 15) > 0
   expect glow_at(800_000, 100) == 0
+}
+
+test "a distant station fades, which the indicator shows and the automatic volume hides" {
+  var radio = Radio([nonstop(530_000, tone(1000), fading: 80)], no_effects)
+  var glows = List<Int>(), peaks = List<Int>()
+  _ = listen(edit radio, 500ms)
+  for _ in 0..150 {
+    peaks.push(peak(listen(edit radio, 100ms)))
+    glows.push(radio.glow())
+  }
+
+  expect glows.any(glow => glow > 95) and glows.any(glow => glow < 60)
+  expect peaks.all(each => 11_000 < each < 14_500)
 }

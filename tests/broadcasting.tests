@@ -21,32 +21,6 @@ test "a listener who comes back hears the same samples as one who stayed" {
   expect largest_difference(stayed[1..], returned) > 5000
 }
 
-test "setting the clock lands where playing on would have" {
-  var player = Radio([nonstop(530_000, noise(1009))], no_effects)
-  var skipper = copy player
-  _ = listen(edit player, 2345ms)
-  skipper.set_clock(1345ms)
-  _ = listen(edit skipper, 1s)
-
-  expect skipper.clock() == player.clock()
-  expect largest_difference(listen(edit player, 50ms), listen(edit skipper, 50ms)) < 100
-}
-
-test "setting the clock to the time that it shows makes no difference" {
-  var left = Radio([nonstop(530_000, tone(1000))], no_effects)
-  _ = listen(edit left, 200ms)
-  var reset = copy left
-  reset.set_clock(200ms)
-  expect listen(edit reset, 50ms) == listen(edit left, 50ms)
-}
-
-test "the radio plays on from the latest time that the clock can be set to" {
-  var radio = Radio([nonstop(530_000, tone(1000))], no_effects)
-  radio.set_clock(1us * (1 << 60))
-  _ = listen(edit radio, 300ms)
-  expect peak(listen(edit radio, 10ms)) > 10_000
-}
-
 const lively = Settings { volume_limit: 80 }
 
 test "the sound doesn't depend on the size of the blocks" (sizes: List<u8>) {

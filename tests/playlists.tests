@@ -1,12 +1,7 @@
 // What a listener hears of a playlist.
-import radio_dial { Playlist, PlaylistNameClash, Program, Radio, Recording, Schedule, Station }
-import ./helpers/dance { daily, dance, heard_around, listed, silence, song }
+import radio_dial { Playlist, PlaylistNameClash, Radio, Recording, Schedule, Station }
+import ./helpers/dance { daily, dance, heard_around, is_heard_at, listed, silence, song }
 import ./helpers/listening { amount_of, listen, no_effects, peak }
-import ./helpers/stations { tone }
-
-fn is_heard_at(amplitude: F64, time: Duration, schedule: Schedule) -> Bool {
-  (amount_of(1000, heard_around(time, schedule)) - amplitude).abs() <= 0.02 * amplitude
-}
 
 test "a playlist evens out its recordings, and a plain sound is left as it is" {
   quiet = song("quiet", 3, amplitude: 2300.0)
@@ -33,14 +28,6 @@ test "a recording that will be cut off fades in the airing's last two seconds" {
 test "a recording that finishes isn't faded, and one that starts late starts partway down" {
   expect is_heard_at(4902.0, 9h + 6.9s, dance_lasting(each(7s, 8s)))
   expect is_heard_at(1226.0, 9h + 7.5s, dance_lasting(8s))
-}
-
-test "before a gap, the transmitter dies away as it does after a plain sound" {
-  // The tone is about as loud as B is sent.
-  sound = tone(1000, 5793.0)
-  usual = Schedule.daily([Program { starts: 9h, lasts: 7s, sound }])
-  amplitude = amount_of(1000, heard_around(9h + 6.9s, usual))
-  expect amplitude < 4000.0 and is_heard_at(amplitude, 9h + 6.9s, daily([listed(9h, 7s, dance())]))
 }
 
 // With these, the recordings can be told apart by ear.

@@ -1,10 +1,27 @@
-// How loud the hiss and the crackles are. At the default static, they never pass three eighths of
-// the limit.
+// The hiss and the crackles. At the default static, they never pass three eighths of the limit.
 import radio_dial { ClockTime, Percent, Radio, Reach, Settings, Sound, Station }
-import ./helpers/listening { largest_difference, listen, loudness, peak, resting_at }
+import ./helpers/listening {
+  heard_at, largest_difference, listen, loudness, no_effects, peak, resting_at,
+}
 import ./helpers/stations { nonstop, silent, tone }
 
 const no_whistles = Settings { volume_limit: 100, whistles: 0 }
+const hissing = Settings { ..no_effects, static: 25 }
+
+test "static rises between stations, and a stronger station quiets it more" {
+  stations = [silent(700_000), silent(900_000, strength: 30)]
+  strong = loudness(heard_at(700_000, Radio(stations, hissing)))
+  weak = loudness(heard_at(900_000, Radio(stations, hissing)))
+  between = loudness(heard_at(800_000, Radio(stations, hissing)))
+  expect strong > 0.0 and weak > 3.0 * strong and between > 1.5 * weak
+  expect 500.0 < between < 2000.0
+}
+
+test "staff can turn the static up, or off" {
+  expect peak(heard_at(800_000, Radio([], no_effects))) == 0
+  louder = loudness(heard_at(800_000, Radio([], Settings { ..no_effects, static: 100 })))
+  expect 3.9 < louder / loudness(heard_at(800_000, Radio([], hissing))) < 4.1
+}
 
 // From two seconds to five minutes, with the knob at 900 kHz.
 fn five_minutes_of(stations: [Station], settings: Settings) -> List<i16> {
@@ -119,8 +136,14 @@ test "crackles follow the static setting" {
   expect 0.95 < F64(after.sum()) / F64(before.sum()) * 25.0 / F64(static) < 1.05
 }
 
+test "three seconds of full static have some loud crackles" {
+  var radio = Radio([], Settings { ..no_effects, static: 100 })
+  peaks = listen(edit radio, 3s).chunks(48).map(millisecond => peak(millisecond))
+  expect 3 <= peaks.count(each => each > 20_000) <= 30
+}
+
 test "even full static never lights the indicator" {
-  var radio = Radio([], Settings { volume_limit: 100, static: 100, whistles: 100 })
+  var radio = Radio([], Settings { volume_limit: 100, static: 100, whistles: each(0, 100) })
   for _ in 0..60_000 {
     _ = listen(edit radio, 1ms)
     expect radio.glow() == 0

@@ -1,6 +1,6 @@
 // The playlist that the tests of playlists share, and ways to listen to it.
 import radio_dial { Listing, Playlist, Radio, Recording, Schedule, Sound, Station }
-import ./listening { listen, no_effects }
+import ./listening { amount_of, listen, no_effects }
 import ./stations { tone }
 
 // A tone of amplitude 23,000 is evened out to 5,793, and heard at 4,902.
@@ -35,4 +35,9 @@ pub fn tuned_in(schedule: Schedule, time: Duration) -> Radio {
 pub fn heard_around(time: Duration, schedule: Schedule) -> List<i16> {
   var radio = tuned_in(schedule, time - 5ms)
   listen(edit radio, 10ms)
+}
+
+// Whether a tone of 1 kHz has this amplitude then, to within 2%.
+pub fn is_heard_at(amplitude: F64, time: Duration, schedule: Schedule) -> Bool {
+  (amount_of(1000, heard_around(time, schedule)) - amplitude).abs() <= 0.02 * amplitude
 }
