@@ -1,4 +1,5 @@
 import math { tau }
+import /tests/helpers/listening { peak }
 
 // It's at 1 kHz.
 fn three_second_tone(amplitude: Int) -> List<i16> {
@@ -19,8 +20,6 @@ fn sent(samples: [i16]) -> List<i16> {
 
   all
 }
-
-fn peak(samples: [i16]) -> Int { samples.map(sample => Int(sample).abs()).max() else 0 }
 
 test "loud and quiet tones are sent alike, but the gain is at most 16" {
   (amplitude, expected) = each((23_000, 5793), (2300, 5793), (100, 1600), (0, 0))

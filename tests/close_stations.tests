@@ -1,6 +1,6 @@
 // Close stations shriek, and the README has to tell staff how loudly, and how to avoid it.
 import radio_dial { Percent, Radio, Reach, Settings, Station }
-import ./helpers/listening { hushed, listen, peak, resting_at }
+import ./helpers/listening { amount_of, heard_at, hushed, listen, no_effects, peak, resting_at }
 import ./helpers/stations { silent }
 
 // From three seconds to four, with the knob at 900 kHz.
@@ -16,6 +16,13 @@ test "stations that are one reach apart don't shriek" {
 
 test "stations that are 9 kHz apart do, even with the whistles at 0" {
   expect peak_among([silent(900_000), silent(909_000)]) == 16_224
+}
+
+test "two close stations whistle against each other" {
+  // They're a ninth of the reach apart, and the whole reach stands for 18 kHz.
+  stations = [silent(700_000), silent(704_000)]
+  heard = heard_at(700_000, Radio(stations, Settings { ..no_effects, reach: 36_000 }))
+  expect amount_of(2000, heard) > 5000.0 and amount_of(1500, heard) < 50.0
 }
 
 // How many hertz more than one reach there are to the next station, and that station's strength.

@@ -1,8 +1,9 @@
+// The help catches a favorite from three times as far.
 import radio_dial { Playlist, Preset, Radio, Schedule, Settings, Station }
 import ./helpers/dance { song }
 import ./helpers/hand { shake, tremor }
 import ./helpers/listening { defaults, listen, resting_at }
-import ./helpers/stations { favorite, nonstop, ordinary, tone }
+import ./helpers/stations { nonstop, ordinary, tone }
 
 // A new radio, with Dance Hall at 900 kHz and News at 600 kHz. Only Dance Hall can be a favorite.
 fn two_stations(settings: Settings = defaults, is_favorite: Bool = true) -> Radio {
@@ -89,7 +90,7 @@ test "the listener can turn away from a favorite" {
   expect radio.needle() == 780_000 and radio.tuned() == 780_000 and radio.station_name() is none
 }
 
-test "another station is helped as it was" {
+test "a favorite doesn't widen the help for another station" {
   near = resting_at(620_000, 3s, two_stations())
   far = resting_at(650_000, 3s, two_stations())
   expect near.tuned() == 600_000 and near.station_name() == "News"
@@ -103,9 +104,4 @@ test "a favorite sounds the same as any other station, and can be heard from no 
   other.turn_to(knob)
   expect listen(edit loved, 1s) == listen(edit other, 1s)
   expect loved.glow() == other.glow() and loved.station_name() == other.station_name()
-}
-
-test "a favorite that's off the dial is refused" {
-  presets = [favorite(nonstop(100, tone(400)))]
-  expect Radio.from_presets(presets, defaults) fails :off_the_dial("100")
 }

@@ -8,7 +8,7 @@ const reach = 40_000
 // A place on the dial, in steps of 10 kHz, so that ties and shared frequencies are common.
 type Step = Int where -16 <= it <= 16
 
-fn hertz_at(step: Step) -> Int { 900_000 + 10_000 * step }
+fn frequency_of(step: Step) -> Int { 900_000 + 10_000 * step }
 
 table Power | strength: Percent {
   full      | 100
@@ -22,7 +22,7 @@ type Lineup = List<Transmitter> where it.size <= 5
 
 fn Transmitter.preset(self, name: Str) -> Preset {
   schedule = on_and_off(500ms, @is_off.map(is_off => not is_off))
-  station = Station { name, frequency: hertz_at(@step), schedule, strength: @power.strength }
+  station = Station { name, frequency: frequency_of(@step), schedule, strength: @power.strength }
   Preset { station, is_favorite: @is_favorite }
 }
 
@@ -34,14 +34,14 @@ fn ModelHelp.tune(edit self, needle: Int, help: Percent, now: Int) -> (Int, Text
     @lineup[i].power.strength > 0 and not @lineup[i].is_off[now / 500 % 4]
   })
 
-  nearest = on_air.min_by(i => ((hertz_at(@lineup[i].step) - needle).abs(), @lineup[i].step, i))
+  nearest = on_air.min_by(i => ((frequency_of(@lineup[i].step) - needle).abs(), @lineup[i].step, i))
   at = nearest else {
     @held = none
     return (needle, none)
   }
 
   step = @lineup[at].step
-  offset = hertz_at(step) - needle
+  offset = frequency_of(step) - needle
   times = if on_air.any(i => @lineup[i].step == step and @lineup[i].is_favorite) { 3 } else { 1 }
   if @held != step or offset.abs() >= times * reach { (@held, @grip) = (step, 0) }
 
@@ -49,7 +49,7 @@ fn ModelHelp.tune(edit self, needle: Int, help: Percent, now: Int) -> (Int, Text
   @grip = (@grip + if offset.abs() < range { 1 } else { -1 }).clamp(0, 1500)
   full_pull = if 3 * offset.abs() <= 2 * range { offset.abs() } else { 2 * (range - offset.abs()) }
   tuned = needle + offset.sign() * (max(full_pull, 0) * @grip / 1500)
-  (tuned, if (hertz_at(step) - tuned).abs() < reach { "{at}" } else { none })
+  (tuned, if (frequency_of(step) - tuned).abs() < reach { "{at}" } else { none })
 }
 
 // How long the knob stays, in tenths of a second.
@@ -68,7 +68,7 @@ test "the tuning and the name are the model help's, in every millisecond" (
   var radio = Radio.from_presets(presets, Settings { ..no_effects, reach })
   var model = ModelHelp { lineup }
   for move in moves {
-    radio.turn_to(hertz_at(move.to))
+    radio.turn_to(frequency_of(move.to))
     radio.set_tuning_help(100 - move.less_help)
     for _ in 0..100 * move.stay {
       now = radio.clock() / 48

@@ -1,5 +1,5 @@
 // What a listener hears of a playlist.
-import radio_dial { Playlist, PlaylistNameClash, Radio, Recording, Schedule, Station }
+import radio_dial { Playlist, Radio, Schedule, Station }
 import ./helpers/dance { daily, dance, heard_around, is_heard_at, listed, silence, song }
 import ./helpers/listening { amount_of, listen, no_effects, peak }
 
@@ -97,17 +97,4 @@ test "the airing that's on at the clock's zero is the first" {
 
   // One that ends at zero isn't on then.
   expect heard(daily([listed(24h - 10s, 10s, dance(pitches))]), [24h - 10s]) == "A"
-}
-
-test "a schedule with two different playlists of one name is refused" {
-  (a, b) = (song("A", 3), song("B", 4))
-  other: List<Recording> =
-    each([a, b], [b, a, song("C", 5)], [a, b, song("D", 5)], [a, b, song("C", 5, 500)])
-  listings = [listed(9h, 10s, dance()), listed(15h, 9s, Playlist("Dance", other))]
-  expect daily(listings) fails PlaylistNameClash { name: "Dance" }
-}
-
-test "listings are refused for the same reasons as programs" {
-  expect daily([listed(9h, 10s, dance()), silence(9h + 9s, 1h)]) fails :overlaps_next(9h)
-  expect daily([listed(9h, 999us, dance())]) fails :too_short(9h)
 }

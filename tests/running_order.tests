@@ -1,3 +1,4 @@
+// Staff can ask which recording is on, and which is next.
 import radio_dial { Playing, Playlist, Program, Recording, Schedule, Sound, Upcoming }
 import ./helpers/dance { daily, dance, listed, silence }
 

@@ -1,4 +1,4 @@
-// What keeping the radio free of bangs mustn't cost the listener.
+// What softening mustn't cost the listener. bangs.tests has what it's for.
 import crc
 import radio_dial { Radio, Schedule, Settings, Sound, Station }
 import ./helpers/hand { shake, sweep }

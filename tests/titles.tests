@@ -1,3 +1,4 @@
+// The title that the radio shows.
 import radio_dial { Playlist, Radio, Recording, Schedule, Sound, Station }
 import ./helpers/dance { daily, dance, listed, silence, tuned_in }
 import ./helpers/listening { largest_difference, listen, no_effects }

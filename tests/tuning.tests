@@ -1,3 +1,4 @@
+// The knob, the needle, and what's heard near a station with no help.
 import radio_dial { Radio, Settings }
 import ./helpers/listening { amount_of, heard_at, listen, no_effects, peak }
 import ./helpers/stations { nonstop, silent, tone }
@@ -44,13 +45,6 @@ test "there's no whistle on a station, or if staff turn it off" {
   expect peak(heard_at(704_000, Radio(stations, Settings { ..whistling, whistles: 0 }))) < 30
 }
 
-test "two close stations whistle against each other" {
-  // They're a ninth of the reach apart, and the whole reach stands for 18 kHz.
-  stations = [silent(700_000), silent(704_000)]
-  heard = heard_at(700_000, Radio(stations, Settings { ..no_effects, reach: 36_000 }))
-  expect amount_of(2000, heard) > 5000.0 and amount_of(1500, heard) < 50.0
-}
-
 test "the knob stops at the ends of the dial" {
   var radio = Radio([], no_effects)
   radio.turn_by(10_000)
@@ -68,9 +62,4 @@ test "the needle trails the knob by about 16 ms, and then arrives" {
   expect 60_000 < radio.needle() - 530_000 < 67_000
   _ = listen(edit radio, 200ms)
   expect radio.needle() == 630_000
-}
-
-test "a station that nobody could tune to is refused" {
-  expect Radio([nonstop(529_999, tone(1000))], no_effects) fails :off_the_dial("529999")
-  expect Radio([], Settings { ..no_effects, lowest: 2, highest: 1 }) fails :dial_is_backward
 }

@@ -1,3 +1,4 @@
+// How the help settles a hand on a station that isn't a favorite.
 import radio_dial { Program, Radio, Schedule, Settings, Sound, Station }
 import ./helpers/listening { hushed, listen, no_effects, peak, resting_at }
 import ./helpers/stations { on_and_off, part_time, silent }

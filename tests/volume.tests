@@ -1,6 +1,7 @@
-import radio_dial { Percent, Radio, Settings, Sound }
-import ./helpers/listening { heard_at, listen, no_effects, peak }
-import ./helpers/stations { nonstop, tone }
+// The staff's limit, and the listener's volume.
+import radio_dial { ClockTime, Frequency, Percent, Radio, Settings, Sound }
+import ./helpers/listening { heard_at, limited, listen, no_effects, peak }
+import ./helpers/stations { noise, nonstop, tone }
 
 fn blaring() -> Sound {
   Sound(List.filled_by(96, n => if n < 48 { i16(32_767) } else { -32_768 }))
@@ -43,4 +44,49 @@ test "lowering the limit makes no sample louder" (volume: Percent, a: Percent, b
 
   (usual, lowered) = (listen(edit before, 110ms), listen(edit after, 110ms))
   for n in 0..usual.size { expect lowered[n].abs() <= usual[n].abs() }
+}
+
+test "hundreds of stations on one frequency overload the aerial, and nothing overflows" {
+  var radio = Radio(List.filled(300, nonstop(530_000, noise(1009))), limited)
+  radio.turn_to(each(530_000, 534_000))
+  expect peak(listen(edit radio, 60ms)) <= 26_214 and radio.glow() == 100
+}
+
+type Action =
+  | turn_to(Int)
+  | turn_by(i16)
+  | set_clock(ClockTime)
+  | set_volume(Percent)
+  | set_limit(Percent)
+  | set_help(Percent)
+  | render(u8)
+
+test "any settings and any use are safe" (
+  settings: Settings,
+  places: List<(Frequency, Percent, Percent)>,
+  actions: List<Action>,
+) {
+  stations = places.map(((frequency, strength, fading)) => {
+    nonstop(frequency, Sound([32_767, -32_768, -32_768]), strength, fading)
+  })
+
+  var radio = Radio(stations, Settings { ..settings, lowest: 0, highest: 300_000_000_000 })
+  var limit = settings.volume_limit
+  for action in actions {
+    match action {
+      :turn_to(hertz) => radio.turn_to(hertz)
+      :turn_by(hertz) => radio.turn_by(hertz)
+      :set_clock(time) => radio.set_clock(time)
+      :set_volume(volume) => radio.set_volume(volume)
+      :set_help(help) => radio.set_tuning_help(help)
+      :set_limit(percent) => {
+        limit = percent
+        radio.set_volume_limit(percent)
+      }
+      :render(milliseconds) => {
+        expect 100 * peak(listen(edit radio, 1ms * milliseconds)) <= 32_768 * limit
+        expect 0 <= radio.glow() <= 100
+      }
+    }
+  }
 }

@@ -5,6 +5,9 @@ import radio_dial { Radio, Settings }
 // What staff get if they choose nothing but the limit.
 pub const defaults = Settings { volume_limit: 100 }
 
+// The same, with a limit that turns every sample down.
+pub const limited = Settings { volume_limit: 80 }
+
 // No static or whistles. The help is on, and acts within 30 kHz of a station.
 pub const hushed = Settings { ..defaults, static: 0, whistles: 0 }
 
