@@ -1,6 +1,6 @@
 // A program that lasts as long as its playlist plays every recording whole.
 import radio_dial { Playing, Playlist, Recording, Schedule, Sound }
-import ./helpers/dance { daily, heard_around, listed }
+import ./helpers/dance { daily, dance, heard_around, is_heard_at, listed }
 import ./helpers/listening { amount_of }
 import ./helpers/stations { tone }
 
@@ -71,4 +71,14 @@ test "any daily program that's as long as its playlist has every recording whole
   }
 
   expect schedule.playing_at(time) is none
+}
+
+test "if a shorter program shares the playlist, a pass can open anywhere and is still whole" {
+  playlist = dance(amplitude: 8000.0)
+  schedule = daily([listed(9h, 10s, playlist), listed(15h, 12s, playlist)])
+  for (time, title) in [(15h, "C"), (15h + 5s, "A"), (15h + 8s, "B"), (33h, "C"), (39h, "B")] {
+    expect schedule.playing_at(time) == Playing { playlist: "Dance", title, elapsed: 0s }
+  }
+
+  expect is_heard_at(4902.0, 15h + 11.5s, schedule)
 }

@@ -1,6 +1,6 @@
 // The automatic volume, and the indicator that it lights.
 import radio_dial { Radio }
-import ./helpers/listening { amount_of, heard_at, listen, no_effects, peak, resting_at }
+import ./helpers/listening { amount_of, heard_at, hushed, listen, no_effects, peak, resting_at }
 import ./helpers/stations { nonstop, tone }
 
 test "weak and strong stations are equally loud" {
@@ -48,6 +48,14 @@ test "the indicator is brightest on a strong station, and dark between stations"
   expect 100 > glow_at(705_000, 100) > glow_at(715_000, 100) > 0
   expect 60 > glow_at(700_000, 40) > glow_at(700_000, 15) > 0
   expect glow_at(800_000, 100) == 0
+}
+
+test "the indicator is dark at a strength of 10, though the station is named and heard in full" {
+  (strength, glow) = each((10, 0), (11, 2), (20, 19), (50, 57), (100, 100))
+  station = nonstop(700_000, tone(1000, amplitude: 8000.0), strength)
+  var radio = resting_at(700_000, 3s, Radio([station], hushed))
+  expect radio.glow() == glow and radio.station_name() == "700000"
+  expect 0.98 < amount_of(1000, listen(edit radio, 10ms)) / 6770.0 < 1.02
 }
 
 test "a distant station fades, which the indicator shows and the automatic volume hides" {

@@ -1,5 +1,5 @@
 // What a listener hears of a playlist.
-import radio_dial { Playlist, Radio, Schedule, Station }
+import radio_dial { Playlist, Radio, Recording, Schedule, Sound, Station }
 import ./helpers/dance { daily, dance, heard_around, is_heard_at, listed, silence, song }
 import ./helpers/listening { amount_of, listen, no_effects, peak }
 
@@ -13,6 +13,18 @@ test "a playlist evens out its recordings, and a plain sound is left as it is" {
   expect is_heard_at(4902.0, pass + 5s, schedule)
   expect peak(heard_around(pass + 8s, schedule)) <= 2
   expect is_heard_at(1947.0, pass + 2s, Schedule.nonstop(quiet.sound))
+}
+
+test "a playlist of one evens out a loud sound" {
+  loud = song("loud", 10, amplitude: 32_000.0)
+  expect is_heard_at(27_077.0, 3.5s, Schedule.nonstop(loud.sound))
+  expect is_heard_at(4902.0, 3.5s, Schedule.nonstop_playlist(Playlist("One", [loud])))
+}
+
+test "long silence counts toward a recording's loudness, and makes the rest louder" {
+  parts = [song("tone", 10, amplitude: 8000.0).sound, Sound(List.filled(90 * 48_000, i16(0)))]
+  playlist = Playlist("One", [Recording("mostly silent", Sound.join(parts))])
+  expect is_heard_at(15_499.0, 3.5s, Schedule.nonstop_playlist(playlist))
 }
 
 // The silent program keeps the transmitter from dying away.
