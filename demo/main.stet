@@ -51,14 +51,14 @@ fn explore(dance_music: Sound, show: fn(Str)) -> List<i16> {
   var radio = Radio(stations(dance_music), settings)
   radio.set_clock(10h - 23s)
 
-  var recording = List<i16>(), block = [i16(0); 480], time = 0s, from = radio.knob
+  var heard = List<i16>(), block = [i16(0); 480], time = 0s, from = radio.knob
   for move in moves {
     turning_blocks = move.takes / block_time
     for step in 1..=(move.takes + move.stays) / block_time {
       aim = from + (move.to - from) * min(step, turning_blocks) / turning_blocks
       radio.turn_to(aim + tremor(time))
       radio.render(edit block)
-      recording.extend(block)
+      heard.extend(block)
 
       time += block_time
       if time.ms() % 1000 == 0 { show(dial_line(radio, time)) }
@@ -67,7 +67,7 @@ fn explore(dance_music: Sound, show: fn(Str)) -> List<i16> {
     from = move.to
   }
 
-  recording
+  heard
 }
 
 fn main() -> u8 {
@@ -80,7 +80,7 @@ fn main() -> u8 {
     }
   }
 
-  recording = explore(dance_music, line => Console.print(line))
-  io.save("{output}", radio_dial.write_wav(recording))
+  heard = explore(dance_music, line => Console.print(line))
+  io.save("{output}", radio_dial.write_wav(heard))
   0
 }

@@ -1,4 +1,4 @@
-// A tiny synthesizer, so that the demo needs no recordings.
+// A tiny synthesizer, so that the demo needs no sound files.
 import math { tau }
 import radio_dial { Sound, sample_rate }
 

@@ -1,6 +1,6 @@
 // Recordings that play in order, and start over after the last.
 import ./recording { Recording }
-import ./units { Airtime, Millis }
+import ./units { Millis, ProgramLength }
 
 // Copies share their recordings. `starts` has the time of each in one pass through them all.
 pub type Playlist {
@@ -122,7 +122,7 @@ internal spec fn Playlist.carries_on_with(self, opening: Int, lasted: Int) -> In
 }
 
 // The recording that opens the next airing, after one that opened with `opening`.
-internal fn Playlist.next_opening(self, opening: Size, lasted: Airtime) -> Size {
+internal fn Playlist.next_opening(self, opening: Size, lasted: ProgramLength) -> Size {
   proved require opening < @recordings.size
   claim result < @recordings.size and result == @carries_on_with(opening, lasted)
 

@@ -16,7 +16,7 @@ test "each recording starts on a whole millisecond, and the first follows the la
 }
 
 // The recordings last 3, 4 and 5 milliseconds.
-fn next_opening(opening: Size, lasted: Airtime) -> Size {
+fn next_opening(opening: Size, lasted: ProgramLength) -> Size {
   of_sizes([3 * 48, 4 * 48, 5 * 48]).next_opening(opening, lasted)
 }
 

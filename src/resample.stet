@@ -1,6 +1,6 @@
-// Converts a recording to the radio's sample rate. Each new sample is a weighted sum of the old
-// ones around it. The weights are a low-pass filter, since a pitch that either rate can't hold
-// would come back as a lower one, in the middle of what the radio passes.
+// Converts a sound to the radio's sample rate. Each new sample is a weighted sum of the old ones
+// around it. The weights are a low-pass filter, since a pitch that either rate can't hold would
+// come back as a lower one, in the middle of what the radio passes.
 import math { pi, tau }
 import ./sound { EmptySound, Sound }
 import ./units { sample_rate }
@@ -31,9 +31,9 @@ internal fn resample(sound: Sound, rate: Rate) -> Sound fails EmptySound {
   ticks = size.checked_mul(sample_rate) else panic("no file in memory has 2^47 samples")
   var out = List.filled(ticks.ceil_div(rate), i16(0))
 
-  reach = (half_width * max(rate, sample_rate)).ceil_div(sample_rate)
-  lead = (1 - reach).floor_mod(size)
-  var window = List.filled(2 * reach, i16(0))
+  half_window = (half_width * max(rate, sample_rate)).ceil_div(sample_rate)
+  lead = (1 - half_window).floor_mod(size)
+  var window = List.filled(2 * half_window, i16(0))
   total_weight = full_weight * max(rate, sample_rate) / sample_rate
 
   // New samples that are `period` apart fall at the same place between two old ones, so they share
@@ -41,7 +41,7 @@ internal fn resample(sound: Sound, rate: Rate) -> Sound fails EmptySound {
   period = sample_rate / sample_rate.gcd(rate)
   for first in 0..min(period, out.size) {
     between = F64(first * rate % sample_rate) / F64(sample_rate)
-    weights = List.filled_by(window.size, i => weight(F64(i + 1 - reach) - between, rate))
+    weights = List.filled_by(window.size, i => weight(F64(i + 1 - half_window) - between, rate))
     for n in first..out.size by period {
       sound.play(n * rate / sample_rate + lead, edit window)
 

@@ -3,14 +3,14 @@
 // repeat before there are more of them than recordings. They're listed that far, and then any round
 // is as quick to look up as the first.
 import ./playlist { Playlist }
-import ./units { Airtime }
+import ./units { ProgramLength }
 
 internal type Rotation {
   internal readonly playlist: Playlist,
   // How long each airing of a round lasts.
-  internal readonly lengths: List<Airtime>,
+  internal readonly lengths: List<ProgramLength>,
   // The length of the airing that began before the clock's zero and is still on then, if one is.
-  internal readonly lead_in: Airtime?,
+  internal readonly lead_in: ProgramLength?,
   // The recording that opens each airing of each round. The round after the last is the same as
   // round number `repeats_from`.
   rounds: List<List<Size>>,
@@ -23,7 +23,7 @@ internal type Rotation {
     == first_opening(@playlist, @lengths, @lead_in, @repeats_from)
 
 // What opens the airing that follows the first `count` of a round, if `first` opened the round.
-spec fn later_opening(playlist: Playlist, lengths: [Airtime], first: Int, count: Int) -> Int {
+spec fn later_opening(playlist: Playlist, lengths: [ProgramLength], first: Int, count: Int) -> Int {
   if count <= 0 or count > lengths.size { return first }
   playlist.carries_on_with(later_opening(playlist, lengths, first, count - 1), lengths[count - 1])
 }
@@ -31,8 +31,8 @@ spec fn later_opening(playlist: Playlist, lengths: [Airtime], first: Int, count:
 // What opens a round, found by going through all of the airings before it.
 spec fn first_opening(
   playlist: Playlist,
-  lengths: [Airtime],
-  lead_in: Airtime?,
+  lengths: [ProgramLength],
+  lead_in: ProgramLength?,
   round: Int,
 ) -> Int {
   if round <= 0 {
@@ -47,7 +47,7 @@ spec fn first_opening(
   )
 }
 
-spec fn lists(openings: [Size], playlist: Playlist, lengths: [Airtime], first: Int) -> Bool {
+spec fn lists(openings: [Size], playlist: Playlist, lengths: [ProgramLength], first: Int) -> Bool {
   openings.size == lengths.size and every airing, opening in openings {
     opening < playlist.recordings.size
       and opening == later_opening(playlist, lengths, first, airing)
@@ -56,8 +56,8 @@ spec fn lists(openings: [Size], playlist: Playlist, lengths: [Airtime], first: I
 
 internal fn Rotation.new(
   take playlist: Playlist,
-  take lengths: List<Airtime>,
-  lead_in: Airtime?,
+  take lengths: List<ProgramLength>,
+  lead_in: ProgramLength?,
 ) -> Rotation {
   claim identical(result.playlist, old playlist)
   claim result.lengths == old lengths and result.lead_in == lead_in
@@ -109,8 +109,8 @@ internal spec fn Rotation.carried_on_to(self, round: Int, airing: Int) -> Int {
 
 proof fn rounds_repeat(
   playlist: Playlist,
-  lengths: [Airtime],
-  lead_in: Airtime?,
+  lengths: [ProgramLength],
+  lead_in: ProgramLength?,
   from: Int,
   cycle: Int,
   later: Int,

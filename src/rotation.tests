@@ -20,8 +20,8 @@ test "a rotation agrees with going through its airings one by one" (
 ) {
   playlist = of_lengths(recordings)
   last = airings.size - 1
-  lead_in: Airtime? = if has_lead_in { airings[last] } else { none }
-  rotation = Rotation(playlist, airings.map(length => Airtime(length)), lead_in)
+  lead_in: ProgramLength? = if has_lead_in { airings[last] } else { none }
+  rotation = Rotation(playlist, airings.map(length => ProgramLength(length)), lead_in)
   expect rotation.rounds.size <= recordings.size
 
   var opening: Size = 0

@@ -7,7 +7,7 @@ import ./playlist { Playlist, Spot }
 import ./rotation { Rotation }
 import ./series { Series }
 import ./sound { Sound }
-import ./units { Airtime, ClockTime, Millis, frame_size, last_millisecond }
+import ./units { ClockTime, Millis, ProgramLength, frame_size, last_millisecond }
 
 // The sound begins at `starts`, counted from the start of the schedule's period, and loops for as
 // long as the program lasts. A program may run on past the end of the period, as from 23:00 to
@@ -27,7 +27,7 @@ fn Program.listing(self) -> Listing {
 }
 
 // A program whose start and end have been rounded down to whole milliseconds.
-data Booking { start: Millis, length: Airtime, content: Content }
+data Booking { start: Millis, length: ProgramLength, content: Content }
 
 internal type Source = sound(Sound) | playlist(Series)
 

@@ -39,7 +39,7 @@ fn check_names(listings: [Listing]) fails PlaylistNameClash {
 }
 
 // The lengths of those of the first `count` bookings that have the playlist `name`.
-spec fn lengths_for(name: Str, bookings: [Booking], count: Int) -> [Airtime] {
+spec fn lengths_for(name: Str, bookings: [Booking], count: Int) -> [ProgramLength] {
   booking = bookings.get(count - 1) else return []
   before = lengths_for(name, bookings, count - 1)
   if booking.content is :playlist(playlist) and playlist.name == name {
@@ -83,7 +83,7 @@ fn share_playlists(period: Millis, bookings: [Booking]) -> List<Slot> {
   claim result.size == bookings.size
   claim every at, slot in result { slot.fills(at, period, bookings) }
 
-  var lengths = Map<Text, List<Airtime>>(), airings = List.filled(bookings.size, Size(0))
+  var lengths = Map<Text, List<ProgramLength>>(), airings = List.filled(bookings.size, Size(0))
   for at, booking in bookings {
     invariant airings.size == bookings.size
     invariant every name: Text {
@@ -131,7 +131,7 @@ fn share_playlists(period: Millis, bookings: [Booking]) -> List<Slot> {
 }
 
 // Only the last program can run past the end of the period, and so be on from before zero.
-fn lead_in(name: Str, period: Millis, bookings: [Booking]) -> Airtime? {
+fn lead_in(name: Str, period: Millis, bookings: [Booking]) -> ProgramLength? {
   last = try bookings.last()
   :playlist(playlist) = last.content else return none
   if playlist.name == name and last.start + last.length > period { last.length } else { none }

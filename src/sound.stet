@@ -1,7 +1,8 @@
-// A recording that a station plays on a loop.
+// Samples that a station can play on a loop, just as they are. For a playlist, a Recording gives a
+// Sound a title and evens it out.
 import ./units { frame_size }
 
-// Mono samples, at 48 kHz. Copies share their samples, so many programs can use one recording.
+// Mono samples, at 48 kHz. Copies share their samples, so many programs can use one sound.
 pub type Sound { pub readonly samples: Frozen<List<i16>> } where samples.size > 0
 
 pub data EmptySound {}

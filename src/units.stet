@@ -15,7 +15,7 @@ pub type Millis = Int where 0 <= it <= last_millisecond
 pub const last_millisecond = (1 << 61) / 1000
 
 // How long a program lasts, in milliseconds.
-pub type Airtime = Millis where it > 0
+pub type ProgramLength = Millis where it > 0
 
 // A time that the broadcast clock can be set to.
 pub type ClockTime = Duration where it >= 0s

@@ -81,7 +81,7 @@ test "a 47 kHz tone that nobody could hear in a studio's file doesn't become a w
   expect converted_tone(96_000, cycles: 47, size: 96).all(sample => sample.abs() <= 16)
 }
 
-test "a 3 kHz tone in a telephone recording doesn't gain another at 5 kHz" {
+test "a 3 kHz tone in a file at a telephone's rate doesn't gain another at 5 kHz" {
   for n, sample in converted_tone(8000, cycles: 3, size: 8) {
     expect (F64(sample) - 16_384.0 * angle(3, 48, n).cos()).abs() <= 16.0
   }
