@@ -6,6 +6,7 @@ import ./automatic_volume { AutomaticVolume, full_level }
 import ./band { Band, Station }
 import ./dsp { Fraction, Frame, LowPass, cosine, magnitude, max_voltage, one, sine }
 import ./softener { Jolt, Softener }
+import ./transmitter
 import ./tuner { Tuner }
 import ./units { Frequency, Millis, Percent, Reach, frame_size, sample_rate }
 import ./weather
@@ -143,7 +144,7 @@ inline fn Receiver.add_station(
 
   var program = [i16(0); frame_size]
   cue = station.broadcast(now, edit program) else return
-  power = station.schedule.power(cue, now)
+  power = transmitter.power(station.schedule, cue, now)
   share = reception(station, tuned, @reach, now)
 
   // Like its program, a station's carrier is found from the clock.
