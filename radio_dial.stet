@@ -3,6 +3,7 @@
 pub module
 
 import ./src/band
+import ./src/listing
 import ./src/playlist
 import ./src/radio
 import ./src/recording
@@ -21,12 +22,12 @@ pub type EmptySound = sound.EmptySound
 pub type Recording = recording.Recording
 pub type Playlist = playlist.Playlist
 pub type EmptyPlaylist = playlist.EmptyPlaylist
-pub type Program = schedule.Program
-pub type Listing = schedule.Listing
-pub type Content = schedule.Content
+pub type Program = listing.Program
+pub type Listing = listing.Listing
+pub type Content = listing.Content
 pub type Schedule = schedule.Schedule
-pub type BadSchedule = schedule.BadSchedule
-pub type PlaylistNameClash = schedule.PlaylistNameClash
+pub type BadSchedule = listing.BadSchedule
+pub type PlaylistNameClash = listing.PlaylistNameClash
 pub type Playing = schedule.Playing
 pub type Upcoming = schedule.Upcoming
 pub type Station = band.Station

@@ -1,4 +1,4 @@
-import ./schedule { Program }
+import ./listing { Program }
 import ./sound { Sound }
 
 fn all_day(name: Str, frequency: Frequency) -> Station {

@@ -1,9 +1,10 @@
 // A slow and obvious station to compare the real one with. It goes through every airing since the
 // clock's zero, a recording at a time, and works out its samples in floats.
 import ./band { Station }
+import ./listing { Listing }
 import ./playlist { Playlist }
 import ./recording { Recording }
-import ./schedule { Listing, Playing, Schedule, Upcoming }
+import ./schedule { Playing, Schedule, Upcoming }
 import ./sound { Sound }
 
 // One playing of a recording. Its times are in milliseconds on the clock.

@@ -1,138 +1,112 @@
 // The programs of one schedule that use the same playlist share one place in it.
 part of schedule
 
-// This isn't a case of BadSchedule, so that a host with no playlists never has to handle it.
-pub data PlaylistNameClash { name: Text }
-
-PlaylistNameClash is Shown {
-  fn text(self) -> Text { "the schedule has two different playlists named {@name}" }
-}
-
-spec fn Content.clashes_with(self, other: Content) -> Bool {
-  self is :playlist(a) and other is :playlist(b) and a.name == b.name and not identical(a, b)
-}
-
-spec fn names_are_clear(listings: [Listing]) -> Bool {
-  every a in listings {
-    every b in listings { not a.content.clashes_with(b.content) }
-  }
-}
-
-fn check_names(listings: [Listing]) fails PlaylistNameClash {
-  claim succeeds == names_are_clear(listings)
-
-  var named = Map<Text, Playlist>()
-  for at, listing in listings {
-    invariant every i in 0..at {
-      if listings[i].content is :playlist(seen) { identical(named.get(seen.name), some(seen)) }
-    }
-
-    invariant every name, seen in named {
-      seen.name == name and any i in 0..at { identical(listings[i].content, :playlist(seen)) }
-    }
-
-    :playlist(playlist) = listing.content else continue
-    if named.get_or_insert(playlist.name, playlist) != playlist {
-      fail PlaylistNameClash { name: playlist.name }
-    }
-  }
-}
-
-// The lengths of those of the first `count` bookings that have the playlist `name`.
-spec fn lengths_for(name: Str, bookings: [Booking], count: Int) -> [ProgramLength] {
-  booking = bookings.get(count - 1) else return []
-  before = lengths_for(name, bookings, count - 1)
-  if booking.content is :playlist(playlist) and playlist.name == name {
-    before + [booking.length]
+// The lengths of those of the first `count` listings that have the playlist `name`.
+spec fn lengths_for(name: Str, listings: [Listing], count: Int) -> [Int] {
+  listing = listings.get(count - 1) else return []
+  before = lengths_for(name, listings, count - 1)
+  if listing.content is :playlist(playlist) and playlist.name == name {
+    before + [listing.end() - listing.start()]
   } else {
     before
   }
 }
 
-proof fn lengths_only_grow(name: Str, bookings: [Booking], fewer: Int, more: Int) {
-  require 0 <= fewer <= more <= bookings.size
-  claim lengths_for(name, bookings, fewer).is_prefix_of(lengths_for(name, bookings, more))
+proof fn lengths_only_grow(name: Str, listings: [Listing], fewer: Int, more: Int) {
+  require 0 <= fewer <= more <= listings.size
+  claim lengths_for(name, listings, fewer).is_prefix_of(lengths_for(name, listings, more))
 
-  if fewer < more { lengths_only_grow(name, bookings, fewer, more - 1) }
+  if fewer < more { lengths_only_grow(name, listings, fewer, more - 1) }
 }
 
-// Whether its airings are those of all of the bookings that have its playlist, and no others.
-spec fn is_shared_by(rotation: Rotation, period: Millis, bookings: [Booking]) -> Bool {
-  rotation.lengths == lengths_for(rotation.playlist.name, bookings, bookings.size)
-    and rotation.lead_in == lead_in(rotation.playlist.name, period, bookings)
+// The length of the last listing, if it has the playlist `name` and ends after the period does.
+spec fn overrun(name: Str, period: Duration, listings: [Listing]) -> Int? {
+  last = listings.last() else return none
+  if last.content is :playlist(playlist) and playlist.name == name and last.end() > period.ms() {
+    last.end() - last.start()
+  } else {
+    none
+  }
 }
 
-spec fn Slot.fills(self, at: Size, period: Millis, bookings: [Booking]) -> Bool {
-  booking = bookings.get(at) else return false
-  @start == booking.start
-    and @length == booking.length
-    and @source.plays(booking.content)
+// Whether its airings are those of all of the listings that have its playlist, and no others.
+spec fn is_shared_by(rotation: Rotation, period: Duration, listings: [Listing]) -> Bool {
+  rotation.lengths == lengths_for(rotation.playlist.name, listings, listings.size)
+    and rotation.lead_in == overrun(rotation.playlist.name, period, listings)
+}
+
+spec fn Slot.fills(self, at: Size, period: Duration, listings: [Listing]) -> Bool {
+  listing = listings.get(at) else return false
+  @is_for(listing)
     and if @source is :playlist(series) {
       series.length() == @length
-        and is_shared_by(series.rotation.value, period, bookings)
-        and series.airing == lengths_for(series.playlist().name, bookings, at).size
+        and is_shared_by(series.rotation.value, period, listings)
+        and series.airing == lengths_for(series.playlist().name, listings, at).size
     }
 }
 
-// Gives each playlist one rotation, and each of its bookings an airing in that.
-fn share_playlists(period: Millis, bookings: [Booking]) -> List<Slot> {
-  proved require every a in bookings {
-    every b in bookings { not a.content.clashes_with(b.content) }
-  }
+// The listings are in order. Each playlist gets one rotation, and each of its listings an airing in
+// that.
+fn make_slots(period: Duration, listings: [Listing]) -> List<Slot> {
+  proved require names_are_clear(listings)
+  proved require every listing in listings { listing.is_in_range(period) }
+  claim result.size == listings.size
+  claim every at, slot in result { slot.fills(at, period, listings) }
 
-  claim result.size == bookings.size
-  claim every at, slot in result { slot.fills(at, period, bookings) }
-
-  var lengths = Map<Text, List<ProgramLength>>(), airings = List.filled(bookings.size, Size(0))
-  for at, booking in bookings {
-    invariant airings.size == bookings.size
+  var lengths = Map<Text, List<ProgramLength>>(), airings = List.filled(listings.size, Size(0))
+  for at, listing in listings {
+    invariant airings.size == listings.size
     invariant every name: Text {
-      (lengths.get(name) else []) == lengths_for(name, bookings, at)
+      (lengths.get(name) else []) == lengths_for(name, listings, at)
     }
 
     invariant every i in 0..at {
-      if bookings[i].content is :playlist(seen) {
-        airings[i] == lengths_for(seen.name, bookings, i).size
+      if listings[i].content is :playlist(seen) {
+        airings[i] == lengths_for(seen.name, listings, i).size
       }
     }
 
-    :playlist(playlist) = booking.content else continue
+    :playlist(playlist) = listing.content else continue
     edit so_far = lengths.get_or_insert(playlist.name, [])
     airings[at] = so_far.size
-    so_far.push(booking.length)
+    so_far.push(listing.length())
   }
 
   var rotations = Map<Text, Frozen<Rotation>>(), slots = List<Slot>()
-  for at, booking in bookings {
-    invariant slots.size == at and every i in 0..at { slots[i].fills(i, period, bookings) }
+  for at, listing in listings {
+    invariant slots.size == at and every i in 0..at { slots[i].fills(i, period, listings) }
     invariant every name, rotation in rotations {
       rotation.playlist.name == name
-        and is_shared_by(rotation.value, period, bookings)
-        and any i in 0..at { identical(bookings[i].content, :playlist(rotation.playlist)) }
+        and is_shared_by(rotation.value, period, listings)
+        and any i in 0..at { identical(listings[i].content, :playlist(rotation.playlist)) }
     }
 
-    source: Source = match booking.content {
+    source: Source = match listing.content {
       :sound(sound) => :sound(sound)
       :playlist(playlist) => {
         name = playlist.name
-        proof lengths_only_grow(name, bookings, at + 1, bookings.size)
+        proof lengths_only_grow(name, listings, at + 1, listings.size)
         rotation = rotations.get_or_insert_by(name, () => {
-          Frozen.of(Rotation(playlist, lengths[name], lead_in(name, period, bookings)))
+          Frozen.of(Rotation(playlist, lengths[name], lead_in(name, period, listings)))
         })
 
         :playlist(Series { rotation, airing: airings[at] })
       }
     }
 
-    slots.push(Slot { start: booking.start, length: booking.length, source })
+    slots.push(Slot { start: listing.starts.ms(), length: listing.length(), source })
   }
 
   slots
 }
 
 // Only the last program can run past the end of the period, and so be on from before zero.
-fn lead_in(name: Str, period: Millis, bookings: [Booking]) -> ProgramLength? {
-  last = try bookings.last()
+fn lead_in(name: Str, period: Duration, listings: [Listing]) -> ProgramLength? {
+  proved require every listing in listings { listing.is_in_range(period) }
+  claim result == overrun(name, period, listings)
+
+  last = try listings.last()
   :playlist(playlist) = last.content else return none
-  if playlist.name == name and last.start + last.length > period { last.length } else { none }
+  runs_over = last.starts.ms() + last.length() > period.ms()
+  if playlist.name == name and runs_over { last.length() } else { none }
 }

@@ -1,4 +1,4 @@
-import ./schedule { Program }
+import ./listing { Program }
 import ./sound { Sound }
 
 type Stretch = Int where 1 <= it <= 300
