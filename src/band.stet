@@ -1,6 +1,6 @@
 // The stations, in their order along the dial.
-import ./schedule { Cue, Schedule }
-import ./units { Frequency, Millis, Percent, frame_size, last_millisecond }
+import ./schedule { Schedule }
+import ./units { Frequency, Millis, Percent, last_millisecond }
 
 // Stations may share a frequency, as a day service and a night service would.
 pub data Station {
@@ -12,34 +12,6 @@ pub data Station {
   strength: Percent = 100,
   // How much of its strength it loses in its deepest fades, as a distant station does at night.
   fading: Percent = 0,
-}
-
-// Whether a program is on at `now`, and `samples` is what a player of its sound or playlist would
-// play next if it had been playing ever since that program began.
-internal spec fn Station.sends(self, now: Millis, samples: [i16]) -> Bool {
-  any slot in @schedule.slots {
-    elapsed = @schedule.since_start(slot, now)
-    elapsed < slot.length and match slot.source {
-      :sound(sound) => sound.continues_with(elapsed * frame_size, samples)
-      :playlist(series) => series.continues_with(@schedule.round(elapsed, now), elapsed, samples)
-    }
-  }
-}
-
-// Fills `out` with what the station sends from the start of the millisecond `now`, and returns
-// its cue, or none if it's off the air. Nothing that a listener does can change the answer.
-internal fn Station.broadcast(self, now: Millis, edit out: [i16]) -> Cue? {
-  require out.size <= frame_size
-  claim (result is not none) == @schedule.is_on_air(now)
-  claim if result is not none { @sends(now, out) }
-
-  cue = try @schedule.cue(now)
-  match @schedule.slots[cue.slot].source {
-    :sound(sound) => sound.play(cue.elapsed * frame_size, edit out)
-    :playlist(series) => series.play(@schedule.round(cue.elapsed, now), cue.elapsed, edit out)
-  }
-
-  cue
 }
 
 internal fn Station.distance(self, place: Frequency) -> Frequency {

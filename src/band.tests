@@ -6,8 +6,7 @@ fn all_day(name: Str, frequency: Frequency) -> Station {
 }
 
 fn mornings(name: Str, frequency: Frequency) -> Station {
-  counting = Sound(List.filled_by(1000, i => i16(i)))
-  schedule = Schedule.daily([Program { starts: 9h, lasts: 3h, sound: counting }])
+  schedule = Schedule.daily([Program { starts: 9h, lasts: 3h, sound: Sound([0]) }])
   Station { name, frequency, schedule }
 }
 
@@ -70,12 +69,4 @@ test "the search outward finds the station that a look at every one would, whate
       expect nearest_after(edit lull, band, place, 1ms * now) == best?.name
     }
   }
-}
-
-test "a station sends its program from wherever the clock has reached" {
-  var out = [i16(0); 3]
-  station = mornings("counting", 100)
-  expect station.broadcast(8h.ms(), edit out) is none
-  expect station.broadcast((33h + 21ms).ms(), edit out) is not none
-  expect out == [8, 9, 10]
 }

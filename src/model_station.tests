@@ -1,6 +1,5 @@
 // A slow and obvious station to compare the real one with. It goes through every airing since the
 // clock's zero, a recording at a time, and works out its samples in floats.
-import ./band { Station }
 import ./listing { Listing }
 import ./playlist { Playlist }
 import ./recording { Recording }
@@ -85,7 +84,6 @@ fn expect_both_agree(period: Int, programs: [ModelProgram], sizes: [List<Int>], 
   })
 
   schedule = Schedule.from_listings(1ms * period, listings)
-  station = Station { name: "any", frequency: 0, schedule }
   all = plays(period, programs, sizes)
   for step in 0..periods * period by unit {
     for now in Set.of([step, step + unit / 2, step + unit - 1]) {
@@ -105,7 +103,7 @@ fn expect_both_agree(period: Int, programs: [ModelProgram], sizes: [List<Int>], 
 
       play = on else continue
       var sent = [i16(1); 48]
-      expect station.broadcast(now, edit sent) is not none
+      expect schedule.broadcast(now, edit sent) is not none
       for n, sample in sent {
         exact =
           play.sample(tapes[play.playlist][play.at], gains[play.playlist][play.at], 48 * now + n)

@@ -1,4 +1,4 @@
-// Which program is on at any time, and when the station next signs on.
+// Which program is on at any time, what it sends, and when the station next signs on.
 part of schedule
 
 // Says that slot number `slot` is on the air, and has been for `elapsed` milliseconds.
@@ -66,4 +66,32 @@ internal fn Schedule.round(self, elapsed: Millis, now: Millis) -> Int {
   claim result * @period <= now - elapsed < (result + 1) * @period
 
   (now - elapsed).floor_div(@period)
+}
+
+// Whether a program is on at `now`, and `samples` is what a player of its sound or playlist would
+// play next if it had been playing ever since that program began.
+internal spec fn Schedule.sends(self, now: Millis, samples: [i16]) -> Bool {
+  any slot in @slots {
+    elapsed = @since_start(slot, now)
+    elapsed < slot.length and match slot.source {
+      :sound(sound) => sound.continues_with(elapsed * frame_size, samples)
+      :series(series) => series.continues_with(@round(elapsed, now), elapsed, samples)
+    }
+  }
+}
+
+// Fills `out` with what the station sends from the start of the millisecond `now`, and returns
+// its cue, or none if it's off the air. Nothing that a listener does can change the answer.
+internal fn Schedule.broadcast(self, now: Millis, edit out: [i16]) -> Cue? {
+  require out.size <= frame_size
+  claim (result is not none) == @is_on_air(now)
+  claim if result is not none { @sends(now, out) }
+
+  cue = try @cue(now)
+  match @slots[cue.slot].source {
+    :sound(sound) => sound.play(cue.elapsed * frame_size, edit out)
+    :series(series) => series.play(@round(cue.elapsed, now), cue.elapsed, edit out)
+  }
+
+  cue
 }

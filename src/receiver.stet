@@ -139,11 +139,11 @@ inline fn Receiver.add_station(
 
   // A station that's on the air gets one carrier, which carries what the station sends at `now`.
   claim add_carrier.calls.size == Int(station.schedule.is_on_air(now))
-  claim before add_carrier(program) { station.sends(now, program) }
+  claim before add_carrier(program) { station.schedule.sends(now, program) }
   claim never panics
 
   var program = [i16(0); frame_size]
-  cue = station.broadcast(now, edit program) else return
+  cue = station.schedule.broadcast(now, edit program) else return
   power = transmitter.power(station.schedule, cue, now)
   share = reception(station, tuned, @reach, now)
 

@@ -10,7 +10,7 @@ pub data Upcoming { playlist: Text, title: Text, starts: Duration }
 // Whether the answer is where a player of the slot's playlist is. That's the player that a
 // station's broadcast is proved to follow.
 spec fn Schedule.describes(self, answer: Playing?, slot: Slot, now: Millis) -> Bool {
-  :playlist(series) = slot.source else return answer is none
+  :series(series) = slot.source else return answer is none
   since = @since_start(slot, now)
   (at, elapsed) = series.player(@round(since, now), since)
   answer is some(playing)
@@ -44,7 +44,7 @@ internal fn Schedule.title(self, now: Millis) -> Str? {
 // Where the program that's on has reached, if it has a playlist.
 fn Schedule.position(self, now: Millis) -> (read Series, Spot, Cue)? {
   cue = try @cue(now)
-  :playlist(series) = @slots[cue.slot].source else return none
+  :series(series) = @slots[cue.slot].source else return none
   (series, series.spot(@round(cue.elapsed, now), cue.elapsed), cue)
 }
 
@@ -75,10 +75,10 @@ fn Schedule.next_airing(self, now: Millis) -> Int? {
 
   in_period = now % @period
   later = @slots[@slots.partition_point(slot => slot.start <= in_period)..]
-  if later.first_where(slot => slot.source is :playlist(_)) is some(next) {
+  if later.first_where(slot => slot.source is :series(_)) is some(next) {
     return now - in_period + next.start
   }
 
-  first = try @slots.first_where(slot => slot.source is :playlist(_))
+  first = try @slots.first_where(slot => slot.source is :series(_))
   now - in_period + @period + first.start
 }

@@ -1,5 +1,16 @@
 // What a station broadcasts, and when. A schedule has no moving parts: its place is worked out from
 // the clock, so a station that nobody listens to needs no work.
+//
+// Say that the playlist Dance is listed at 9:00 and at 15:00 every day, with the news at noon.
+// - The Schedule has three Slots, one for each listing.
+// - The Playlist has Dance's recordings in order, and knows nothing of when it's on.
+// - One Rotation has the lengths of both of Dance's daily airings, which together make a round. It
+//   says which recording opens each airing of any round.
+// - Each of Dance's two slots has a Series, which is that rotation and which of its airings the
+//   slot is. The news slot has just its Sound.
+//
+// This file makes a schedule from listings, which listing.stet checks. Of its parts, sharing.stet
+// makes the slots, on_air.stet finds what's sent, and running_order.stet answers staff's questions.
 part on_air, running_order, schedule_laws, sharing
 
 import ./listing {
@@ -12,20 +23,26 @@ import ./series { Series }
 import ./sound { Sound }
 import ./units { ClockTime, Millis, ProgramLength, frame_size, last_millisecond }
 
-internal type Source = sound(Sound) | playlist(Series)
-
-spec fn Source.plays(self, content: Content) -> Bool {
-  match self {
-    :sound(sound) => identical(content, :sound(sound))
-    :playlist(series) => identical(content, :playlist(series.playlist()))
-  }
-}
-
 // A listing that has been checked and put in its place, with its times in milliseconds.
 internal type Slot {
   internal readonly start: Millis,
   internal readonly length: Millis,
-  internal readonly source: Source,
+  source: Source,
+}
+
+// Where a slot's samples come from. A sound starts afresh each time, so it needs nothing more. A
+// playlist alone doesn't say what's on, since that depends on the airings before this one.
+type Source = sound(Sound) | series(Series)
+
+spec fn Source.plays(self, content: Content) -> Bool {
+  match self {
+    :sound(sound) => identical(content, :sound(sound))
+    :series(series) => identical(content, :playlist(series.playlist()))
+  }
+}
+
+spec fn Slot.is_for(self, listing: Listing) -> Bool {
+  @start == listing.start() and @start + @length == listing.end() and @source.plays(listing.content)
 }
 
 pub type Schedule { internal readonly period: Millis, internal readonly slots: List<Slot> }
@@ -34,17 +51,13 @@ pub type Schedule { internal readonly period: Millis, internal readonly slots: L
   claim every slot in @slots { slot.start < @period }
   claim every slot in @slots { slot.start + slot.length <= @slots[0].start + @period }
   claim every slot in @slots {
-    if slot.source is :playlist(series) { series.length() == slot.length }
+    if slot.source is :series(series) { series.length() == slot.length }
   }
 
 spec fn are_in_order(slots: [Slot]) -> Bool {
   every j in 0..slots.size {
     every i in 0..j { slots[i].start + slots[i].length <= slots[j].start }
   }
-}
-
-spec fn Slot.is_for(self, listing: Listing) -> Bool {
-  @start == listing.start() and @start + @length == listing.end() and @source.plays(listing.content)
 }
 
 // Whether it has a slot for each of the programs that staff listed, and no others.
@@ -76,18 +89,18 @@ pub fn Schedule.nonstop_playlist(playlist: Playlist) -> Schedule {
   claim every slot in result.slots {
     every now in 0..last_millisecond {
       result.since_start(slot, now) == now
-        and slot.source is :playlist(series)
+        and slot.source is :series(series)
         and series.player(result.round(now, now), now) == playlist.player(0, now)
     }
   }
 
   rotation = Frozen.of(Rotation(playlist, [last_millisecond], none))
-  Schedule.endless(:playlist(Series { rotation, airing: 0 }))
+  Schedule.endless(:series(Series { rotation, airing: 0 }))
 }
 
 // One airing, which lasts until the clock runs out.
 fn Schedule.endless(take source: Source) -> Schedule {
-  proved require if source is :playlist(series) { series.length() == last_millisecond }
+  proved require if source is :series(series) { series.length() == last_millisecond }
 
   Schedule {
     period: last_millisecond,

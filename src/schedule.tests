@@ -29,6 +29,15 @@ test "a station that's off the air signs on with its next program, today or tomo
   expect schedule.next_sign_on(now.ms()) == next.ms()
 }
 
+test "a station sends its program from wherever the clock has reached" {
+  counting = Sound(List.filled_by(1000, i => i16(i)))
+  schedule = Schedule.daily([Program { starts: 9h, lasts: 3h, sound: counting }])
+  var out = [i16(0); 3]
+  expect schedule.broadcast(8h.ms(), edit out) is none
+  expect schedule.broadcast((33h + 21ms).ms(), edit out) is not none
+  expect out == [8, 9, 10]
+}
+
 test "a nonstop station doesn't start again at midnight" {
   now = each(0s, 24h, 24h * 1_000_000)
   expect whats_on(Schedule.nonstop(Sound([5])), now) == (5, now)

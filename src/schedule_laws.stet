@@ -12,7 +12,7 @@ pub proof fn airtime_plays_every_recording_whole(
   elapsed: Size,
   sent: [i16],
 ) {
-  require slot.is_for(listing), identical(slot.source, :playlist(series))
+  require slot.is_for(listing), identical(slot.source, :series(series))
   require series.length() == slot.length
   require listing.lasts == series.playlist().airtime(), listing.lasts <= 24h
   require at < series.playlist().recordings.size

@@ -38,7 +38,7 @@ spec fn is_shared_by(rotation: Rotation, period: Duration, listings: [Listing]) 
 spec fn Slot.fills(self, at: Size, period: Duration, listings: [Listing]) -> Bool {
   listing = listings.get(at) else return false
   @is_for(listing)
-    and if @source is :playlist(series) {
+    and if @source is :series(series) {
       series.length() == @length
         and is_shared_by(series.rotation.value, period, listings)
         and series.airing == lengths_for(series.playlist().name, listings, at).size
@@ -90,7 +90,7 @@ fn make_slots(period: Duration, listings: [Listing]) -> List<Slot> {
           Frozen.of(Rotation(playlist, lengths[name], lead_in(name, period, listings)))
         })
 
-        :playlist(Series { rotation, airing: airings[at] })
+        :series(Series { rotation, airing: airings[at] })
       }
     }
 
