@@ -12,6 +12,8 @@ internal type Fraction = i32 where 0 <= it <= one
 internal type Voltage = i32 where -max_voltage <= it <= max_voltage
 internal type Frame = [Voltage; frame_size]
 
+internal fn scale(a: Fraction, b: Fraction) -> Fraction { (a * b) >> 14 }
+
 inline fn abs(x: i32) -> i32 { i32(x.abs()) }
 
 // A phase is a u32 in which 2^32 is a full turn, so it's meant to wrap.

@@ -2,10 +2,10 @@
 // carrier, which turns at its distance from that frequency. Their sum goes through the tuning
 // filter, and its envelope is the sound. So a station that's off tune is weak and distorted, and
 // two that are close whistle against each other, for the same reasons as in a real set.
-import ./automatic_volume { AutomaticVolume, full_level }
+import ./automatic_volume { AutomaticVolume }
 import ./band { Band, Station }
-import ./dsp { Fraction, Frame, LowPass, cosine, magnitude, max_voltage, one, sine }
-import ./softener { Jolt, Softener }
+import ./dsp { Fraction, Frame, LowPass, cosine, magnitude, max_voltage, one, scale, sine }
+import ./softener { Softener }
 import ./transmitter
 import ./tuner { Tuner }
 import ./units { Frequency, Millis, Percent, Reach, frame_size, sample_rate }
@@ -32,8 +32,6 @@ internal type Receiver {
   loudspeaker: LowPass = LowPass(),
   internal readonly automatic_volume: AutomaticVolume = AutomaticVolume(),
   softener: Softener = Softener(),
-  // The tuned frequency of the latest frame.
-  last_tuned: Frequency? = none,
 }
   claim 0 <= @bias >> 6 <= max_voltage
 
@@ -94,9 +92,7 @@ internal simd fn Receiver.receive(
   @automatic_volume.amplify(audio, edit out)
 
   // This comes last, so softening leaves no trace in the other circuits.
-  jolt = jolt_of_move(band, @last_tuned else tuner.tuned, tuner.tuned, @reach, now)
-  @softener.apply(jolt, @automatic_volume.level(), edit out)
-  @last_tuned = tuner.tuned
+  @softener.apply(band, tuner.tuned, @reach, now, @automatic_volume.level(), edit out)
 }
 
 // The detector of a regenerative set oscillates a little, and beats with any carrier. That's the
@@ -162,18 +158,10 @@ fn edge_taper(distance: Frequency, reach: Reach) -> Fraction {
   Fraction(min(4 * (reach - distance) * one / reach, one))
 }
 
-// How much of what a station sends arrives at the aerial.
-fn arriving(station: Station, now: Millis) -> Fraction {
-  strength = Fraction(one * station.strength / 100)
-  scale(strength, weather.fading(station.fading, station.frequency, now))
-}
-
-// How much of it reaches the tuning filter.
+// How much of what a station sends reaches the tuning filter.
 fn reception(station: Station, tuned: Frequency, reach: Reach, now: Millis) -> Fraction {
-  scale(arriving(station, now), edge_taper(station.distance(tuned), reach))
+  scale(weather.arriving(station, now), edge_taper(station.distance(tuned), reach))
 }
-
-fn scale(a: Fraction, b: Fraction) -> Fraction { (a * b) >> 14 }
 
 // In 256ths.
 const progress_through_frame = ramp()
@@ -226,54 +214,4 @@ inline fn Receiver.remove_bias(edit self, edit audio: Frame) {
   }
 
   @bias = bias
-}
-
-// Adds up what a move of the tuning does to each carrier, as though none of it canceled out.
-fn jolt_of_move(band: Band, from: Frequency, to: Frequency, reach: Reach, now: Millis) -> Jolt {
-  claim never panics
-
-  if from == to { return 0 }
-
-  // Only the stations within reach of either end count, since any that it leaps are never heard.
-  (lower, upper) = (band.near(min(from, to), reach), band.near(max(from, to), reach))
-  var total: Jolt = 0
-  for (start, end) in [lower, (max(lower.1, upper.0), upper.1)] {
-    for at in start..end {
-      station = band.stations[at]
-      if station.schedule.cue(now) is none { continue }
-
-      change = swing(to - station.frequency, reach) - swing(from - station.frequency, reach)
-      carrier = Int(arriving(station, now)) * full_level / one
-      total = min(total + change.abs() * carrier / whole, max_voltage)
-    }
-  }
-
-  total
-}
-
-// Swings are subtracted from each other, so they need a much finer unit than a Fraction's.
-const whole = 1 << 24
-
-type Swing = Int where -2 * whole <= it <= 2 * whole
-
-// The share of its size by which a carrier can swing at the detector, as the tuning moves `offset`
-// hertz from it. It has the offset's sign, since a carrier that's crossed rises and then falls.
-fn swing(offset: Int, reach: Reach) -> Swing {
-  claim never panics
-
-  x = offset.clamp(-reach, reach) * whole / reach
-  prove -whole <= x <= whole
-
-  // The tuning filter passes close to (1 - x^2)^5 of a carrier.
-  factor = whole - x * x / whole
-  var passed = whole
-  for _ in 0..5 {
-    invariant 0 <= passed <= whole
-
-    passed = passed * factor / whole
-  }
-
-  // The second term covers the edge's taper, and the click that a sudden change sends through the
-  // filter even where it passes little of the carrier.
-  x.sign() * (whole - passed) + x / 2
 }

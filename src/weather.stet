@@ -1,6 +1,7 @@
 // What happens to a signal on its way to the aerial. It's all a function of the clock, so there's
 // no state to keep up for a station that nobody is listening to.
-import ./dsp { Fraction, Frame, cosine, one, sine }
+import ./band { Station }
+import ./dsp { Fraction, Frame, cosine, one, scale, sine }
 import ./units { Frequency, Millis, Percent, frame_size }
 
 // Wellons's "lowbias32" hash. Counting through it gives white noise, with no chain from one sample
@@ -52,9 +53,15 @@ fn fill_with_crackle(amount: Percent, luck: u32, edit real: Frame, edit imaginar
   }
 }
 
+// How much of what a station sends arrives at the aerial.
+internal fn arriving(station: Station, now: Millis) -> Fraction {
+  strength = Fraction(one * station.strength / 100)
+  scale(strength, fading(station.fading, station.frequency, now))
+}
+
 // How much of a station's signal gets through. Two slow waves, at rates that come from its
 // frequency, make a dip every five seconds or so, of between half and all of `depth`.
-internal fn fading(depth: Percent, frequency: Frequency, now: Millis) -> Fraction {
+fn fading(depth: Percent, frequency: Frequency, now: Millis) -> Fraction {
   seed = scramble(u32.wrap(frequency))
   slow = swell(seed, 13_000 + Int(seed & 8191), now)
   quick = swell(scramble(seed), 4000 + Int(seed >> 21), now)
