@@ -39,17 +39,17 @@ internal fn Band.new(stations: [Station]) -> Band {
   Band { stations: kept }
 }
 
-// The range of the stations that are less than `reach` from `place`. It's found by binary search,
-// so the others are never visited.
-internal fn Band.near(self, place: Frequency, reach: Frequency) -> (Size, Size) {
-  require reach > 0
+// Where the stations that are less than `radius` from `place` start and end in the band. They're
+// found by binary search, so the others are never visited.
+internal fn Band.near(self, place: Frequency, radius: Frequency) -> (Size, Size) {
+  require radius > 0
   claim result.0 <= result.1 <= @stations.size
   claim every at, station in @stations {
-    (result.0 <= at < result.1) == (station.distance(place) < reach)
+    (result.0 <= at < result.1) == (station.distance(place) < radius)
   }
 
-  from = @stations.partition_point(station => station.frequency <= place - reach)
-  to = @stations.partition_point(station => station.frequency < place + reach)
+  from = @stations.partition_point(station => station.frequency <= place - radius)
+  to = @stations.partition_point(station => station.frequency < place + radius)
   (from, to)
 }
 
@@ -70,28 +70,28 @@ internal spec fn Band.has_lull(self, lull: Lull) -> Bool {
     and every at in lull.from..lull.to { @stations[at].schedule.stays_off(lull.since, lull.until) }
 }
 
-// The nearest station that's on the air and within reach. A tie goes to the lower frequency. It
-// searches outward from the last search's `lull`, so it never visits the stations beyond the one
-// that it finds, and doesn't keep visiting those that are off the air.
+// The nearest station that's on the air and less than `radius` from `place`. A tie goes to the
+// lower frequency. It searches outward from the last search's `lull`, so it never visits the
+// stations beyond the one that it finds, and doesn't keep visiting those that are off the air.
 internal fn Band.nearest_on_air(
   self,
   place: Frequency,
-  reach: Frequency,
+  radius: Frequency,
   now: Millis,
   edit lull: Lull,
 ) -> Size? {
-  require reach > 0
+  require radius > 0
   proved require @has_lull(lull)
   claim @has_lull(lull)
   claim if result is some(at) {
-    @is_nearest_on_air(at, place, now) and @stations[at].distance(place) < reach
+    @is_nearest_on_air(at, place, now) and @stations[at].distance(place) < radius
   } else {
     every station in @stations {
-      if station.schedule.is_on_air(now) { station.distance(place) >= reach }
+      if station.schedule.is_on_air(now) { station.distance(place) >= radius }
     }
   }
 
-  (from, to) = @near(place, reach)
+  (from, to) = @near(place, radius)
   middle = from + @stations[from..to].partition_point(station => station.frequency < place)
   if not (lull.from <= middle <= lull.to and lull.since <= now < lull.until) {
     (lull.from, lull.to, lull.until) = (middle, middle, last_millisecond + 1)
@@ -120,6 +120,7 @@ internal fn Band.nearest_on_air(
 
 // Of the stations that are on the air on a frequency, the one that was listed first.
 internal fn Band.first_on_air(self, frequency: Frequency, now: Millis) -> read Station? {
-  (from, to) = @near(frequency, 1)
+  // Frequencies are whole hertz, so a station that's less than one away is right on it.
+  (from, to) = @near(frequency, radius: 1)
   @stations[from..to].first_where(station => station.schedule.cue(now) is not none)
 }

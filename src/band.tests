@@ -31,7 +31,7 @@ test "a tie goes to the lower frequency" {
   expect nearest(Band([all_day("high", 140), all_day("low", 100)]), 120, 0s) == "low"
 }
 
-test "only stations within reach are found" {
+test "only stations within the radius are found" {
   band = Band([all_day("only", 100)])
   expect nearest(band, each(51, 149), 0s) == "only"
   expect nearest(band, each(0, 50, 150), 0s) is none

@@ -219,10 +219,12 @@ pub fn Radio.render(edit self, edit block: [i16]) {
   // within three times that. This doesn't cover the one look that softening takes at a station in
   // the millisecond when it goes out of reach.
   claim before Station.distance(station, place) {
-    wide = 3 * old @settings.reach
+    favorite_full_range = 3 * old @settings.reach
     station.distance(place) < old @settings.reach
-      or (station.distance(place) < wide
-        and any favorite in old @favorites.stations { favorite.distance(place) < wide })
+      or (station.distance(place) < favorite_full_range
+        and any favorite in old @favorites.stations {
+          favorite.distance(place) < favorite_full_range
+        })
   }
 
   // It can't panic until the clock has run out.
@@ -289,7 +291,8 @@ fn Radio.make_frame(edit self) {
     identical(band, old @band)
       and now * frame_size == (old self).clock()
       and tuner.pull_is_within(
-        old @settings.reach * old @settings.tuning_help,
+        old @settings.reach,
+        old @settings.tuning_help,
         band,
         old @favorites,
         now,

@@ -1,5 +1,14 @@
 // From the listener's hand to the frequency that's heard. The needle follows the knob, and tuning
 // help leans from the needle toward a station.
+//
+// Three distances from a station matter. With the default settings, they are:
+//
+//                                                        Ordinary  Favorite
+//   reach       How far it can be heard                  40 kHz     40 kHz
+//   full range  How far the help would pull at 100%      40 kHz    120 kHz
+//   range       How far it pulls at the staff's setting  30 kHz     90 kHz
+//
+// Between the range and the full range, the help slowly relaxes. Beyond that, it starts again.
 import ./band { Band, Lull, Station }
 import ./units { Frequency, Millis, Percent, Reach }
 
@@ -16,7 +25,7 @@ internal type Tuner {
   internal readonly needle: Frequency,
   internal readonly tuned: Frequency,
   // The place in the band of the station that's nearest to the needle and on the air, if it's
-  // within its span.
+  // within its full range.
   internal readonly nearest: Size? = none,
   // The help's hold on the frequency `gripped`, which is the nearest station's.
   grip: Grip = 0,
@@ -52,11 +61,11 @@ spec fn times_as_far(favorites: Band, frequency: Int, now: Int) -> Int {
   if is_favorite { 3 } else { 1 }
 }
 
-// If there's a pull, the needle is inside the help's range. `usual` is 100 times the range for a
-// station that isn't a favorite.
+// If there's a pull, the needle is inside the help's range.
 internal spec fn Tuner.pull_is_within(
   self,
-  usual: Int,
+  reach: Int,
+  help: Int,
   band: Band,
   favorites: Band,
   now: Int,
@@ -65,7 +74,7 @@ internal spec fn Tuner.pull_is_within(
     or (@nearest is some(at)
       and at < band.stations.size
       and 100 * band.stations[at].distance(@needle)
-        < usual * times_as_far(favorites, band.stations[at].frequency, now))
+        < reach * help * times_as_far(favorites, band.stations[at].frequency, now))
 }
 
 // Whether it's on the air, and every station that's on the air on another frequency is farther off.
@@ -77,7 +86,7 @@ spec fn is_clearly_nearest(station: Station, band: Band, needle: Frequency, now:
   }
 }
 
-// Moves on to the millisecond `now`. The help acts over the share `help` of a station's span.
+// Moves on to the millisecond `now`. The help's range is the share `help` of its full range.
 internal fn Tuner.advance(
   edit self,
   knob: Frequency,
@@ -103,7 +112,7 @@ internal fn Tuner.advance(
   // Nobody is trapped on a station: the needle only ever follows the hand, and what's heard stays
   // close to the needle. With the help off, it's exactly there.
   claim is_between(@needle, old @needle, knob) and (@needle != old @needle or @needle == knob)
-  claim @pull_is_within(reach * help, band, favorites, now)
+  claim @pull_is_within(reach, help, band, favorites, now)
 
   // In the inner two thirds of the range of a favorite that has no rival, the grip grows by a step,
   // and at full grip the tuning is right on it.
@@ -122,16 +131,16 @@ internal fn Tuner.advance(
   @needle = glide(@needle, knob)
   @tuned = @needle
 
-  found = @nearest_in_span(band, favorites, reach, now)
+  found = @nearest_in_full_range(band, favorites, reach, now)
   @nearest = found?.at
 
   // A grip only passes from one station to another if they share a frequency.
   frequency = @nearest.map(at => band.stations[at].frequency)
   if frequency != @gripped { (@gripped, @grip) = (frequency, 0) }
-  Found { at, span } = found else return
+  Found { at, full_range } = found else return
   station = band.stations[at]
 
-  range = span * help / 100
+  range = full_range * help / 100
   distance = station.distance(@needle)
   @grip = if distance < range { min(@grip + 1, settling_time) } else { max(@grip - 1, 0) }
 
@@ -139,12 +148,15 @@ internal fn Tuner.advance(
   @tuned = if station.frequency < @needle { @needle - amount } else { @needle + amount }
 }
 
-// A station's place in the band, and its span, which is how far the help would act at 100%. That's
-// the reach, or more for a favorite.
-data Found { at: Size, span: Frequency }
+fn full_range_for(reach: Reach, is_favorite: Bool) -> Frequency {
+  if is_favorite { favorite_factor * reach } else { reach }
+}
 
-// The station that's nearest to the needle and on the air, if the needle is within its span.
-fn Tuner.nearest_in_span(
+// `at` is a station's place in the band.
+data Found { at: Size, full_range: Frequency }
+
+// The station that's nearest to the needle and on the air, if the needle is within its full range.
+fn Tuner.nearest_in_full_range(
   edit self,
   band: Band,
   favorites: Band,
@@ -153,16 +165,17 @@ fn Tuner.nearest_in_span(
 ) -> Found? {
   proved require @remembers_truly(band, favorites)
 
-  // Only a favorite is worth searching beyond the reach for, but a nearer station comes first.
-  wide = favorite_factor * reach
-  favorite = favorites.nearest_on_air(@needle, wide, now, edit @favorites_lull)
-  search = if favorite is none { reach } else { wide }
-  at = try band.nearest_on_air(@needle, search, now, edit @band_lull)
+  favorite_full_range = full_range_for(reach, is_favorite: true)
+  favorite = favorites.nearest_on_air(@needle, favorite_full_range, now, edit @favorites_lull)
+
+  // A nearer station comes first, so if there's a favorite, the whole band is searched as far.
+  radius = full_range_for(reach, is_favorite: favorite is not none)
+  at = try band.nearest_on_air(@needle, radius, now, edit @band_lull)
 
   station = band.stations[at]
   is_favorite = favorite is some(found) and favorites.stations[found].frequency == station.frequency
-  span = if is_favorite { wide } else { reach }
-  if station.distance(@needle) < span { Found { at, span } } else { none }
+  full_range = full_range_for(reach, is_favorite)
+  if station.distance(@needle) < full_range { Found { at, full_range } } else { none }
 }
 
 // A host reports the knob in jumps. Closing a sixteenth of the gap in each millisecond turns those
