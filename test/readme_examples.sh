@@ -30,6 +30,11 @@ example 1 > src/main.stet
 } > package.stet
 stet add "$package" clinic/radio_dial > printed 2>&1 || fail "the package can't be added"
 
+# The first example runs as it's shown, before there are any sound files.
+stet build --dev -o host > printed 2>&1 || fail "the first example doesn't build"
+./host > printed 2>&1 || fail "the first example stops"
+[ "$(cat printed)" = "Home at 900000 Hz" ] || fail "the first example prints something else"
+
 # No example may have a call that could panic on what comes from outside, such as the time.
 examples=$(grep -c '^```stet' "$package/README.md")
 for number in $(seq "$examples"); do
@@ -41,7 +46,7 @@ for number in $(seq "$examples"); do
 done
 
 # A minute of 8-bit sound at 48 kHz, with the size that means "to the end of the file".
-for name in songs waltz tango news; do
+for name in waltz tango news; do
   {
     printf 'RIFF\377\377\377\377WAVEfmt \20\0\0\0\1\0\1\0\200\273\0\0\200\273\0\0\1\0\10\0'
     printf 'data\377\377\377\377'
