@@ -19,46 +19,48 @@ There are none.
 13. Evening out a recording never clips it.
 
 ## Other rules
-- Rule 1 is about a station's place in its program. What's heard also has that moment's static, and the automatic volume takes up to a second to recover from a stronger station.
-- The volume limit measures the peak sample, as a percentage of full scale. How loud that is in the room depends on the amplifier and the speaker, so staff have to set it by ear.
-- Schedules and `set_clock` round down to a millisecond. Overlaps are judged after that, so a program that fills a period which isn't whole milliseconds can be refused if it doesn't start on one. Time zones and summer time are left to the host.
-- A program with a plain or joined sound starts it from the beginning, and cuts it off when the program ends. A program may run past the end of its schedule's period.
-- A nonstop station's sound or playlist began when the clock was at zero. To have it carry on from one day to the next, count the clock from one fixed midnight.
-- Programs that overlap are refused, and so is a station beyond the ends of the dial, even one of strength 0.
-- Stations may share a frequency. If both are on the air, both are heard.
-- Stations that sign on together on one frequency each come up as they would alone. Each makes a soft thump of about a nineteenth of the limit, and these add up, so three pass an eighth. That isn't softened.
-- A station takes a quarter of a second to come up after a gap in its schedule, and to die away before one, however short the programs beside the gap are. Its sound is playing during that time.
-- The needle trails the knob by about 16 ms, and stops at the ends of the dial. A new radio starts at the bottom of the dial.
-- A very fast turn near a station is softened, and so is a sudden change in the help's pull. All of the sound is turned down, by more for a larger move. An ordinary sweep still gives a snatch of each station, and a trembling hand isn't punished with silence.
-- A station is heard in full within a quarter of a second of landing on it, apart from the automatic volume's recovery from a stronger one.
-- Nothing is softened for a listener who stays on a station, or whose shaking hand the help holds there, or where no station is on the air within reach. Crackles never set it off. It never affects the needle, the tuned frequency, the station's name or the indicator.
-- The volume comes up over a tenth of a second on a new radio, and whenever `set_clock` moves the clock.
-- A crackle takes the place of the hiss for a millisecond. Between stations it's about three times as loud as the hiss, and it never lights the indicator.
-- More than about 40 strong stations on one spot overload the receiver, and 200 silence it.
-- The needle, the indicator, the station's name and the title only change as sound is rendered, even after `set_clock`.
-- Tuning help takes a second and a half to reach its full pull, and as long to relax once the needle is past its range. It lets go at once when the nearest station changes or signs off, unless the new nearest is on the same frequency. It also starts again once the needle has left the station's reach, or three times that for a favorite. A hand that shakes across the midpoint of two close stations gets little help with either.
-- If two stations are equally near, the help picks the lower frequency. A station's strength makes no difference to it, unless that's 0.
-- The automatic volume evens out the stations' strengths, and not the loudness of what they send. But bass that's near full scale turns a station down by up to about 30%.
-- WAV files can be 8, 16, 24 or 32-bit PCM or 32-bit float, at 4 to 768 kHz, with any number of channels. A file that's cut short is refused.
-- Any other rate is refused at once, as an impossible format.
-- Only the size 0xffffffff means "to the end of the file", for a recorder that writes to a pipe. Any other size is taken at its word.
-- A file that isn't at 48 kHz is converted as a loop. It keeps its pitches up to three eighths of its own rate or the radio's, whichever is lower, and loses those from a half.
+### Schedules
+- Schedules, `set_clock` and the running order round down to a millisecond. Overlaps are judged after that, so a program that fills a period which isn't whole milliseconds can be refused if it doesn't start on one.
+- A schedule is refused if its programs overlap, if one starts outside the period, or if a program or the period is under a millisecond. A program may run past the end of the period. Time zones are left to the host.
+- A program with a plain or joined sound starts it from the beginning, and cuts it off when the program ends. A nonstop station's sound or playlist began when the clock was at zero.
+- A station's rise and fall beside a gap take their quarter of a second however short the programs there are. Its sound is playing during that time.
 
-### Favorites
-- The help's range is three times as wide for a favorite, at any setting. The time to take hold, and the taper over the last third of the range, are the same.
-- Rule 4 comes first. A favorite has no pull while another station that's on the air is nearer to the needle, even one that's too far off to be heard or to pull. It doesn't win a tie either.
+### The dial
+- A radio is refused if its dial is backward, or a station is beyond its ends.
+- The needle trails the knob by about 16 ms, and stops at the ends of the dial. A new radio starts at the bottom of the dial.
+- Stations may share a frequency. If both are on the air, both are heard. More than about 40 strong stations on one spot overload the receiver, and 200 silence it.
+- The needle, the indicator, the station's name and the title only change as sound is rendered, even after `set_clock`.
+- The title is what the named station was playing in the latest millisecond rendered. There's none for a plain sound, or if no station is named.
+
+### Loudness
+- How loud the volume limit is in the room depends on the amplifier and the speaker, so staff have to set it by ear.
+- The volume comes up over a tenth of a second on a new radio, and whenever `set_clock` moves the clock.
+- The automatic volume evens out the stations' strengths, and not the loudness of what they send. But bass that's near full scale turns a station down by up to about 30%.
+- A station is heard in full within a quarter of a second of landing on it, though the automatic volume takes up to a second to recover from a stronger one. Rule 1 is about its place in its program, so what's heard also has that recovery and that moment's static.
+- A very fast turn near a station is softened, and so is a sudden change in the help's pull. All of the sound is turned down, by more for a larger move. An ordinary sweep still gives a snatch of each station, and a trembling hand isn't punished with silence.
+- Nothing is softened for a listener who stays on a station, or whose shaking hand the help holds there, or where no station is on the air within reach. Crackles never set it off, and it never affects the display.
+- Stations that sign on together on one frequency each make a soft thump of about a nineteenth of the limit. These add up, so three pass an eighth, and that isn't softened.
+- A crackle takes the place of the hiss for a millisecond. Between stations it's about three times as loud as the hiss, and it never lights the indicator.
+
+### Tuning help
+- The help takes a second and a half to reach its full pull, and as long to relax once the needle is past its range. The pull tapers off over the last third of the range. All of that is the same for a favorite.
+- It lets go at once when the nearest station changes or signs off, unless the new nearest is on the same frequency. It also starts again once the needle has left the station's reach, or three times that for a favorite. A hand that shakes across the midpoint of two close stations gets little help with either.
+- If two stations are equally near, the help picks the lower frequency, whatever their strengths and even if the other is a favorite. A favorite has no pull while another station that's on the air is nearer, even one that's too far off to be heard or to pull.
 - A frequency has the wider range just while a favorite is on the air on it, whatever else shares it.
-- A favorite is named, with its title, whenever it's the nearest to the needle and the tuned frequency is within its reach, unless one that's listed before it is on the air on the same frequency.
+- Subject to rule 6, a favorite is named, with its title, whenever it's the nearest to the needle and the tuned frequency is within its reach.
 
 ### Playlists
-- Names and titles can be any text, and a recording can be listed more than once.
+- An empty playlist is refused. Names and titles can be any text, and a recording can be listed more than once.
 - Two playlists are the same if their names, titles and samples are all the same, in the same order, even if they were made separately. Each schedule keeps its own place in a playlist.
-- Each recording is padded with silence to a whole millisecond. The padding counts as part of it for timing and for its title, but not for its loudness.
+- A recording is sent at one steady gain, which brings it to a root mean square of 4,096, to within 1%. The gain is at most 16, and never takes a sample beyond 32,767 either way. Silence stays silent.
+- A recording's padding is silence. It counts as part of the recording for timing and for its title, but not for its loudness.
 - An airing is one run of a program, even if another follows at once. The first airing, which opens with the first recording, is the one that's on at the clock's zero, counted from its own start, or else the first to start after that.
-- A recording that fills a whole airing loses its end, even if another program had room for it.
+- If an airing ends exactly with a recording, or one recording filled it, the next airing opens with the next one.
 - A program that lasts as long as its playlist leaves the place where it found it. If a program of another length shares the playlist, the pass may open with any recording, and still has each one whole.
-- If an airing ends exactly with a recording, the next airing opens with the next one.
-- A recording's gain is steady, and right to within 1%. It never takes a sample beyond 32,767 either way, and silence stays silent.
 - A recording that will be cut off is scaled, in the airing's last two seconds, by the time left divided by two seconds, so one that starts within them starts partway down. One that finishes isn't faded, and a nonstop playlist is never cut off.
-- The radio's title is what the named station was playing in the latest millisecond rendered. There's none for a plain sound, or if no station is named.
-- The running order rounds its time down to a millisecond. The next recording is the first to start strictly after that, even if it's the same one again. There's none if it would start after the latest time that the clock can be set to, which is about 36,500 years.
+- In the running order, the next recording is the first to start strictly after the time given, even if it's the same one again. There's none if it would start after the latest time that the clock can be set to, which is about 36,500 years.
+
+### WAV files
+- A file can be 8, 16, 24 or 32-bit PCM or 32-bit float, at 4 to 768 kHz, with any number of channels. Any other rate is refused at once, as an impossible format.
+- A file that's cut short is refused. Only the size 0xffffffff means "to the end of the file", for a recorder that writes to a pipe, and any other is taken at its word.
+- A file that isn't at 48 kHz is converted as a loop. It keeps its pitches up to three eighths of its own rate or the radio's, whichever is lower, and loses those from a half.
