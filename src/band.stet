@@ -100,6 +100,8 @@ internal fn Band.nearest_on_air(
   lull.since = now
   while lull.from > from or lull.to < to {
     invariant lull.from <= middle <= lull.to and lull.since == now and now < lull.until
+
+    // Every station that the search has passed is off the air.
     invariant @has_lull(lull)
     decreases lull.from + (@stations.size - lull.to)
 

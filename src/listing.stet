@@ -99,8 +99,10 @@ internal fn in_order(period: Duration, listings: [Listing]) -> List<Listing> fai
 
   if by_start.last() is some(last) { last.check_ends_by(by_start[0].starts.ms() + period.ms()) }
 
-  // Checking neighbors was enough: no two programs overlap, even across the end of the period.
+  // Every program ends before the first comes round again.
   prove every i in 0..by_start.size { by_start[i].end() <= by_start[0].start() + period.ms() }
+
+  // So checking neighbors was enough: no two programs overlap, even across the end of the period.
   prove every j in 0..by_start.size {
     every i in 0..j { by_start[i].is_clear_of(by_start[j], period) }
   }
